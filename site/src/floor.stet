@@ -1,0 +1,46 @@
+// The parts of a floor plan that never move.
+import ./geometry { Rect, Vector, rect }
+
+// The inside of the house runs from (0, 0) to (width, depth), and the front is on the right.
+pub const width = 900.0
+pub const depth = 600.0
+pub const wall_thickness = 20.0
+
+// Everything to the right of the front wall is outdoors.
+pub const outdoors_x: F64 = width + wall_thickness
+
+pub type Ground = boards | rug | gravel
+pub type Fixture = wall | counter | stairs | cartons
+pub data Obstacle { fixture: Fixture, area: Rect }
+
+// The front door is the gap in the front wall from `top` to `bottom`.
+pub data Door { top: F64, bottom: F64 }
+
+pub type Floor {
+  pub readonly door: Door,
+  pub readonly obstacles: List<Obstacle>,
+  pub readonly rugs: List<Rect>,
+}
+
+pub fn wall(left: F64, top: F64, right: F64, bottom: F64) -> Obstacle {
+  Obstacle { fixture: :wall, area: rect(left, top, right, bottom) }
+}
+
+// Adds the outer walls, so the front door is the only way out of any floor plan.
+pub fn Floor.new(door: Door, inside: List<Obstacle> = [], take rugs: List<Rect> = []) -> Floor {
+  (near, far) = (-wall_thickness, depth + wall_thickness)
+  outer_walls: List<Obstacle> = [
+    wall(near, near, outdoors_x, 0.0),
+    wall(near, depth, outdoors_x, far),
+    wall(near, near, 0.0, far),
+    wall(width, near, outdoors_x, door.top),
+    wall(width, door.bottom, outdoors_x, far),
+  ]
+
+  Floor { door, obstacles: inside + outer_walls, rugs }
+}
+
+pub fn Floor.ground_at(self, point: Vector) -> Ground {
+  if point.x > outdoors_x { return :gravel }
+  if @rugs.any(rug => rug.has(point)) { :rug } else { :boards }
+}
