@@ -1,4 +1,5 @@
 // A piece of furniture as a rigid body. Speeds are in centimetres or radians a second.
+import ./floor { outdoors_x }
 import ./furniture { Kind }
 import ./geometry { Pose, Vector }
 
@@ -12,6 +13,11 @@ pub fn Body.corners(self) -> List<Vector> { @pose.place(@kind.corners()) }
 pub fn Body.legs(self) -> List<Vector> { @pose.place(@kind.legs()) }
 
 pub fn Body.is_still(self) -> Bool { @velocity.x == 0.0 and @velocity.y == 0.0 and @spin == 0.0 }
+
+// A piece that has stopped with all its corners outdoors is carted off, so nothing can hit it.
+pub fn Body.is_gone(self) -> Bool {
+  @is_still() and @corners().all(corner => corner.x > outdoors_x)
+}
 
 pub fn Body.inertia(self) -> F64 { @kind.kilograms * @kind.gyration * @kind.gyration }
 
@@ -32,6 +38,12 @@ pub fn Body.give(self, point: Vector, along: Vector) -> F64 {
 pub fn Body.push(edit self, point: Vector, impulse: Vector) {
   @velocity += impulse / @kind.kilograms
   @spin += (point - @pose.position).cross(impulse) / @inertia()
+}
+
+// Like `push`, but changes where the body is and not how it's moving.
+pub fn Body.shift(edit self, point: Vector, amount: Vector) {
+  @pose.angle += (point - @pose.position).cross(amount) / @inertia()
+  @pose.position += amount / @kind.kilograms
 }
 
 pub fn Body.coast(edit self) {

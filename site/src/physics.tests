@@ -1,0 +1,94 @@
+import vectors { vec2 }
+import ./floor { Door, wall }
+import ./geometry { pose }
+
+const house = Floor(Door { top: 220.0, bottom: 380.0 }, inside: [wall(440.0, 0.0, 460.0, 150.0)])
+const on_felt: List<List<Fitting>> = List.filled(3, List.filled(4, Fitting.felt))
+
+fn settle(edit bodies: List<Body>) -> List<Bump> {
+  var bumps = List<Bump>()
+  while not bodies.all(body => body.is_still()) {
+    bumps.extend(advance(edit bodies, on_felt, house))
+  }
+
+  bumps
+}
+
+fn sofa(x: F64, y: F64, speed: F64 = 0.0) -> Body {
+  Body { kind: :sofa, pose: pose(x, y), velocity: vec2(speed, 0.0) }
+}
+
+test "a sofa that meets a wall squarely bounces straight back" {
+  var bodies: List<Body> = [sofa(700.0, 500.0, speed: 400.0)]
+  bumps = settle(edit bodies)
+  expect bumps.size == 1 and bumps[0].against == :fixture
+
+  // It arrives at 351 cm/s and leaves at a quarter of that, which felt stops in 23 cm.
+  expect bumps[0].speed.is_near(351.0, 3.0)
+  expect bodies[0].pose.position.x.is_near(810.0 - 23.0, 1.5)
+  expect bodies[0].pose.angle.abs() < 0.01
+}
+
+test "one sofa knocks another along" {
+  var bodies: List<Body> = [sofa(100.0, 500.0, speed: 400.0), sofa(290.0, 500.0)]
+  bumps = settle(edit bodies)
+  expect bumps.size == 1 and bumps[0].against == :furniture
+
+  // They meet at 396 cm/s, and go on at 3/8 and 5/8 of that.
+  expect bodies[0].pose.position.x.is_near(110.0 + 66.0, 4.0)
+  expect bodies[1].pose.position.x.is_near(290.0 + 184.0, 4.0)
+}
+
+test "a sofa that has gone doesn't block the door for the next" {
+  var bodies: List<Body> = [sofa(1015.0, 300.0), sofa(780.0, 300.0, speed: 420.0)]
+  expect settle(edit bodies).is_empty()
+  expect bodies.all(body => body.is_gone())
+}
+
+test "a sofa that's broadside on doesn't fit through the door" {
+  var bodies: List<Body> = [
+    Body { ..sofa(800.0, 300.0, speed: 500.0), pose: pose(800.0, 300.0, degrees: 90.0) },
+  ]
+  _ = settle(edit bodies)
+  expect bodies[0].corners().all(corner => corner.x < 901.0)
+}
+
+fn deepest_overlap(bodies: [Body]) -> F64 {
+  var deepest = 0.0
+  present = bodies.filter(body => not body.is_gone())
+  for i, body in present {
+    others = house.obstacles.map(it => it.area.corners()) + present[..i].map(it => it.corners())
+    for other in others {
+      deepest = max(deepest, contact.between(body.corners(), other)?.depth else 0.0)
+    }
+  }
+
+  deepest
+}
+
+test "however they're thrown about, pieces lose energy, never overlap and soon stop" (
+  fittings: [[Fitting; 4]; 3],
+  speeds: [[i8; 3]; 3],
+) {
+  fitted = fittings.map(legs => legs.map(it => it))
+  var bodies: List<Body> = [
+    sofa(760.0, 300.0),
+    Body { kind: :piano, pose: pose(330.0, 260.0, degrees: 30.0) },
+    Body { kind: :armchair, pose: pose(560.0, 200.0) },
+  ]
+
+  for i, edit body in bodies {
+    body.velocity = vec2(F64(speeds[i][0]), F64(speeds[i][1])) * 4.0
+    body.spin = F64(speeds[i][2]) / 25.0
+  }
+
+  for _ in 0..1200 {
+    if bodies.all(body => body.is_still()) { break }
+    before = bodies.sum(body => body.energy())
+    _ = advance(edit bodies, fitted, house)
+    expect bodies.sum(body => body.energy()) < before
+    expect deepest_overlap(bodies) < 1.0
+  }
+
+  expect bodies.all(body => body.is_still())
+}
