@@ -1,0 +1,116 @@
+// One attempt at a room. Every move that a player makes goes through here.
+import ./aim { Aim }
+import ./body { Body }
+import ./fittings { Fitting, Kit, Part }
+import ./geometry { Vector }
+import ./goal
+import ./physics { Bump }
+import ./room { Room }
+
+// Knocks that are closer together than this, in centimetres, leave one scuff between them.
+const scuff_size = 30.0
+
+pub type Status = waiting | sliding | kept | gone | missed
+
+// The lists, apart from `scuffs`, have an entry for each of the room's pieces.
+pub type Job {
+  pub readonly room: Room,
+  pub readonly kit: Kit,
+  pub readonly bodies: List<Body>,
+  pub readonly is_shoved: List<Bool>,
+  pub readonly scuffs: List<Vector> = [],
+}
+  claim @bodies.size == @is_shoved.size == @kit.fitted.size == @room.pieces.size
+
+  // Each leg has exactly one fitting.
+  claim every i, piece in @room.pieces { @kit.fitted[i].size == piece.kind.legs().size }
+
+  // The fittings on the legs and in the box are always the ones that the room began with.
+  claim every part: Part { @kit.total(part) == supplied(@room, part) }
+
+spec fn supplied(room: Room, part: Part) -> Int {
+  room.spares.count(part)
+    + room.pieces.sum(piece => piece.fittings.count(fitting => fitting.part() == part))
+}
+
+pub fn Job.new(take room: Room) -> Job {
+  kit = Kit(room.pieces.map(piece => piece.fittings), room.spares)
+  bodies = room.pieces.map(piece => Body { kind: piece.kind, pose: piece.start })
+  Job { kit, bodies, is_shoved: List.filled(room.pieces.size, false), room }
+}
+
+pub fn Job.is_still(self) -> Bool { @bodies.all(body => body.is_still()) }
+
+pub fn Job.is_done(self) -> Bool { goal.is_arranged(@bodies, @room.outlines) }
+
+pub fn Job.status(self, piece: Int) -> Status {
+  spec body = @bodies[piece]
+  claim (result == :kept) == any outline in @room.outlines { outline.accepts(body) }
+
+  if not @bodies[piece].is_still() { return :sliding }
+  if goal.is_kept(@bodies[piece], @room.outlines) { return :kept }
+  if @bodies[piece].is_gone() { return :gone }
+  if @is_shoved[piece] { :missed } else { :waiting }
+}
+
+// Whether a piece can be refitted and shoved now.
+pub fn Job.is_ready(self, piece: Int) -> Bool {
+  @is_still() and not @is_shoved[piece] and not @bodies[piece].is_gone() and not @is_done()
+}
+
+pub fn Job.first_ready(self) -> Int? {
+  for piece in 0..@bodies.size {
+    if @is_ready(piece) { return piece }
+  }
+
+  none
+}
+
+pub fn Job.fit(edit self, piece: Int, leg: Int, fitting: Fitting) -> ignorable Bool {
+  require 0 <= piece < @bodies.size, 0 <= leg < @kit.fitted[piece].size
+
+  claim result == (old @is_ready(piece) and old @kit.can_fit(piece, leg, fitting.part()))
+  claim if result { @kit.fitted[piece][leg] == fitting } else { identical(self, old self) }
+
+  // A piece that has been shoved keeps its fittings.
+  claim if old @is_shoved[piece] { identical(self, old self) }
+  claim identical(@is_shoved, old @is_shoved) and identical(@bodies, old @bodies)
+
+  @is_ready(piece) and @kit.fit(piece, leg, fitting)
+}
+
+pub fn Job.shove(edit self, piece: Int, aim: Aim) -> ignorable Bool {
+  require 0 <= piece < @bodies.size
+
+  claim result == old @is_ready(piece)
+  claim if not result { identical(self, old self) }
+  claim identical(@kit, old @kit)
+
+  // Each piece gets a single shove, and only while everything is at rest.
+  claim if result { @is_shoved == (old @is_shoved).with_item_at(piece, true) }
+  claim if result {
+    not old @is_shoved[piece] and every body in old @bodies { body.is_still() }
+  }
+
+  if not @is_ready(piece) { return false }
+  @is_shoved[piece] = true
+  aim.launch(edit @bodies[piece])
+  true
+}
+
+// Moves the furniture on by one tick.
+pub fn Job.advance(edit self) -> ignorable List<Bump> {
+  claim identical(@kit, old @kit) and identical(@is_shoved, old @is_shoved)
+
+  bumps = physics.advance(edit @bodies, @kit.fitted, @room.floor)
+  for bump in bumps {
+    is_new = @scuffs.all(scuff => (scuff - bump.point).length() > scuff_size)
+    if bump.against == :fixture and is_new { @scuffs.push(bump.point) }
+  }
+
+  bumps
+}
+
+pub fn Job.settle(edit self) {
+  while not @is_still() { @advance() }
+}

@@ -1,0 +1,80 @@
+import ./fittings { Spares }
+import ./floor { Door, Floor }
+import ./geometry { pose }
+import ./goal { Outline }
+import ./room { Piece }
+
+const felt: List<Fitting> = List.filled(4, Fitting.felt)
+
+// Both sofas are 150 cm from the outline, and have a straight run at the door.
+pub const showroom = Room {
+  title: "Showroom",
+  story: "",
+  floor: Floor(Door { top: 60.0, bottom: 540.0 }),
+  pieces: [
+    Piece { owner: :mina, kind: :sofa, start: pose(500.0, 150.0), fittings: felt },
+    Piece { owner: :theo, kind: :sofa, start: pose(500.0, 450.0), fittings: felt },
+  ],
+  outlines: [Outline { kind: :sofa, pose: pose(500.0, 300.0) }],
+  spares: Spares { wheels: 1 },
+}
+
+// On felt, each point of strength is worth 7.5 cm.
+const down_to_outline = Aim { heading: 90, strength: 20 }
+const up_to_outline = Aim { heading: 270, strength: 20 }
+const to_street = Aim { strength: 100 }
+
+fn after(shoves: [(Int, Aim)]) -> Job {
+  var job = Job(showroom)
+  for (piece, aim) in shoves {
+    expect job.shove(piece, aim)
+    job.settle()
+  }
+
+  job
+}
+
+test "either sofa may be the one that's kept" {
+  minas = after([(0, down_to_outline), (1, to_street)])
+  expect minas.is_done() and (minas.status(0), minas.status(1)) == (:kept, :gone)
+  theos = after([(0, to_street), (1, up_to_outline)])
+  expect theos.is_done() and (theos.status(0), theos.status(1)) == (:gone, :kept)
+}
+
+test "the job isn't done with the spare indoors, or with both outside" {
+  expect not after([(0, down_to_outline)]).is_done()
+  both_out = after([(0, to_street), (1, to_street)])
+  expect not both_out.is_done() and both_out.first_ready() is none
+}
+
+test "sliding through the outline doesn't count" {
+  var job = Job(showroom), was_inside = false
+  job.shove(0, Aim { heading: 90, strength: 25 })
+  while not job.is_still() {
+    expect job.status(0) == :sliding
+    if showroom.outlines[0].corners_outside(job.bodies[0]).is_empty() { was_inside = true }
+    job.advance()
+  }
+
+  expect was_inside and job.status(0) == :missed
+}
+
+test "a keeper that's knocked off its outline is no longer accepted" {
+  job = after([(0, down_to_outline), (1, Aim { heading: 270, strength: 40 })])
+  expect job.status(0) == :missed and job.scuffs.is_empty()
+}
+
+test "nothing can be changed during a slide, and a piece has only one shove" {
+  var job = Job(showroom)
+  job.shove(0, Aim { strength: 10 })
+  expect not job.shove(1, to_street) and not job.fit(1, 0, :wheel(:straight))
+  job.settle()
+  expect not job.shove(0, to_street) and not job.fit(0, 0, :wheel(:straight))
+  expect job.first_ready() == 1 and job.fit(1, 0, :wheel(:straight))
+}
+
+test "hitting a wall leaves one scuff, where it hit" {
+  job = after([(0, Aim { heading: 180, strength: 80 })])
+  expect job.scuffs.size == 1
+  expect job.scuffs[0].x.is_near(0.0, 3.0) and job.scuffs[0].y.is_near(150.0, 1.0)
+}

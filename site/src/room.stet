@@ -1,0 +1,26 @@
+// A puzzle: a floor plan, the furniture that's on it, and where that has to go.
+import ./fittings { Fitting, Spares }
+import ./floor { Floor }
+import ./furniture { Kind }
+import ./geometry { Pose }
+import ./goal { Outline }
+
+pub table Owner | label: Str {
+  mina          | "Mina"
+  theo          | "Theo"
+}
+
+// `fittings` are the ones that it arrived on.
+pub data Piece { owner: Owner, kind: Kind, start: Pose, fittings: List<Fitting> }
+  where fittings.size == kind.legs().size
+
+pub fn Piece.name(self) -> Text { "{@owner.label}’s {@kind.name}" }
+
+pub data Room {
+  title: Text,
+  story: Text,
+  floor: Floor,
+  pieces: List<Piece>,
+  outlines: List<Outline>,
+  spares: Spares,
+}
