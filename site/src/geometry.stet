@@ -34,6 +34,10 @@ pub fn Rect.corners(self) -> List<Vector> {
   [vec2(@left, @top), vec2(@right, @top), vec2(@right, @bottom), vec2(@left, @bottom)]
 }
 
+pub fn Rect.inset(self, amount: F64) -> Rect {
+  rect(@left + amount, @top + amount, @right - amount, @bottom - amount)
+}
+
 pub fn Rect.has(self, point: Vector) -> Bool {
   @left <= point.x <= @right and @top <= point.y <= @bottom
 }

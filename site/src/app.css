@@ -1,0 +1,18 @@
+.page { max-width: 110rem; margin: auto; padding: 0.75rem 1.25rem 1rem }
+
+header { display: flex; flex-wrap: wrap; align-items: center; gap: 0.5rem 1.5rem; margin-bottom: 0.75rem }
+h1 { margin: 0; font-size: 1.6rem; color: var(--primary-text) }
+
+/* The plan is as large as it can be while everything still fits in the window. */
+main {
+  display: grid;
+  grid-template-columns: minmax(0, max(36rem, (100dvh - 15.5rem) * 1.8125)) 21rem;
+  justify-content: center;
+  align-items: start;
+  gap: 1.25rem;
+}
+
+.stage { display: grid; gap: 0.625rem }
+h2 { margin: 0; font-size: 1.25rem }
+hgroup p { margin: 0; color: var(--muted-foreground) }
+.sheet { overflow: hidden; border-radius: 6px; box-shadow: 0 6px 20px #2a170833 }
