@@ -22,6 +22,10 @@ const full_energy = 7_500_000.0
 // Two hands steady a piece, so it gets only this share of the twist that one finger would give it.
 const twist = 0.35
 
+pub fn heading_of(radians: F64) -> Heading {
+  radians.to_degrees().round().to_int_clamped().floor_mod(360)
+}
+
 pub fn Aim.forward(self) -> Vector { direction(F64(@heading).to_radians()) }
 
 // How far the piece sticks out from its centre in some direction.

@@ -13,6 +13,18 @@ main {
 }
 
 .stage { display: grid; gap: 0.625rem }
-h2 { margin: 0; font-size: 1.25rem }
+h2 { margin: 0; font: 700 1.3rem var(--font-heading) }
 hgroup p { margin: 0; color: var(--muted-foreground) }
 .sheet { overflow: hidden; border-radius: 6px; box-shadow: 0 6px 20px #2a170833 }
+.heading { display: flex; align-items: end; justify-content: space-between; gap: 0.5rem }
+.tools { display: flex; flex: none }
+.advice { margin: 0; font-weight: 500 }
+
+.bench {
+  display: grid;
+  gap: 0.75rem;
+  padding: 0.875rem 1rem 1rem;
+  border: 1px solid var(--border);
+  border-radius: 0.75rem;
+  background: var(--card);
+}

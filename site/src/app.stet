@@ -1,8 +1,9 @@
-import ./job { Job }
+import icons { Icon }
+import ./checklist { Checklist }
+import ./controls { AimControls, ShoveButtons }
+import ./game
 import ./plan { Plan }
-import ./rooms
-
-var job = Job(rooms.all[0])
+import ./words
 
 view Page() {
   <div class="page">
@@ -10,13 +11,36 @@ view Page() {
       <h1>"Shove the Spare Sofa"</h1>
     </header>
     <main>
-      <section class="stage">
-        <hgroup>
-          <h2>{@job.room.title}</h2>
-          <p>{@job.room.story}</p>
-        </hgroup>
-        <div class="sheet"><Plan job={@job}/></div>
-      </section>
+      <Stage/>
+      <Bench/>
     </main>
   </div>
+}
+
+view Stage() {
+  <section class="stage">
+    <div class="heading">
+      <hgroup>
+        <h2>{game.job.room.title}</h2>
+        <p>{game.job.room.story}</p>
+      </hgroup>
+      <div class="tools">
+        <button class="ghost" on.click={game.start_over()}>
+          <Icon name={icons.rotate_ccw}/>
+          "Start over"
+        </button>
+      </div>
+    </div>
+    <div class="sheet"><Plan job={game.job}/></div>
+    <p class="advice" role="status">{words.advice(game.job)}</p>
+    <Checklist/>
+  </section>
+}
+
+view Bench() {
+  <section class="bench">
+    <h2>{game.job.room.pieces[game.selected].name()}</h2>
+    <AimControls/>
+    <ShoveButtons/>
+  </section>
 }

@@ -1,12 +1,75 @@
-import test_tabs { css, open_tab }
+import test_tabs { css, open_tab, wait }
+import ./player { advice, checklist, is_near, position, readings, set_sliders, shove_and_wait }
 
 with test_tabs
+
+const minas = "#piece-0 .body"
 
 test "the plan shows the sofas, their fittings and the chalk where the room has them" {
   tab = open_tab("/")
   expect tab.texts(css(".owner")) == ["Mina’s", "Theo’s"]
-  expect tab.attribute(css(".piece:last-of-type .body"), "transform")
-    == "translate(450,420) rotate(0)"
+  expect tab.attribute(css("#piece-1 .body"), "transform") == "translate(450,420) rotate(0)"
   expect tab.count(css("#plan .felt")) == 4 and tab.count(css("#plan .rubber")) == 4
   expect tab.attribute(css(".chalk polygon"), "points") == "508,46 732,46 732,174 508,174"
+}
+
+// On felt, each point of strength is worth 7.5 cm, so 59 is 442 cm. At -8° that ends at
+// (618, 108.5), less the 2 cm that the first tick's friction takes.
+test "a sofa that stops inside the chalk is kept, and the other then has to go" {
+  tab = open_tab("/")
+  expect checklist(tab) == ["May stay or go", "May stay or go"]
+  set_sliders(tab, -8, 59)
+  expect readings(tab) == ["middle", "-8°", "59%"]
+  shove_and_wait(tab)
+  expect is_near(position(tab, minas), 616.0, 109.0, within: 1.0)
+  expect checklist(tab) == ["Kept, 4 cm off centre", "Has to go"]
+  expect tab.texts(css(".bench h2")) == ["Theo’s sofa"]
+}
+
+test "a near miss says how many corners are out, and Undo keeps the aim" {
+  tab = open_tab("/")
+  set_sliders(tab, -8, 55)
+  shove_and_wait(tab)
+  expect checklist(tab)[0] == "2 corners over the chalk" and tab.is_disabled("Shove!")
+  expect advice(tab) == "Mina’s sofa isn’t in place. Undo, or knock it there with another piece."
+  tab.click("Undo")
+  expect position(tab, minas) == (180.0, 170.0) and tab.is_disabled("Undo")
+  for _ in 0..2 { tab.click("Strength up") }
+  expect readings(tab) == ["middle", "-8°", "57%"]
+  shove_and_wait(tab)
+  expect checklist(tab)[0] == "Kept, 19 cm off centre"
+}
+
+test "the step buttons stop at the ends, except that the direction goes round" {
+  tab = open_tab("/")
+  set_sliders(tab, 179, 100, point: -90)
+  for label in ["Point down", "Direction up", "Strength up"] { tab.click(label) }
+  expect readings(tab) == ["90% left", "-180°", "100%"]
+}
+
+test "during a slide there's no second shove, but Undo and Start over cut it short" {
+  tab = open_tab("/")
+  for escape in ["Undo", "Start over"] {
+    tab.click("Shove!")
+    wait(300ms)
+    tab.click("Theo’s sofa")
+    expect tab.is_disabled("Shove!") and checklist(tab)[0] == "Sliding…"
+    expect tab.texts(css(".bench h2")) == ["Mina’s sofa"]
+    tab.click(escape)
+    wait(3s)
+    expect position(tab, minas) == (180.0, 170.0) and tab.is_disabled("Undo")
+  }
+}
+
+test "a shove ends in the same place on a slow screen as on a fast one" {
+  var ends = List<(F64, F64)>()
+  for rate in [7, 144] {
+    tab = open_tab("/")
+    tab.set_frame_rate(rate)
+    set_sliders(tab, 30, 90, point: 40)
+    shove_and_wait(tab)
+    ends.push(position(tab, minas))
+  }
+
+  expect ends[0] == ends[1] and ends[0] != (180.0, 170.0)
 }

@@ -53,6 +53,12 @@ pub fn Job.status(self, piece: Int) -> Status {
   if @is_shoved[piece] { :missed } else { :waiting }
 }
 
+// How far a piece's centre is from the centre of its outline, to the nearest centimetre.
+pub fn Job.centimetres_off(self, piece: Int) -> Int? {
+  outline = try @room.outline_for(piece)
+  outline.distance_to(@bodies[piece]).round().to_int()
+}
+
 // Whether a piece can be refitted and shoved now.
 pub fn Job.is_ready(self, piece: Int) -> Bool {
   @is_still() and not @is_shoved[piece] and not @bodies[piece].is_gone() and not @is_done()

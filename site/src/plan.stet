@@ -31,7 +31,7 @@ view Chalk(outline: Outline) {
 view PlacedPiece(job: Job, piece: Int) {
   body = job.bodies[piece]
 
-  <g class="piece">
+  <g id="piece-{piece}" class="piece {job.status(piece).name}">
     <g class="shadow">
       <g class="body" transform={svg.placement(body.pose)}>
         <Furniture kind={body.kind}/>

@@ -24,3 +24,16 @@ pub data Room {
   outlines: List<Outline>,
   spares: Spares,
 }
+
+pub fn Room.outline_for(self, piece: Int) -> Outline? {
+  @outlines.first_where(outline => outline.kind == @pieces[piece].kind)
+}
+
+// The other piece of the same kind. A room never has more than two.
+pub fn Room.twin_of(self, piece: Int) -> Int? {
+  for i, other in @pieces {
+    if i != piece and other.kind == @pieces[piece].kind { return i }
+  }
+
+  none
+}

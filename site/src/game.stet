@@ -1,0 +1,69 @@
+// The state of the game, and the things that a player can do to it.
+import extra/undo
+import ./aim { Aim, heading_of }
+import ./body { tick }
+import ./job { Job }
+import ./room { Room }
+import ./rooms
+
+// All that Undo brings back. Each piece remembers its own aim, so a near miss is easy to adjust.
+data Play { job: Job, selected: Int, aims: List<Aim> }
+
+var play = new_play(rooms.all[0])
+var history = undo.History<Play>.new()
+
+pub live job = @play.job
+pub live selected = @play.selected
+pub live aim = @play.aims[@play.selected]
+pub live is_sliding = not @job.is_still()
+pub live can_shove = @job.is_ready(@selected)
+pub live can_undo = @history.can_undo()
+
+fn new_play(room: Room) -> Play {
+  aims = room.pieces.map(piece => Aim { heading: heading_of(piece.start.angle) })
+  Play { job: Job(room), selected: 0, aims }
+}
+
+pub fn select(piece: Int) {
+  if not @is_sliding { @play.selected = piece }
+}
+
+pub fn set_aim(new_aim: Aim) {
+  if @can_shove { @play.aims[@selected] = new_aim }
+}
+
+pub fn shove() {
+  before = @play
+  if @play.job.shove(@selected, @aim) { @history.record(before) }
+}
+
+pub fn undo_shove() { @history.undo(edit @play) }
+
+pub fn start_over() {
+  @play = new_play(@job.room)
+  @history.clear()
+}
+
+task slide {
+  run while @is_sliding
+
+  var last_frame = await Window.next_frame(), seconds_owed = 0.0
+  loop {
+    now = await Window.next_frame()
+
+    // A hidden tab gets no frames, so a long gap counts as a short one.
+    seconds_owed += min(now - last_frame, 100.0) / 1000.0
+    last_frame = now
+    while seconds_owed >= tick {
+      seconds_owed -= tick
+      @play.job.advance()
+      if @job.is_still() { return come_to_rest() }
+    }
+  }
+}
+
+// A piece that missed stays selected, since the next move is most likely Undo.
+fn come_to_rest() {
+  if @job.status(@selected) == :missed { return }
+  @play.selected = @job.first_ready() else @selected
+}

@@ -1,0 +1,29 @@
+// Steps that the page tests share.
+import test_tabs { BrowserTab, css, role, wait }
+
+pub fn set_sliders(tab: BrowserTab, direction: Int, strength: Int, point: Int = 0) {
+  tab.type("Point", "{point}")
+  tab.type("Direction", "{direction}")
+  tab.type("Strength", "{strength}")
+}
+
+pub fn shove_and_wait(tab: BrowserTab) {
+  tab.click("Shove!")
+  while advice(tab) == "Stand back…" { wait(500ms) }
+}
+
+pub fn advice(tab: BrowserTab) -> Text { tab.texts(css(".advice")).join("") }
+pub fn checklist(tab: BrowserTab) -> List<Text> { tab.texts(css(".tag small")) }
+pub fn readings(tab: BrowserTab) -> List<Text> { tab.texts(css(".reading")) }
+
+// Where something is drawn, from a transform that begins "translate(X,Y)".
+pub fn position(tab: BrowserTab, selector: Str) -> (F64, F64) {
+  transform = tab.attribute(css(selector), "transform") else panic("it has no transform")
+  (pair, _) = (transform.strip_prefix("translate(") else "").cut(')')
+  (x, y) = pair.cut(',')
+  (x.to_float() else panic("it has no x"), (y else "").to_float() else panic("it has no y"))
+}
+
+pub fn is_near(found: (F64, F64), x: F64, y: F64, within: F64 = 3.0) -> Bool {
+  (found.0 - x).hypot(found.1 - y) <= within
+}
