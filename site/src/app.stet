@@ -1,9 +1,11 @@
 import icons { Icon }
+import widgets/tooltips
 import ./checklist { Checklist }
 import ./controls { AimControls, ShoveButtons }
 import ./game
 import ./plan { Plan }
 import ./words
+import ./workbench { Workbench }
 
 view Page() {
   <div class="page">
@@ -14,6 +16,7 @@ view Page() {
       <Stage/>
       <Bench/>
     </main>
+    <tooltips.Tooltips/>
   </div>
 }
 
@@ -31,7 +34,7 @@ view Stage() {
         </button>
       </div>
     </div>
-    <div class="sheet"><Plan job={game.job}/></div>
+    <div class="sheet"><Plan/></div>
     <p class="advice" role="status">{words.advice(game.job)}</p>
     <Checklist/>
   </section>
@@ -40,6 +43,7 @@ view Stage() {
 view Bench() {
   <section class="bench">
     <h2>{game.job.room.pieces[game.selected].name()}</h2>
+    <Workbench/>
     <AimControls/>
     <ShoveButtons/>
   </section>

@@ -25,3 +25,4 @@
 .rubber .pad { fill: var(--rubber) }
 .seam { fill: none; stroke: #fffc; stroke-width: 1.4; stroke-dasharray: 2.5 3 }
 .tread { stroke: #0006; stroke-width: 1.8; stroke-linecap: round }
+.icon-of-fitting { flex: none; width: var(--icon-size, 1.625rem); height: var(--icon-size, 1.625rem) }

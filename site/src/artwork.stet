@@ -65,3 +65,10 @@ pub view FittingMark(fitting: Fitting) {
     }
   </g>
 }
+
+// A fitting by itself, for use outside the plan. `degrees` is the angle of the piece that it's on.
+pub view FittingIcon(fitting: Fitting, degrees: F64 = 0.0) {
+  <svg class="icon-of-fitting" viewBox="-15 -15 30 30" aria-hidden="true">
+    <g transform="rotate({degrees.round()})"><FittingMark fitting={fitting}/></g>
+  </svg>
+}

@@ -1,9 +1,9 @@
 // What goes on the legs, and the box that it comes from.
 
-pub table Part | label: Str {
-  wheel        | "Wheel"
-  felt         | "Felt pad"
-  rubber       | "Rubber foot"
+pub table Part | label: Str | manner: Str {
+  wheel        | "Wheel"    | "Rolls one way only"
+  felt         | "Felt"     | "Glides any way"
+  rubber       | "Rubber"   | "Grips and drags"
 }
 
 // A wheel doesn't swivel. It's bolted on at one of these angles to the piece's length.

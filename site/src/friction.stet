@@ -19,11 +19,11 @@ const crawl = 1.0
 table drag(part: Part, ground: Ground) -> F64 {
   :wheel  | :boards => 0.08
   :wheel  | :rug    => 0.12
-  :wheel  | :gravel => 0.45
+  :wheel  | :gravel => 0.28
   :felt   | :boards => 0.17
   :felt   | :rug    => 0.8
-  :felt   | :gravel => 0.55
-  :rubber | _       => 1.1
+  :felt   | :gravel => 0.28
+  :rubber | _       => 0.9
 }
 
 const wheel_grip = 1.3

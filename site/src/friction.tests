@@ -22,7 +22,7 @@ fn slide(fittings: [Fitting], velocity: Vector, floor: Floor = bare) -> Body {
 }
 
 test "on four of a kind, a sofa goes straight, for the textbook's v² / 2μg" {
-  for (fitting, distance) in [(Fitting.felt, 270.0), (Fitting.rubber, 41.0), (wheel, 573.0)] {
+  for (fitting, distance) in [(Fitting.felt, 270.0), (Fitting.rubber, 51.0), (wheel, 573.0)] {
     stopped = slide([fitting; 4], vec2(300.0, 0.0)).pose
     expect stopped.position.x.is_near(distance, 3.0)
     expect stopped.position.y.abs() < 0.5 and stopped.angle.abs() < 0.01

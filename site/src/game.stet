@@ -2,6 +2,7 @@
 import extra/undo
 import ./aim { Aim, heading_of }
 import ./body { tick }
+import ./fittings { Part }
 import ./job { Job }
 import ./room { Room }
 import ./rooms
@@ -14,6 +15,8 @@ var history = undo.History<Play>.new()
 
 pub live job = @play.job
 pub live selected = @play.selected
+pub live body = @job.bodies[@selected]
+pub live fittings = @job.kit.fitted[@selected]
 pub live aim = @play.aims[@play.selected]
 pub live is_sliding = not @job.is_still()
 pub live can_shove = @job.is_ready(@selected)
@@ -27,6 +30,18 @@ fn new_play(room: Room) -> Play {
 pub fn select(piece: Int) {
   if not @is_sliding { @play.selected = piece }
 }
+
+// Choosing the part that a leg already has leaves a wheel at its angle.
+pub fn fit(leg: Int, part: Part) {
+  if @fittings[leg].part() != part { @play.job.fit(@selected, leg, part.fitting()) }
+}
+
+// This goes on for as long as the box lasts.
+pub fn fit_every_leg(part: Part) {
+  for leg in 0..@fittings.size { fit(leg, part) }
+}
+
+pub fn turn_wheel(leg: Int) { @play.job.fit(@selected, leg, @fittings[leg].turned()) }
 
 pub fn set_aim(new_aim: Aim) {
   if @can_shove { @play.aims[@selected] = new_aim }

@@ -15,3 +15,4 @@ text { text-anchor: middle }
 .owner { fill: #fffdf5; font: 600 17px var(--font-sans) }
 
 .gone { opacity: 0; transition: opacity 0.8s 0.6s }
+.letter { fill: #fffdf5; stroke: #4a2f16; stroke-width: 5; paint-order: stroke; font: 700 20px var(--font-sans) }

@@ -1,20 +1,26 @@
 // The floor plan, with everything that's on it.
 import ./artwork { FittingMark, Furniture }
+import ./body { Body }
+import ./game
 import ./goal { Outline }
 import ./job { Job }
 import ./scenery { Scenery, frame }
 import ./svg
+import ./words
 
-pub view Plan(job: Job) {
+pub view Plan() {
+  live room = game.job.room
+
   <svg
     id="plan"
     viewBox="{frame.left} {frame.top} {frame.width()} {frame.height()}"
     role="img"
     aria-label="Floor plan"
   >
-    <Scenery floor={job.room.floor}/>
-    for i, outline in job.room.outlines key i { <Chalk outline={outline}/> }
-    for piece in 0..job.bodies.size { <PlacedPiece job={job} piece={piece}/> }
+    <Scenery floor={@room.floor}/>
+    for i, outline in @room.outlines key i { <Chalk outline={outline}/> }
+    for piece in 0..@room.pieces.size { <PlacedPiece job={game.job} piece={piece}/> }
+    if game.can_shove { <LegLetters body={game.body}/> }
   </svg>
 }
 
@@ -46,4 +52,13 @@ view PlacedPiece(job: Job, piece: Int) {
       "{job.room.pieces[piece].owner.label}’s"
     </text>
   </g>
+}
+
+// Each letter stands off the piece, diagonally out from its leg.
+pub view LegLetters(body: Body) {
+  spots = body.kind.legs().map(leg => leg + leg.map(F64.sign) * 30.0)
+
+  for leg, spot in body.pose.place(spots) key leg {
+    <text class="letter" transform={svg.translation(spot)} y="7">{words.letter(leg)}</text>
+  }
 }

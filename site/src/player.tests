@@ -27,3 +27,5 @@ pub fn position(tab: BrowserTab, selector: Str) -> (F64, F64) {
 pub fn is_near(found: (F64, F64), x: F64, y: F64, within: F64 = 3.0) -> Bool {
   (found.0 - x).hypot(found.1 - y) <= within
 }
+
+pub fn box(tab: BrowserTab) -> List<Text> { tab.texts(css(".tray small")) }

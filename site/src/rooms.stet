@@ -19,7 +19,7 @@ const two_sofas = Room {
   ]),
   pieces: [
     Piece { owner: :mina, kind: :sofa, start: pose(180.0, 170.0), fittings: on_felt },
-    Piece { owner: :theo, kind: :sofa, start: pose(450.0, 420.0), fittings: on_rubber },
+    Piece { owner: :theo, kind: :sofa, start: pose(520.0, 420.0), fittings: on_rubber },
   ],
   outlines: [Outline { kind: :sofa, pose: pose(620.0, 110.0) }],
   spares: Spares { felts: 4 },

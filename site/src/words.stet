@@ -78,3 +78,5 @@ pub fn offset(percent: Int) -> Text {
 pub fn signed(heading: Int) -> Int {
   if heading < 180 { heading } else { heading - 360 }
 }
+
+pub fn letter(leg: Int) -> Str { ["A", "B", "C", "D"][leg] }

@@ -1,0 +1,53 @@
+import test_tabs { css, open_tab }
+import ./player { advice, box, checklist, set_sliders, shove_and_wait }
+
+with test_tabs
+
+test "a fitting comes out of the box, and the old one goes in" {
+  tab = open_tab("/")
+  expect box(tab) == ["none left", "4 left", "none left"]
+  expect tab.is_disabled("Rubber on leg A") and tab.is_disabled("Wheel on leg A")
+
+  tab.click("Theo’s sofa")
+  for _ in 0..2 { tab.click("Felt on leg C") }
+  expect box(tab) == ["none left", "3 left", "1 left"] and tab.count(css(".pile svg")) == 4
+  expect tab.count(css("#piece-1 .leg:nth-of-type(4) .felt")) == 1
+  expect tab.attribute("Felt on leg C", "aria-pressed") == "true"
+  expect tab.attribute("Rubber on leg C", "aria-pressed") == "false"
+
+  // There's only one foot to be had, so a whole tray covers one leg.
+  tab.click("Mina’s sofa")
+  tab.click("Rubber on every leg")
+  expect box(tab) == ["none left", "4 left", "none left"]
+  expect tab.count(css("#piece-0 .rubber")) == 1 and tab.count(css("#piece-0 .felt")) == 3
+}
+
+test "rubber holds a sofa back, and on felt it goes out of the door" {
+  tab = open_tab("/")
+  tab.click("Theo’s sofa")
+  set_sliders(tab, 0, 100)
+  shove_and_wait(tab)
+  expect checklist(tab)[1] == "Missed" and tab.is_disabled("Felt on leg A")
+  tab.click("Undo")
+  tab.click("Felt on every leg")
+  shove_and_wait(tab)
+  expect checklist(tab) == ["Has to stay", "Out of the door"]
+}
+
+test "a sofa that's only partly out hasn't gone" {
+  tab = open_tab("/")
+  tab.click("Theo’s sofa")
+  tab.click("Felt on every leg")
+  set_sliders(tab, 0, 65)
+  shove_and_wait(tab)
+  expect checklist(tab) == ["May stay or go", "Stuck in the doorway"]
+}
+
+test "Start over puts the fittings back" {
+  tab = open_tab("/")
+  tab.click("Theo’s sofa")
+  tab.click("Felt on every leg")
+  expect box(tab) == ["none left", "none left", "4 left"]
+  tab.click("Start over")
+  expect box(tab) == ["none left", "4 left", "none left"]
+}
