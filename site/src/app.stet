@@ -1,7 +1,7 @@
 import icons { Icon }
 import widgets/tooltips
 import ./checklist { Checklist }
-import ./controls { AimControls, ShoveButtons }
+import ./controls { AimControls, Prediction, ShoveButtons }
 import ./game
 import ./plan { Plan }
 import ./words
@@ -45,6 +45,7 @@ view Bench() {
     <h2>{game.job.room.pieces[game.selected].name()}</h2>
     <Workbench/>
     <AimControls/>
+    <Prediction/>
     <ShoveButtons/>
   </section>
 }

@@ -5,8 +5,7 @@ import ./game
 import ./words
 
 pub view AimControls() {
-  <fieldset disabled={not game.can_shove}>
-    <legend>"Aim"</legend>
+  <fieldset disabled={not game.can_shove} aria-label="Aim">
     <Slider
       label="Point"
       low={-widest_offset}
@@ -59,6 +58,16 @@ view Slider(label: Str, low: Int, high: Int, number: Int, reading: Str, on.slide
       <Icon name={icons.plus}/>
     </button>
   </div>
+}
+
+pub view Prediction() {
+  if game.forecast is some(forecast) {
+    <p class="prediction outlook-{forecast.outlook().name}" role="status">
+      {words.prediction(forecast)}
+    </p>
+  } else {
+    <p class="prediction">{words.progress_of(game.job, game.selected)}</p>
+  }
 }
 
 pub view ShoveButtons() {

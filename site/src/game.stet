@@ -3,6 +3,7 @@ import extra/undo
 import ./aim { Aim, heading_of }
 import ./body { tick }
 import ./fittings { Part }
+import ./forecast { Forecast }
 import ./job { Job }
 import ./room { Room }
 import ./rooms
@@ -20,6 +21,7 @@ pub live fittings = @job.kit.fitted[@selected]
 pub live aim = @play.aims[@play.selected]
 pub live is_sliding = not @job.is_still()
 pub live can_shove = @job.is_ready(@selected)
+pub live forecast = Forecast.of(@job, @selected, @aim)
 pub live can_undo = @history.can_undo()
 
 fn new_play(room: Room) -> Play {

@@ -6,6 +6,7 @@ import ./geometry { Vector }
 import ./goal
 import ./physics { Bump }
 import ./room { Room }
+import ./trail { Trail }
 
 // Knocks that are closer together than this, in centimetres, leave one scuff between them.
 const scuff_size = 30.0
@@ -18,9 +19,10 @@ pub type Job {
   pub readonly kit: Kit,
   pub readonly bodies: List<Body>,
   pub readonly is_shoved: List<Bool>,
+  pub readonly trails: List<Trail>,
   pub readonly scuffs: List<Vector> = [],
 }
-  claim @bodies.size == @is_shoved.size == @kit.fitted.size == @room.pieces.size
+  claim @bodies.size == @is_shoved.size == @trails.size == @kit.fitted.size == @room.pieces.size
 
   // Each leg has exactly one fitting.
   claim every i, piece in @room.pieces { @kit.fitted[i].size == piece.kind.legs().size }
@@ -36,7 +38,8 @@ spec fn supplied(room: Room, part: Part) -> Int {
 pub fn Job.new(take room: Room) -> Job {
   kit = Kit(room.pieces.map(piece => piece.fittings), room.spares)
   bodies = room.pieces.map(piece => Body { kind: piece.kind, pose: piece.start })
-  Job { kit, bodies, is_shoved: List.filled(room.pieces.size, false), room }
+  trails = room.pieces.map(piece => Trail(piece.start))
+  Job { kit, bodies, trails, is_shoved: List.filled(room.pieces.size, false), room }
 }
 
 pub fn Job.is_still(self) -> Bool { @bodies.all(body => body.is_still()) }
@@ -51,6 +54,12 @@ pub fn Job.status(self, piece: Int) -> Status {
   if goal.is_kept(@bodies[piece], @room.outlines) { return :kept }
   if @bodies[piece].is_gone() { return :gone }
   if @is_shoved[piece] { :missed } else { :waiting }
+}
+
+// Whether a piece has gone, although its outline has nothing else to fill it.
+pub fn Job.is_lost(self, piece: Int) -> Bool {
+  twin = @room.twin_of(piece) else piece
+  @bodies[piece].is_gone() and @bodies[twin].is_gone() and @room.outline_for(piece) is not none
 }
 
 // How far a piece's centre is from the centre of its outline, to the nearest centimetre.
@@ -109,6 +118,7 @@ pub fn Job.advance(edit self) -> ignorable List<Bump> {
   claim identical(@kit, old @kit) and identical(@is_shoved, old @is_shoved)
 
   bumps = physics.advance(edit @bodies, @kit.fitted, @room.floor)
+  for piece, edit trail in @trails { trail.follow(@bodies[piece].pose) }
   for bump in bumps {
     is_new = @scuffs.all(scuff => (scuff - bump.point).length() > scuff_size)
     if bump.against == :fixture and is_new { @scuffs.push(bump.point) }

@@ -1,16 +1,6 @@
 svg { display: block; width: 100%; user-select: none }
 text { text-anchor: middle }
 
-.chalk polygon, .chalk path {
-  fill: #ffffff14;
-  stroke: #fffdf5;
-  stroke-width: 3.5;
-  stroke-linecap: round;
-  stroke-linejoin: round;
-}
-.chalk polygon { stroke-dasharray: 38 6 17 5 52 7 }
-.chalk text { fill: #fffdf5; font: italic 600 24px var(--font-heading) }
-
 .shadow { filter: drop-shadow(3px 6px 4px #2a170880) }
 .owner { fill: #fffdf5; font: 600 17px var(--font-sans) }
 

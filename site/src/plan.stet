@@ -4,6 +4,7 @@ import ./body { Body }
 import ./game
 import ./goal { Outline }
 import ./job { Job }
+import ./marks { Chalk, Ghost, Scuff, Tracks }
 import ./scenery { Scenery, frame }
 import ./svg
 import ./words
@@ -18,20 +19,15 @@ pub view Plan() {
     aria-label="Floor plan"
   >
     <Scenery floor={@room.floor}/>
+    for i, trail in game.job.trails key i {
+      <Tracks trail={trail} kind={@room.pieces[i].kind} fittings={game.job.kit.fitted[i]}/>
+    }
+    for i, scuff in game.job.scuffs key i { <Scuff at={scuff}/> }
     for i, outline in @room.outlines key i { <Chalk outline={outline}/> }
+    if game.forecast is some(forecast) { <Ghost forecast={forecast}/> }
     for piece in 0..@room.pieces.size { <PlacedPiece job={game.job} piece={piece}/> }
     if game.can_shove { <LegLetters body={game.body}/> }
   </svg>
-}
-
-view Chalk(outline: Outline) {
-  <g class="chalk">
-    <polygon points={svg.points(outline.chalk())}/>
-    <g transform={svg.translation(outline.pose.position)}>
-      <path d="M -7 -7 L 7 7 M 7 -7 L -7 7"/>
-      <text y="38">{outline.kind.name}</text>
-    </g>
-  </g>
 }
 
 view PlacedPiece(job: Job, piece: Int) {

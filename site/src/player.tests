@@ -29,3 +29,4 @@ pub fn is_near(found: (F64, F64), x: F64, y: F64, within: F64 = 3.0) -> Bool {
 }
 
 pub fn box(tab: BrowserTab) -> List<Text> { tab.texts(css(".tray small")) }
+pub fn prediction(tab: BrowserTab) -> Text { tab.texts(css(".prediction")).join("") }

@@ -1,5 +1,6 @@
 // What the page says about how the job is going.
 import ./floor
+import ./forecast { Forecast }
 import ./job { Job }
 import ./room { Piece }
 
@@ -25,24 +26,53 @@ fn destination_of(job: Job, piece: Int) -> Str {
 }
 
 fn miss_of(job: Job, piece: Int) -> Text {
+  if is_in_doorway(job, piece) { return "Stuck in the doorway" }
+  count = corners_out(job, piece) else return "Missed"
+  "{count.with_noun("corner", "corners")} over the chalk"
+}
+
+fn is_in_doorway(job: Job, piece: Int) -> Bool {
+  job.bodies[piece].corners().any(corner => corner.x > floor.width + 1.0)
+}
+
+// How many corners spoil a near miss. It's none if no corner is inside the chalk.
+fn corners_out(job: Job, piece: Int) -> Int? {
   body = job.bodies[piece]
-  if body.corners().any(corner => corner.x > floor.width + 1.0) { return "Stuck in the doorway" }
-  outline = job.room.outline_for(piece) else return "Missed"
-  outside = outline.corners_outside(body).size
-  if outside == body.corners().size { return "Missed" }
-  "{outside.with_noun("corner", "corners")} over the chalk"
+  count = (try job.room.outline_for(piece)).corners_outside(body).size
+  if count < body.corners().size { count } else { none }
+}
+
+pub fn prediction(forecast: Forecast) -> Text {
+  (job, piece) = (forecast.after, forecast.piece)
+  if forecast.bump is some(bump) {
+    return if bump.against == :furniture { "Knocks into other furniture" } else { "Leaves a scuff" }
+  }
+
+  match job.status(piece) {
+    :kept => "Fits the chalk, {job.centimetres_off(piece) else 0} cm off centre"
+    :gone if job.is_lost(piece) => "Goes out, but has to stay"
+    :gone => "Goes out of the door"
+    else => match corners_out(job, piece) {
+      some(count) => "Stops with {count.with_noun("corner", "corners")} over the chalk"
+      none => if is_in_doorway(job, piece) {
+        "Stops in the doorway"
+      } else {
+        "Stops in the wrong place"
+      }
+    }
+  }
 }
 
 // A sentence on what to do next.
 pub fn advice(job: Job) -> Text {
   if not job.is_still() { return "Stand back…" }
   if job.is_done() { return "Everything is where it belongs." }
-  if lost_keeper(job) is some(lost) {
+  if first_piece(job, piece => job.is_lost(piece)) is some(lost) {
     return "One {lost.kind.name} had to stay, and there’s none left indoors. Undo that."
   }
 
-  missed =
-    first_miss(job) else return "Choose the fittings, aim, and shove. Each piece gets one shove."
+  missed = first_piece(job, piece => job.status(piece) == :missed)
+    else return "Choose the fittings, aim, and shove. Each piece gets one shove."
   if job.first_ready() is none {
     return "{missed.name()} isn’t in place. Undo, and try again."
   }
@@ -50,20 +80,9 @@ pub fn advice(job: Job) -> Text {
   "{missed.name()} isn’t in place. Undo, or knock it there with another piece."
 }
 
-// A piece that has gone, although its outline has nothing else to fill it.
-fn lost_keeper(job: Job) -> Piece? {
+fn first_piece(job: Job, is_wanted: fn(Int) -> Bool) -> Piece? {
   for i, piece in job.room.pieces {
-    twin = job.room.twin_of(i) else i
-    are_gone = job.status(i) == :gone and job.status(twin) == :gone
-    if are_gone and job.room.outline_for(i) is not none { return piece }
-  }
-
-  none
-}
-
-fn first_miss(job: Job) -> Piece? {
-  for i, piece in job.room.pieces {
-    if job.status(i) == :missed { return piece }
+    if is_wanted(i) { return piece }
   }
 
   none

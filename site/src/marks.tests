@@ -1,0 +1,47 @@
+import test_tabs { css, open_tab }
+import ./player { advice, is_near, position, prediction, set_sliders, shove_and_wait }
+
+with test_tabs
+
+test "the ghost follows the aim, and the sofa stops where the ghost was" {
+  tab = open_tab("/")
+  expect is_near(position(tab, ".landing"), 180.0 + 225.0, 170.0)
+  expect prediction(tab) == "Stops in the wrong place"
+  set_sliders(tab, -8, 55)
+  expect prediction(tab) == "Stops with 2 corners over the chalk"
+  set_sliders(tab, -8, 59, point: 5)
+  expect prediction(tab) == "Fits the chalk, 4 cm off centre"
+  expect tab.count(css(".forecast.outlook-good")) == 1
+
+  promised = tab.attribute(css(".landing"), "transform")
+  shove_and_wait(tab)
+  expect tab.attribute(css("#piece-0 .body"), "transform") == promised
+}
+
+test "the ghost follows the fittings" {
+  tab = open_tab("/")
+  tab.click("Theo’s sofa")
+  set_sliders(tab, 0, 100)
+  expect is_near(position(tab, ".landing"), 520.0 + 141.0, 420.0)
+  expect tab.count(css(".forecast .by-rubber")) == 4
+  tab.click("Felt on every leg")
+  expect prediction(tab) == "Goes out of the door" and tab.count(css(".forecast .by-felt")) == 4
+}
+
+test "a bump is foretold, and leaves a scuff that Undo removes" {
+  tab = open_tab("/")
+  set_sliders(tab, -180, 50)
+  expect prediction(tab) == "Leaves a scuff" and is_near(position(tab, ".burst"), 0.0, 170.0)
+  expect tab.count(css(".scuff")) == 0
+  shove_and_wait(tab)
+  expect is_near(position(tab, ".scuff"), 0.0, 170.0) and tab.count(css(".forecast")) == 0
+  tab.click("Undo")
+  expect tab.count(css(".scuff")) == 0
+}
+
+test "each leg leaves a track from where it stood" {
+  tab = open_tab("/")
+  shove_and_wait(tab)
+  track = tab.attribute(css("#plan > .track:first-of-type"), "points") else ""
+  expect track.starts_with("108,144 ") and track.words().list().size > 20
+}
