@@ -4,11 +4,12 @@ import ./checklist { Checklist }
 import ./controls { AimControls, Prediction, ShoveButtons }
 import ./game
 import ./plan { Plan }
+import ./pointer
 import ./words
 import ./workbench { Workbench }
 
 view Page() {
-  <div class="page">
+  <div class="page" on.keydown.escape={pointer.cancel()}>
     <header>
       <h1>"Shove the Spare Sofa"</h1>
     </header>

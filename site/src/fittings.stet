@@ -69,6 +69,18 @@ pub fn Kit.can_fit(self, piece: Int, leg: Int, part: Part) -> Bool {
   @fitted[piece][leg].part() == part or @spares.count(part) > 0
 }
 
+// Steps through a wheel's angles, and then on to the next part that can be had.
+pub fn Kit.next_choice(self, piece: Int, leg: Int) -> Fitting {
+  current = @fitted[piece][leg]
+  if current is :wheel(tilt) and tilt != :left { return current.turned() }
+  for step in 1..Part.all.size {
+    part = Part.all[(Int(current.part()) + step) % Part.all.size]
+    if @can_fit(piece, leg, part) { return part.fitting() }
+  }
+
+  current.turned()
+}
+
 // Puts a fitting on a leg, and the one that was there back in the box.
 pub fn Kit.fit(edit self, piece: Int, leg: Int, fitting: Fitting) -> ignorable Bool {
   require 0 <= piece < @fitted.size, 0 <= leg < @fitted[piece].size

@@ -24,3 +24,13 @@ test "each turn of a wheel is 45 degrees clockwise" (tilt: Tilt) {
   :wheel(next) = Fitting.wheel(tilt).turned() else panic("it's no longer a wheel")
   expect (next.degrees - tilt.degrees).floor_mod(180.0) == 45.0
 }
+
+test "stepping through a leg's choices skips what's run out, and comes back round" {
+  var kit = two_stools(), seen = List<Fitting>()
+  for _ in 0..5 {
+    expect kit.fit(0, 0, kit.next_choice(0, 0))
+    seen.push(kit.fitted[0][0])
+  }
+
+  expect seen == [:wheel(:straight), :wheel(:right), :wheel(:sideways), :wheel(:left), :felt]
+}

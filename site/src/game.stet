@@ -43,6 +43,10 @@ pub fn fit_every_leg(part: Part) {
   for leg in 0..@fittings.size { fit(leg, part) }
 }
 
+pub fn fit_next(leg: Int) {
+  @play.job.fit(@selected, leg, @job.kit.next_choice(@selected, leg))
+}
+
 pub fn turn_wheel(leg: Int) { @play.job.fit(@selected, leg, @fittings[leg].turned()) }
 
 pub fn set_aim(new_aim: Aim) {

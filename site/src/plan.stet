@@ -1,10 +1,13 @@
 // The floor plan, with everything that's on it.
+import ./aim { Aim }
+import ./arrow
 import ./artwork { FittingMark, Furniture }
 import ./body { Body }
 import ./game
 import ./goal { Outline }
 import ./job { Job }
 import ./marks { Chalk, Ghost, Scuff, Tracks }
+import ./pointer
 import ./scenery { Scenery, frame }
 import ./svg
 import ./words
@@ -17,6 +20,10 @@ pub view Plan() {
     viewBox="{frame.left} {frame.top} {frame.width()} {frame.height()}"
     role="img"
     aria-label="Floor plan"
+    on.pointerdown={pointer.down(event)}
+    on.pointermove={pointer.move(event)}
+    on.pointerup={pointer.up(event)}
+    on.pointercancel={pointer.cancel()}
   >
     <Scenery floor={@room.floor}/>
     for i, trail in game.job.trails key i {
@@ -26,7 +33,10 @@ pub view Plan() {
     for i, outline in @room.outlines key i { <Chalk outline={outline}/> }
     if game.forecast is some(forecast) { <Ghost forecast={forecast}/> }
     for piece in 0..@room.pieces.size { <PlacedPiece job={game.job} piece={piece}/> }
-    if game.can_shove { <LegLetters body={game.body}/> }
+    if game.can_shove {
+      <LegLetters body={game.body}/>
+      <Arrow aim={game.aim} body={game.body}/>
+    }
   </svg>
 }
 
@@ -57,4 +67,23 @@ pub view LegLetters(body: Body) {
   for leg, spot in body.pose.place(spots) key leg {
     <text class="letter" transform={svg.translation(spot)} y="7">{words.letter(leg)}</text>
   }
+}
+
+pub view Arrow(aim: Aim, body: Body) {
+  (tail, tip) = (arrow.tail(aim, body), arrow.tip(aim, body))
+  shaft = svg.points([tail, tip])
+
+  <polyline class="shaft-edge" points={shaft}/>
+  <polyline class="shaft" points={shaft}/>
+  <g class="handle tail" transform="{svg.translation(tail)} rotate({aim.heading})">
+    <circle r="22"/>
+    <path
+      class="hand"
+      d="M -11 7 v -11 l 5 -10 q 4 -1 4 3 l -1 5 h 14 m -10 4 h 13 m -13 4 h 12 m -12 4 h 9 m -9 1 h -8"
+    />
+  </g>
+  <g class="handle tip" transform="{svg.translation(tip)} rotate({aim.heading})">
+    <circle r="22"/>
+    <path class="head" d="M -7 -12 L 14 0 L -7 12 L -3 0 Z"/>
+  </g>
 }

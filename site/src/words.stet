@@ -72,7 +72,7 @@ pub fn advice(job: Job) -> Text {
   }
 
   missed = first_piece(job, piece => job.status(piece) == :missed)
-    else return "Choose the fittings, aim, and shove. Each piece gets one shove."
+    else return "Drag the arrow to aim, and the hand to pick a point. Click a leg to change its fitting."
   if job.first_ready() is none {
     return "{missed.name()} isn’t in place. Undo, and try again."
   }

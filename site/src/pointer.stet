@@ -1,0 +1,107 @@
+// Turns presses and drags on the plan into moves.
+import vectors { vec2 }
+import ./aim { Aim }
+import ./arrow
+import ./game
+import ./geometry { Vector, encloses }
+import ./scenery { frame }
+
+// These are in screen pixels, so that a small plan is no harder to use than a large one.
+const handle_radius = 20.0
+const least_drag = 5.0
+
+// This is in centimetres.
+const leg_radius = 17.0
+
+// `other_piece` is one that this press has only just selected.
+type Grabbed = tip | tail | leg(Int) | selected_piece | other_piece
+
+data Press {
+  pointer: Int,
+  piece: Int,
+  grabbed: Grabbed,
+  from: Vector,
+  aim_before: Aim,
+  is_drag: Bool = false,
+}
+
+var press: Press? = none
+
+fn centimetres_a_pixel(event: PointerEvent) -> F64 { frame.width() / event.width }
+
+fn place_of(event: PointerEvent) -> Vector {
+  vec2(frame.left, frame.top) + vec2(event.x, event.y) * centimetres_a_pixel(event)
+}
+
+pub fn down(event: PointerEvent) {
+  is_second_finger = @press is some(held) and held.pointer != event.id
+  if event.button != 0 or is_second_finger { return }
+
+  from = place_of(event)
+  grabbed = grab(from, handle_radius * centimetres_a_pixel(event))
+  if not game.can_shove { return }
+  @press = Press { pointer: event.id, piece: game.selected, grabbed, from, aim_before: game.aim }
+}
+
+// Works out what's been pressed, and selects it if it's another piece.
+fn grab(point: Vector, radius: F64) -> Grabbed {
+  if game.can_shove {
+    if leg_at(point) is some(leg) { return :leg(leg) }
+    if (arrow.tip(game.aim, game.body) - point).length() < radius { return :tip }
+    if (arrow.tail(game.aim, game.body) - point).length() < radius { return :tail }
+  }
+
+  // Dragging the bare floor moves the tip too, which keeps a finger out of the way of the ghost.
+  piece = piece_at(point) else return :tip
+  if piece == game.selected { return :selected_piece }
+  game.select(piece)
+  :other_piece
+}
+
+fn leg_at(point: Vector) -> Int? {
+  game.body.legs().find_where(leg => (leg - point).length() < leg_radius)
+}
+
+fn piece_at(point: Vector) -> Int? {
+  game.job.bodies.find_where(body => not body.is_gone() and encloses(body.corners(), point))
+}
+
+// The press that an event belongs to. A key may have shoved the piece since it began.
+fn press_of(event: PointerEvent) -> Press? {
+  held = try @press
+  if held.pointer == event.id and held.piece == game.selected { held } else { none }
+}
+
+pub fn move(event: PointerEvent) {
+  held = press_of(event) else return
+  to = place_of(event)
+  moved = to - held.from
+  if not held.is_drag and moved.length() < least_drag * centimetres_a_pixel(event) { return }
+
+  @press = Press { ..held, is_drag: true }
+  (before, body) = (held.aim_before, game.body)
+  game.set_aim(match held.grabbed {
+    :tip => arrow.with_tip_at(before, body, arrow.tip(before, body) + moved)
+    :tail => arrow.with_line_through(before, body, arrow.tail(before, body) + moved)
+    else => arrow.drawn(body, held.from, to)
+  })
+}
+
+pub fn up(event: PointerEvent) {
+  if press_of(event) is some(held) and not held.is_drag { click(held) }
+  if @press?.pointer == event.id { @press = none }
+}
+
+fn click(held: Press) {
+  match held.grabbed {
+    :leg(leg) => game.fit_next(leg)
+    :selected_piece => game.set_aim(arrow.with_line_through(game.aim, game.body, held.from))
+    else => {}
+  }
+}
+
+// Abandons a drag, and puts the aim back.
+pub fn cancel() {
+  held = @press.take() else return
+  if held.piece == game.selected { game.set_aim(held.aim_before) }
+}

@@ -1,0 +1,83 @@
+import test_tabs { BrowserTab, css, open_blank_tab, open_tab, wait }
+import ./player { box, is_near, position, readings }
+
+with test_tabs
+
+fn point_at(tab: BrowserTab, x: F64, y: F64) { tab.point_at(css("#plan"), x, y) }
+
+fn press_at(tab: BrowserTab, x: F64, y: F64) {
+  point_at(tab, x, y)
+  tab.pointer_down()
+}
+
+fn release_at(tab: BrowserTab, x: F64, y: F64) {
+  point_at(tab, x, y)
+  tab.pointer_up()
+}
+
+// Mina's sofa is at (180, 170), so its arrow runs from (66, 170) to (305, 170).
+test "the tip, the hand and the bare floor can each be dragged" {
+  tab = open_tab("/")
+  press_at(tab, 305.0, 170.0)
+  release_at(tab, 180.0, 370.0)
+  expect readings(tab) == ["middle", "90°", "60%"] and is_near(position(tab, ".tip"), 180.0, 370.0)
+
+  press_at(tab, 180.0, 104.0)
+  release_at(tab, 216.0, 60.0)
+  expect readings(tab) == ["40% left", "90°", "60%"]
+    and is_near(position(tab, ".tail"), 216.0, 104.0)
+
+  press_at(tab, 700.0, 250.0)
+  release_at(tab, 700.0, 300.0)
+  expect readings(tab) == ["40% left", "90°", "80%"]
+}
+
+test "dragging from another piece selects it and draws a new arrow" {
+  tab = open_tab("/")
+  press_at(tab, 565.0, 420.0)
+  release_at(tab, 565.0, 270.0)
+  expect tab.texts(css(".bench h2")) == ["Theo’s sofa"]
+  expect readings(tab) == ["50% right", "-90°", "40%"]
+  tab.click("Mina’s sofa")
+  expect readings(tab) == ["middle", "0°", "30%"]
+}
+
+test "a first click selects a piece, and later ones change a leg or pick a point" {
+  tab = open_tab("/")
+  for expected in ["4 left", "3 left"] {
+    press_at(tab, 448.0, 394.0)
+    release_at(tab, 449.0, 394.0)
+    expect box(tab)[1] == expected
+  }
+
+  expect tab.attribute("Felt on leg A", "aria-pressed") == "true"
+  press_at(tab, 520.0, 441.0)
+  tab.pointer_up()
+  expect readings(tab) == ["50% right", "0°", "30%"]
+}
+
+test "Escape abandons a drag" {
+  tab = open_tab("/")
+  press_at(tab, 305.0, 170.0)
+  point_at(tab, 180.0, 370.0)
+  expect readings(tab) == ["middle", "90°", "60%"]
+  tab.press("escape")
+  release_at(tab, 100.0, 370.0)
+  expect readings(tab) == ["middle", "0°", "30%"]
+}
+
+test "a second finger is ignored, and a canceled touch puts the aim back" {
+  tab = open_blank_tab()
+  tab.add_touch_screen()
+  tab.visit("/")
+  plan = css("#plan")
+  tab.finger_down(plan, 305.0, 170.0)
+  tab.finger_down(plan, 520.0, 420.0, finger: 2)
+  tab.finger_move(plan, 800.0, 420.0, finger: 2)
+  tab.finger_up(finger: 2)
+  tab.finger_move(plan, 180.0, 370.0)
+  expect readings(tab) == ["middle", "90°", "60%"]
+    and tab.texts(css(".bench h2")) == ["Mina’s sofa"]
+  tab.cancel_touch()
+  expect readings(tab) == ["middle", "0°", "30%"]
+}
