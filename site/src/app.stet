@@ -5,6 +5,7 @@ import ./controls { AimControls, Prediction, ShoveButtons }
 import ./game
 import ./plan { Plan }
 import ./pointer
+import ./room_picker { RoomPicker }
 import ./words
 import ./workbench { Workbench }
 
@@ -12,6 +13,7 @@ view Page() {
   <div class="page" on.keydown.escape={pointer.cancel()}>
     <header>
       <h1>"Shove the Spare Sofa"</h1>
+      <RoomPicker/>
     </header>
     <main>
       <Stage/>
@@ -35,7 +37,7 @@ view Stage() {
         </button>
       </div>
     </div>
-    <div class="sheet"><Plan/></div>
+    <div class="sheet"><Plan key={game.room_number}/></div>
     <p class="advice" role="status">{words.advice(game.job)}</p>
     <Checklist/>
   </section>

@@ -26,6 +26,18 @@ pub fn wall(left: F64, top: F64, right: F64, bottom: F64) -> Obstacle {
   Obstacle { fixture: :wall, area: rect(left, top, right, bottom) }
 }
 
+pub fn counter(left: F64, top: F64, right: F64, bottom: F64) -> Obstacle {
+  Obstacle { fixture: :counter, area: rect(left, top, right, bottom) }
+}
+
+pub fn stairs(left: F64, top: F64, right: F64, bottom: F64) -> Obstacle {
+  Obstacle { fixture: :stairs, area: rect(left, top, right, bottom) }
+}
+
+pub fn cartons(left: F64, top: F64, right: F64, bottom: F64) -> Obstacle {
+  Obstacle { fixture: :cartons, area: rect(left, top, right, bottom) }
+}
+
 // Adds the outer walls, so the front door is the only way out of any floor plan.
 pub fn Floor.new(door: Door, inside: List<Obstacle> = [], take rugs: List<Rect> = []) -> Floor {
   (near, far) = (-wall_thickness, depth + wall_thickness)

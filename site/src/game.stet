@@ -11,6 +11,7 @@ import ./rooms
 // All that Undo brings back. Each piece remembers its own aim, so a near miss is easy to adjust.
 data Play { job: Job, selected: Int, aims: List<Aim> }
 
+pub var room_number = 0
 var play = new_play(rooms.all[0])
 var history = undo.History<Play>.new()
 
@@ -60,10 +61,13 @@ pub fn shove() {
 
 pub fn undo_shove() { @history.undo(edit @play) }
 
-pub fn start_over() {
-  @play = new_play(@job.room)
+pub fn enter(number: Int) {
+  @room_number = number
+  @play = new_play(rooms.all[number])
   @history.clear()
 }
+
+pub fn start_over() { enter(@room_number) }
 
 task slide {
   run while @is_sliding

@@ -1,4 +1,5 @@
 // A puzzle: a floor plan, the furniture that's on it, and where that has to go.
+import ./aim { Aim }
 import ./fittings { Fitting, Spares }
 import ./floor { Floor }
 import ./furniture { Kind }
@@ -16,6 +17,9 @@ pub data Piece { owner: Owner, kind: Kind, start: Pose, fittings: List<Fitting> 
 
 pub fn Piece.name(self) -> Text { "{@owner.label}’s {@kind.name}" }
 
+pub data Move { piece: Int, fittings: List<Fitting>, aim: Aim }
+
+// `solution` is one good way to do the room, with its shoves in order.
 pub data Room {
   title: Text,
   story: Text,
@@ -23,6 +27,7 @@ pub data Room {
   pieces: List<Piece>,
   outlines: List<Outline>,
   spares: Spares,
+  solution: List<Move> = [],
 }
 
 pub fn Room.outline_for(self, piece: Int) -> Outline? {

@@ -1,0 +1,20 @@
+// A numbered door for each room. None of them is locked.
+import ./game
+import ./rooms
+
+pub view RoomPicker() {
+  <nav aria-label="Rooms">
+    for number, room in rooms.all key number {
+      is_current = number == game.room_number
+      <button
+        class="plain door"
+        aria-label="Room {number + 1}"
+        aria-current={if is_current { "step" } else { none }}
+        data-tip={room.title}
+        on.click={if not is_current { game.enter(number) }}
+      >
+        "{number + 1}"
+      </button>
+    }
+  </nav>
+}

@@ -1,0 +1,48 @@
+import ./contact
+import ./job { Job }
+
+// Follows a room's solution. One piece may need a part from another, so the fitting goes round
+// twice.
+pub fn solved(room: Room) -> Job {
+  var job = Job(room)
+  for _ in 0..2 {
+    for move in room.solution {
+      for leg, fitting in move.fittings { job.fit(move.piece, leg, fitting) }
+    }
+  }
+
+  for move in room.solution {
+    expect job.kit.fitted[move.piece] == move.fittings
+    expect job.shove(move.piece, move.aim)
+    job.settle()
+  }
+
+  job
+}
+
+test "every room can be done, with the parts in its box" {
+  room = all[each(0..all.size)]
+  expect not Job(room).is_done() and solved(room).is_done()
+}
+
+test "each kind in a room has one outline, and one piece or two" {
+  room = all[each(0..all.size)]
+  for piece in room.pieces {
+    expect room.outlines.count(outline => outline.kind == piece.kind) == 1
+    expect room.pieces.count(other => other.kind == piece.kind) <= 2
+    expect room.pieces.count(other => other.name() == piece.name()) == 1
+  }
+}
+
+test "nothing starts inside anything else, and no chalk runs under a wall" {
+  room = all[each(0..all.size)]
+  obstacles = room.floor.obstacles.map(obstacle => obstacle.area.corners())
+  pieces = Job(room).bodies.map(body => body.corners())
+  for i, piece in pieces {
+    expect (obstacles + pieces[..i]).all(other => contact.between(piece, other) is none)
+  }
+
+  for outline in room.outlines {
+    expect obstacles.all(obstacle => contact.between(outline.chalk(), obstacle) is none)
+  }
+}
