@@ -5,6 +5,7 @@ import ./controls { AimControls, Prediction, ShoveButtons }
 import ./game
 import ./plan { Plan }
 import ./pointer
+import ./result { Result }
 import ./room_picker { RoomPicker }
 import ./words
 import ./workbench { Workbench }
@@ -45,10 +46,14 @@ view Stage() {
 
 view Bench() {
   <section class="bench">
-    <h2>{game.job.room.pieces[game.selected].name()}</h2>
-    <Workbench/>
-    <AimControls/>
-    <Prediction/>
-    <ShoveButtons/>
+    if game.job.is_done() {
+      <Result/>
+    } else {
+      <h2>{game.job.room.pieces[game.selected].name()}</h2>
+      <Workbench/>
+      <AimControls/>
+      <Prediction/>
+      <ShoveButtons/>
+    }
   </section>
 }

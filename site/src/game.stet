@@ -5,14 +5,15 @@ import ./body { tick }
 import ./fittings { Part }
 import ./forecast { Forecast }
 import ./job { Job }
+import ./progress
 import ./room { Room }
 import ./rooms
 
 // All that Undo brings back. Each piece remembers its own aim, so a near miss is easy to adjust.
 data Play { job: Job, selected: Int, aims: List<Aim> }
 
-pub var room_number = 0
-var play = new_play(rooms.all[0])
+pub var room_number = progress.first_unfinished() else 0
+var play = new_play(rooms.all[@room_number])
 var history = undo.History<Play>.new()
 
 pub live job = @play.job
@@ -87,8 +88,10 @@ task slide {
   }
 }
 
-// A piece that missed stays selected, since the next move is most likely Undo.
 fn come_to_rest() {
+  if @job.is_done() { progress.record(@job) }
+
+  // A piece that missed stays selected, since the next move is most likely Undo.
   if @job.status(@selected) == :missed { return }
   @play.selected = @job.first_ready() else @selected
 }

@@ -1,5 +1,7 @@
 // Steps that the page tests share.
 import test_tabs { BrowserTab, css, role, wait }
+import ./room { Room }
+import ./words
 
 pub fn set_sliders(tab: BrowserTab, direction: Int, strength: Int, point: Int = 0) {
   tab.type("Point", "{point}")
@@ -30,3 +32,27 @@ pub fn is_near(found: (F64, F64), x: F64, y: F64, within: F64 = 3.0) -> Bool {
 
 pub fn box(tab: BrowserTab) -> List<Text> { tab.texts(css(".tray small")) }
 pub fn prediction(tab: BrowserTab) -> Text { tab.texts(css(".prediction")).join("") }
+
+// Does a room with the page's own controls, the way that its solution says.
+pub fn play_solution(tab: BrowserTab, room: Room) {
+  for _ in 0..2 {
+    for move in room.solution {
+      tab.click(room.pieces[move.piece].name())
+      for leg, fitting in move.fittings {
+        choice = "{fitting.part().label} on leg {words.letter(leg)}"
+        if tab.is_enabled(choice) { tab.click(choice) }
+      }
+    }
+  }
+
+  for move in room.solution {
+    tab.click(room.pieces[move.piece].name())
+    for leg, fitting in move.fittings {
+      :wheel(tilt) = fitting else continue
+      for _ in 0..Int(tilt) { tab.click("Turn wheel {words.letter(leg)}") }
+    }
+
+    set_sliders(tab, words.signed(move.aim.heading), move.aim.strength, point: move.aim.offset)
+    shove_and_wait(tab)
+  }
+}

@@ -16,3 +16,6 @@ nav { display: flex; gap: 0.3125rem }
 
 .door:hover { border-color: var(--primary) }
 .door[aria-current] { border-color: var(--primary); background: var(--primary); color: var(--primary-foreground) }
+
+.stars { height: 0.75rem; font-size: 0.6875rem; color: light-dark(#c98400, #ffc526) }
+.door[aria-current] .stars { color: inherit }

@@ -1,19 +1,30 @@
 // A numbered door for each room. None of them is locked.
 import ./game
+import ./progress
 import ./rooms
 
 pub view RoomPicker() {
   <nav aria-label="Rooms">
     for number, room in rooms.all key number {
       is_current = number == game.room_number
+      best = progress.best[number]
       <button
         class="plain door"
         aria-label="Room {number + 1}"
+        aria-describedby="stars-{number}"
         aria-current={if is_current { "step" } else { none }}
         data-tip={room.title}
         on.click={if not is_current { game.enter(number) }}
       >
         "{number + 1}"
+        <span
+          class="stars"
+          id="stars-{number}"
+          role="img"
+          aria-label={best.with_noun("star", "stars")}
+        >
+          {"★".repeat(best)}
+        </span>
       </button>
     }
   </nav>

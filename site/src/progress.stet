@@ -1,0 +1,17 @@
+// The stars that are saved in this browser.
+import storage
+import ./job { Job }
+import ./rooms
+import ./stars { Scores }
+
+live saved = storage.slot("stars", Scores())
+
+// The best score for each room, in order.
+pub live best = rooms.all.map(room => @saved.value.of(room.title))
+
+pub fn record(job: Job) {
+  (title, earned) = (job.room.title, stars.earned(job))
+  @saved.change(scores => scores.record(title, earned))
+}
+
+pub fn first_unfinished() -> Int? { @best.find_where(earned => earned == 0) }

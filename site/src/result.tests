@@ -1,0 +1,71 @@
+import test_tabs { BrowserTab, css, open_tab }
+import ./player { advice, checklist, play_solution, set_sliders, shove_and_wait }
+
+with test_tabs
+
+fn saved_stars(tab: BrowserTab) -> Text? { tab.attribute(css("#stars-0"), "aria-label") }
+
+// This leaves the keeper 19 cm off centre.
+fn play_roughly(tab: BrowserTab) {
+  set_sliders(tab, -8, 57)
+  shove_and_wait(tab)
+  tab.click("Felt on every leg")
+  set_sliders(tab, 0, 100)
+  shove_and_wait(tab)
+}
+
+test "the best score is kept, and the page reopens at the first room that isn't done" {
+  tab = open_tab("/")
+  expect saved_stars(tab) == "0 stars"
+  play_roughly(tab)
+  expect tab.is_visible("Nicely shoved") and saved_stars(tab) == "2 stars"
+  expect tab.texts(css(".earned")) == ["Earned: Everything in place", "Earned: No scuffs"]
+
+  tab.click("Start over")
+  play_solution(tab, rooms.all[0])
+  expect saved_stars(tab) == "3 stars"
+  tab.click("Start over")
+  play_roughly(tab)
+  tab.reload()
+  expect saved_stars(tab) == "3 stars" and tab.is_visible("Dragging a foot")
+}
+
+test "the last shove can be undone from the result" {
+  tab = open_tab("/")
+  play_roughly(tab)
+  expect tab.is_focused("Next room")
+  tab.click("Undo")
+  expect checklist(tab) == ["Kept, 19 cm off centre", "Has to go"] and tab.is_enabled("Shove!")
+}
+
+test "two tabs both keep their stars" {
+  (first, second) = (open_tab("/"), open_tab("/"))
+  second.click("Room 3")
+  play_solution(second, rooms.all[2])
+  play_roughly(first)
+  second.reload()
+  expect second.texts(css(".stars"))[..3] == ["★★", "", "★★★"]
+}
+
+test "a saved score that's out of range is ignored" {
+  tab = open_tab("/")
+  tab.store(:local, "stars", `{"best":{"One sofa too many":40}}`)
+  tab.reload()
+  expect saved_stars(tab) == "0 stars" and tab.is_visible("One sofa too many")
+}
+
+test "the whole house can be moved into, with the page's own controls" {
+  set_time_limit(120s)
+  tab = open_tab("/")
+  tab.set_frame_rate(10)
+  for number, room in rooms.all {
+    expect tab.count(css(".moved-in")) == 0
+    play_solution(tab, room)
+    expect tab.is_visible("Not a finger lifted")
+    expect advice(tab) == "Everything is where it belongs."
+    if number < 8 { tab.click("Next room") }
+  }
+
+  expect tab.is_visible("Mina and Theo have moved in, and you have 27 of 27 stars.")
+  expect not tab.is_visible("Next room")
+}
