@@ -28,3 +28,4 @@ hgroup p { margin: 0; color: var(--muted-foreground) }
   border-radius: 0.75rem;
   background: var(--card);
 }
+header .tools { margin-inline-start: auto }

@@ -1,8 +1,10 @@
 import icons { Icon }
+import widgets/shortcuts
 import widgets/tooltips
 import ./checklist { Checklist }
 import ./controls { AimControls, Prediction, ShoveButtons }
 import ./game
+import ./guides { Help, Hint }
 import ./plan { Plan }
 import ./pointer
 import ./result { Result }
@@ -10,16 +12,63 @@ import ./room_picker { RoomPicker }
 import ./words
 import ./workbench { Workbench }
 
+type Sheet = hint | help
+
+var open_sheet: Sheet? = none
+
+// A command is listed even when it has nothing to do, since the game then ignores it.
+type Action = shove | undo | next_piece | start_over | hint | help
+
+const commands: List<shortcuts.Command<Action>> = [
+  shortcuts.Command { id: Action.shove, label: "Shove", keys: "s" },
+  shortcuts.Command { id: Action.undo, label: "Undo", keys: "z" },
+  shortcuts.Command { id: Action.next_piece, label: "Next piece", keys: "n" },
+  shortcuts.Command { id: Action.start_over, label: "Start over", keys: "shift+r" },
+  shortcuts.Command { id: Action.hint, label: "Hint", keys: "h" },
+  shortcuts.Command { id: Action.help, label: "How to play", keys: "?" },
+]
+
+var listener = shortcuts.Listener()
+
+fn press_key(event: KeyEvent) {
+  if event.key == "Escape" { return pointer.cancel() }
+
+  // A held key would otherwise shove the next piece as soon as this one had stopped.
+  if event.repeat { return }
+  command = @listener.press(event, commands) else return
+  match command {
+    :shove => game.shove()
+    :undo => game.undo_shove()
+    :next_piece => game.select((game.selected + 1) % game.job.bodies.size)
+    :start_over => game.start_over()
+    :hint => @open_sheet = :hint
+    :help => @open_sheet = :help
+  }
+}
+
 view Page() {
-  <div class="page" on.keydown.escape={pointer.cancel()}>
+  <div class="page" on.keydown={press_key(event)}>
     <header>
       <h1>"Shove the Spare Sofa"</h1>
       <RoomPicker/>
+      <div class="tools">
+        <button class="ghost" on.click={@open_sheet = :help}>
+          <Icon name={icons.circle_question_mark}/>
+          <span class="word">"How to play"</span>
+        </button>
+      </div>
     </header>
     <main>
       <Stage/>
       <Bench/>
     </main>
+    match @open_sheet {
+      some(:hint) => <Hint room={game.job.room} on.close={@open_sheet = none}/>
+      some(:help) => <Help on.close={@open_sheet = none}>
+        <shortcuts.Sheet commands={commands}/>
+      </Help>
+      none => {}
+    }
     <tooltips.Tooltips/>
   </div>
 }
@@ -32,9 +81,13 @@ view Stage() {
         <p>{game.job.room.story}</p>
       </hgroup>
       <div class="tools">
+        <button class="ghost" on.click={@open_sheet = :hint}>
+          <Icon name={icons.lightbulb}/>
+          <span class="word">"Hint"</span>
+        </button>
         <button class="ghost" on.click={game.start_over()}>
           <Icon name={icons.rotate_ccw}/>
-          "Start over"
+          <span class="word">"Start over"</span>
         </button>
       </div>
     </div>

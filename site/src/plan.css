@@ -8,12 +8,12 @@ text { text-anchor: middle }
 .letter { fill: #fffdf5; stroke: #4a2f16; stroke-width: 5; paint-order: stroke; font: 700 20px var(--font-sans) }
 
 .piece:not(.gone) { cursor: crosshair }
-.leg { cursor: pointer }
+.piece .leg { cursor: pointer }
 
 .shaft, .shaft-edge { fill: none; stroke: #ffd23f; stroke-width: 5; pointer-events: none }
 .shaft-edge { stroke: #4a2f16; stroke-width: 8 }
-.handle { cursor: grab }
+#plan .handle { cursor: grab }
 .handle circle { fill: #ffd23f; stroke: #4a2f16; stroke-width: 2.5 }
-.handle:hover circle { fill: #ffe588 }
+#plan .handle:hover circle { fill: #ffe588 }
 .head { fill: #4a2f16 }
 .hand { fill: none; stroke: #4a2f16; stroke-width: 2.6; stroke-linecap: round; stroke-linejoin: round }

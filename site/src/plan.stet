@@ -3,6 +3,7 @@ import ./aim { Aim }
 import ./arrow
 import ./artwork { FittingMark, Furniture }
 import ./body { Body }
+import ./fittings { Fitting }
 import ./game
 import ./goal { Outline }
 import ./job { Job }
@@ -44,19 +45,21 @@ view PlacedPiece(job: Job, piece: Int) {
   body = job.bodies[piece]
 
   <g id="piece-{piece}" class="piece {job.status(piece).name}">
-    <g class="shadow">
-      <g class="body" transform={svg.placement(body.pose)}>
-        <Furniture kind={body.kind}/>
-        for leg, at in body.kind.legs() key leg {
-          <g class="leg" transform={svg.translation(at)}>
-            <FittingMark fitting={job.kit.fitted[piece][leg]}/>
-          </g>
-        }
-      </g>
-    </g>
+    <FittedPiece body={body} fittings={job.kit.fitted[piece]}/>
     <text class="owner" transform={svg.translation(body.pose.position)} y="6">
       "{job.room.pieces[piece].owner.label}’s"
     </text>
+  </g>
+}
+
+pub view FittedPiece(body: Body, fittings: [Fitting]) {
+  <g class="shadow">
+    <g class="body" transform={svg.placement(body.pose)}>
+      <Furniture kind={body.kind}/>
+      for leg, at in body.kind.legs() key leg {
+        <g class="leg" transform={svg.translation(at)}><FittingMark fitting={fittings[leg]}/></g>
+      }
+    </g>
   </g>
 }
 

@@ -1,4 +1,5 @@
 // What the page says about how the job is going.
+import ./fittings { Fitting }
 import ./floor
 import ./forecast { Forecast }
 import ./job { Job }
@@ -86,6 +87,11 @@ fn first_piece(job: Job, is_wanted: fn(Int) -> Bool) -> Piece? {
   }
 
   none
+}
+
+pub fn fitting(fitted: Fitting) -> Text {
+  :wheel(tilt) = fitted else return fitted.part().name
+  "wheel, {tilt.label}"
 }
 
 pub fn offset(percent: Int) -> Text {

@@ -1,0 +1,79 @@
+// The two dialogs: how to play, and a hint for the room.
+import widgets/dialog
+import ./aim { Aim }
+import ./artwork { FittingIcon }
+import ./body { Body }
+import ./fittings { Part }
+import ./geometry { Pose, Vector }
+import ./plan { Arrow, FittedPiece, LegLetters }
+import ./room { Move, Piece, Room }
+import ./words
+
+// `children` is the list of keys.
+pub view Help(children: view(), on.close) {
+  <dialog.Dialog class="guide" aria-label="How to play" on.close={on.close()}>
+    <h2 tabindex="-1" autofocus>"How to play"</h2>
+    <p>
+      "Nobody is lifting anything, and each piece gets one shove. A keeper has to stop with every "
+      "corner inside its chalk outline. Where there are two of a kind, keep either, and send the "
+      "other right out of the front door."
+    </p>
+    <ul class="parts">
+      for part in Part.all {
+        <li><FittingIcon fitting={part.fitting()}/><strong>{part.label}</strong>{part.manner}</li>
+      }
+    </ul>
+    <p>
+      "Every leg has one fitting. Swap it for one from the box, and the old one goes back in for "
+      "another leg to use. Once a piece has been shoved, it keeps what it has."
+    </p>
+    <p>
+      "Drag the arrow for direction and strength, and the hand for the point to shove. The ghost "
+      "shows what will happen, as far as the first bump."
+    </p>
+    children()
+    <footer><button class="primary" on.click={on.close()}>"Back to the furniture"</button></footer>
+  </dialog.Dialog>
+}
+
+pub view Hint(room: Room, on.close) {
+  var shows_numbers = false
+
+  <dialog.Dialog class="guide" aria-label="Hint" on.close={on.close()}>
+    <h2 tabindex="-1" autofocus>"One way to do it"</h2>
+    <p>"This starts from the room as you found it. The arrows don’t show how hard to shove."</p>
+    <ol>
+      for i, move in room.solution key i {
+        <li>
+          <Sketch piece={room.pieces[move.piece]} move={move}/>
+          <strong>"{i + 1}. {room.pieces[move.piece].name()}"</strong>
+          if @shows_numbers { <small>{numbers(move.aim)}</small> }
+        </li>
+      }
+    </ol>
+    <footer>
+      <button aria-pressed={@shows_numbers} on.click={@shows_numbers = not @shows_numbers}>
+        "Show the numbers"
+      </button>
+      <button class="primary" on.click={on.close()}>"Back to the furniture"</button>
+    </footer>
+  </dialog.Dialog>
+}
+
+fn numbers(aim: Aim) -> Text {
+  "Point {words.offset(aim.offset)}, direction {words.signed(aim.heading)}°, strength {aim.strength}%"
+}
+
+view Sketch(piece: Piece, move: Move) {
+  body = Body { kind: piece.kind, pose: Pose { ..piece.start, position: Vector.zero() } }
+  legs = List.filled_by(
+    move.fittings.size,
+    leg => "{words.letter(leg)}: {words.fitting(move.fittings[leg])}",
+  )
+
+  <svg class="sketch" viewBox="-165 -165 330 330" role="img" aria-label={legs.join("; ")}>
+    <FittedPiece body={body} fittings={move.fittings}/>
+    <LegLetters body={body}/>
+    <Arrow aim={Aim { ..move.aim, strength: 32 }} body={body}/>
+  </svg>
+}

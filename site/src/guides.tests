@@ -1,0 +1,49 @@
+import test_tabs { css, open_tab, role, wait }
+import ./player { checklist, readings }
+
+with test_tabs
+
+test "a hint gives the order and the fittings, and the numbers only when asked" {
+  tab = open_tab("/")
+  tab.click("Room 7")
+  tab.click("Hint")
+  expect tab.texts(css("dialog li strong")) == ["1. Theo’s sofa", "2. Mina’s sofa"]
+  expect tab.attribute(css("li:first-child .sketch"), "aria-label")
+    == "A: felt; B: wheel, turned left; C: felt; D: wheel, straight"
+  expect tab.count(css("dialog small")) == 0
+  tab.click("Show the numbers")
+  expect tab.texts(css("dialog small"))
+    == ["Point 1% left, direction 65°, strength 81%", "Point middle, direction 53°, strength 87%"]
+
+  tab.click("Back to the furniture")
+  expect tab.count(role(:dialog)) == 0 and readings(tab) == ["middle", "0°", "30%"]
+}
+
+test "the keys do what the help says, but not while it's open" {
+  tab = open_tab("/")
+  tab.press("?")
+  expect tab.is_visible("Next piece")
+  tab.press("s")
+  tab.press("escape")
+  expect tab.count(role(:dialog)) == 0 and tab.is_disabled("Undo")
+
+  tab.press("n")
+  tab.press("s")
+  expect checklist(tab) == ["May stay or go", "Sliding…"]
+  tab.press("z")
+  expect tab.is_disabled("Undo") and tab.texts(css(".bench h2")) == ["Theo’s sofa"]
+  tab.press("shift+r")
+  expect tab.texts(css(".bench h2")) == ["Mina’s sofa"]
+  tab.press("h")
+  expect tab.is_visible("One way to do it")
+}
+
+test "holding S down gives one shove" {
+  tab = open_tab("/")
+  tab.type("Direction", "-8")
+  tab.type("Strength", "59")
+  tab.key_down("s")
+  wait(5s)
+  tab.key_repeat("s")
+  expect checklist(tab) == ["Kept, 4 cm off centre", "Has to go"]
+}
