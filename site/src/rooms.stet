@@ -70,8 +70,8 @@ const bend = Room {
   title: "Round the bend",
   story: "A wheel only rolls the way it points. Keep one straight at the back, and turn one at the front.",
   floor: Floor(Door { top: 60.0, bottom: 220.0 }, inside: [
-    wall(0.0, 230.0, 370.0, 250.0), wall(350.0, 230.0, 370.0, 600.0),
-    counter(0.0, 510.0, 350.0, 600.0), cartons(760.0, 460.0, 900.0, 600.0),
+    wall(0.0, 230.0, 370.0, 250.0), wall(350.0, 230.0, 370.0, 410.0),
+    counter(0.0, 510.0, 370.0, 600.0), cartons(760.0, 460.0, 900.0, 600.0),
   ]),
   pieces: [Piece { owner: :mina, kind: :sofa, start: pose(260.0, 115.0), fittings: on_felt }],
   outlines: [Outline { kind: :sofa, pose: pose(490.0, 350.0, degrees: 90.0) }],
@@ -146,7 +146,7 @@ const two_pianos = Room {
   floor: Floor(
     Door { top: 30.0, bottom: 230.0 },
     inside: [
-      counter(520.0, 270.0, 760.0, 380.0), counter(520.0, 520.0, 900.0, 600.0),
+      counter(520.0, 270.0, 760.0, 380.0), stairs(520.0, 520.0, 900.0, 600.0),
       cartons(0.0, 0.0, 70.0, 210.0),
     ],
     rugs: [rect(30.0, 290.0, 220.0, 570.0)],
@@ -219,7 +219,7 @@ const odds_and_ends = Room {
     Piece {
       owner: :mina,
       kind: :armchair,
-      start: pose(580.0, 150.0, degrees: 90.0),
+      start: pose(590.0, 90.0, degrees: 90.0),
       fittings: on_rubber,
     },
     Piece {
@@ -239,7 +239,7 @@ const odds_and_ends = Room {
     Move {
       piece: 0,
       fittings: [:felt, :wheel(:straight), :wheel(:straight), :felt],
-      aim: Aim { heading: 90, offset: 11, strength: 73 },
+      aim: Aim { heading: 101, offset: -14, strength: 81 },
     },
     Move {
       piece: 1,
@@ -256,7 +256,7 @@ const odds_and_ends = Room {
 
 const moving_day = Room {
   title: "Moving day",
-  story: "Five pieces, four wheels, and then the kettle goes on.",
+  story: "Five pieces, five wheels, and then the kettle goes on.",
   floor: Floor(Door { top: 210.0, bottom: 410.0 }, inside: [
     wall(400.0, 0.0, 420.0, 150.0), cartons(830.0, 460.0, 900.0, 600.0),
   ]),
@@ -290,9 +290,9 @@ const moving_day = Room {
   outlines: [
     Outline { kind: :piano, pose: pose(250.0, 160.0, degrees: 260.0) },
     Outline { kind: :sofa, pose: pose(370.0, 510.0) },
-    Outline { kind: :desk, pose: pose(620.0, 90.0) },
+    Outline { kind: :desk, pose: pose(790.0, 90.0) },
   ],
-  spares: Spares { wheels: 4, rubbers: 1 },
+  spares: Spares { wheels: 5, rubbers: 1 },
   solution: [
     Move {
       piece: 1,
@@ -301,8 +301,8 @@ const moving_day = Room {
     },
     Move {
       piece: 4,
-      fittings: [:felt, :rubber, :felt, :felt],
-      aim: Aim { heading: 255, offset: 16, strength: 72 },
+      fittings: [:felt, :felt, :rubber, :wheel(:left)],
+      aim: Aim { heading: 278, offset: -38, strength: 86 },
     },
     Move {
       piece: 3,
