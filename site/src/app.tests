@@ -30,7 +30,8 @@ test "a near miss says how many corners are out, and Undo keeps the aim" {
   tab = open_tab("/")
   set_sliders(tab, -8, 55)
   shove_and_wait(tab)
-  expect checklist(tab)[0] == "2 corners over the chalk" and tab.is_disabled("Shove!")
+  expect checklist(tab)[0] == "2 corners outside" and tab.is_disabled("Shove!")
+  expect tab.count(css(".stray")) == 2 and tab.count(css(".filled")) == 0
   expect advice(tab) == "Mina’s sofa isn’t in place. Undo, or knock it there with another piece."
   tab.click("Undo")
   expect position(tab, minas) == (180.0, 170.0) and tab.is_disabled("Undo")
@@ -38,6 +39,7 @@ test "a near miss says how many corners are out, and Undo keeps the aim" {
   expect readings(tab) == ["middle", "-8°", "57%"]
   shove_and_wait(tab)
   expect checklist(tab)[0] == "Kept, 19 cm off centre"
+  expect tab.count(css("#piece-0 .stray")) == 0 and tab.count(css(".filled")) == 1
 }
 
 test "the step buttons stop at the ends, except that the direction goes round" {

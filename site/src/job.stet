@@ -62,6 +62,13 @@ pub fn Job.is_lost(self, piece: Int) -> Bool {
   @bodies[piece].is_gone() and @bodies[twin].is_gone() and @room.outline_for(piece) is not none
 }
 
+// The corners that spoil a near miss. There are none for a piece that has no corner on the chalk.
+pub fn Job.stray_corners(self, piece: Int) -> List<Vector> {
+  outline = @room.outline_for(piece) else return []
+  outside = outline.corners_outside(@bodies[piece])
+  if outside.size < @bodies[piece].corners().size { outside } else { [] }
+}
+
 // How far a piece's centre is from the centre of its outline, to the nearest centimetre.
 pub fn Job.centimetres_off(self, piece: Int) -> Int? {
   outline = try @room.outline_for(piece)

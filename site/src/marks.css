@@ -23,3 +23,6 @@
 .landing { fill: var(--ghost) }
 .landing polygon { fill-opacity: 0.33; stroke: var(--ghost); stroke-width: 3; stroke-linejoin: round }
 .burst { fill: #ffd23f; stroke: #8a2a0a; stroke-width: 2.5; stroke-linejoin: round }
+
+.chalk.filled polygon { fill: #6dff9e40; stroke: #8dffb3; stroke-dasharray: none }
+.stray { fill: #e8321c; stroke: #fff; stroke-width: 2.5 }

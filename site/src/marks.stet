@@ -10,8 +10,8 @@ import ./trail { Trail }
 // The forecast has a faint outline of the piece at one in this many of its poses.
 const echo_gap = 7
 
-pub view Chalk(outline: Outline) {
-  <g class="chalk">
+pub view Chalk(outline: Outline, is_filled: Bool) {
+  <g class="chalk" class.filled={is_filled}>
     <polygon points={svg.points(outline.chalk())}/>
     <g transform={svg.translation(outline.pose.position)}>
       <path d="M -7 -7 L 7 7 M 7 -7 L -7 7"/>
@@ -32,6 +32,12 @@ pub view Scuff(at: Vector) {
     transform={svg.translation(at)}
     d="M -12 4 l 9 -13 l -3 19 l 11 -20 l -2 18 l 9 -11"
   />
+}
+
+pub view StrayCorners(corners: [Vector]) {
+  for i, corner in corners key i {
+    <circle class="stray" r="7" transform={svg.translation(corner)}/>
+  }
 }
 
 pub view Ghost(forecast: Forecast) {
@@ -57,6 +63,8 @@ pub view Ghost(forecast: Forecast) {
         transform={svg.translation(bump.point)}
         d="M 0 -20 l 5 12 l 13 -5 l -7 12 l 10 9 l -14 1 l -1 13 l -8 -11 l -13 6 l 5 -13 l -11 -8 l 14 -2 Z"
       />
+    } else {
+      <StrayCorners corners={forecast.after.stray_corners(forecast.piece)}/>
     }
   </g>
 }

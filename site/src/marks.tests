@@ -8,7 +8,8 @@ test "the ghost follows the aim, and the sofa stops where the ghost was" {
   expect is_near(position(tab, ".landing"), 180.0 + 225.0, 170.0)
   expect prediction(tab) == "Stops in the wrong place"
   set_sliders(tab, -8, 55)
-  expect prediction(tab) == "Stops with 2 corners over the chalk"
+  expect prediction(tab) == "Stops with 2 corners outside the chalk"
+  expect is_near(position(tab, ".stray:first-of-type"), 586.0 - 90.0, 113.0 - 42.0)
   set_sliders(tab, -8, 59, point: 5)
   expect prediction(tab) == "Fits the chalk, 4 cm off centre"
   expect tab.count(css(".forecast.outlook-good")) == 1

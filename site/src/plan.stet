@@ -7,7 +7,7 @@ import ./fittings { Fitting }
 import ./game
 import ./goal { Outline }
 import ./job { Job }
-import ./marks { Chalk, Ghost, Scuff, Tracks }
+import ./marks { Chalk, Ghost, Scuff, StrayCorners, Tracks }
 import ./pointer
 import ./scenery { Scenery, frame }
 import ./svg
@@ -31,7 +31,9 @@ pub view Plan() {
       <Tracks trail={trail} kind={@room.pieces[i].kind} fittings={game.job.kit.fitted[i]}/>
     }
     for i, scuff in game.job.scuffs key i { <Scuff at={scuff}/> }
-    for i, outline in @room.outlines key i { <Chalk outline={outline}/> }
+    for i, outline in @room.outlines key i {
+      <Chalk outline={outline} is_filled={game.job.bodies.any(body => outline.accepts(body))}/>
+    }
     if game.forecast is some(forecast) { <Ghost forecast={forecast}/> }
     for piece in 0..@room.pieces.size { <PlacedPiece job={game.job} piece={piece}/> }
     if game.can_shove {
@@ -42,13 +44,14 @@ pub view Plan() {
 }
 
 view PlacedPiece(job: Job, piece: Int) {
-  body = job.bodies[piece]
+  (body, status) = (job.bodies[piece], job.status(piece))
 
-  <g id="piece-{piece}" class="piece {job.status(piece).name}">
+  <g id="piece-{piece}" class="piece {status.name}">
     <FittedPiece body={body} fittings={job.kit.fitted[piece]}/>
     <text class="owner" transform={svg.translation(body.pose.position)} y="6">
-      "{job.room.pieces[piece].owner.label}’s"
+      if status == :gone { "FREE" } else { "{job.room.pieces[piece].owner.label}’s" }
     </text>
+    if status == :missed { <StrayCorners corners={job.stray_corners(piece)}/> }
   </g>
 }
 

@@ -28,19 +28,12 @@ fn destination_of(job: Job, piece: Int) -> Str {
 
 fn miss_of(job: Job, piece: Int) -> Text {
   if is_in_doorway(job, piece) { return "Stuck in the doorway" }
-  count = corners_out(job, piece) else return "Missed"
-  "{count.with_noun("corner", "corners")} over the chalk"
+  strays = job.stray_corners(piece).size
+  if strays == 0 { "Missed" } else { "{strays.with_noun("corner", "corners")} outside" }
 }
 
 fn is_in_doorway(job: Job, piece: Int) -> Bool {
   job.bodies[piece].corners().any(corner => corner.x > floor.width + 1.0)
-}
-
-// How many corners spoil a near miss. It's none if no corner is inside the chalk.
-fn corners_out(job: Job, piece: Int) -> Int? {
-  body = job.bodies[piece]
-  count = (try job.room.outline_for(piece)).corners_outside(body).size
-  if count < body.corners().size { count } else { none }
 }
 
 pub fn prediction(forecast: Forecast) -> Text {
@@ -53,14 +46,9 @@ pub fn prediction(forecast: Forecast) -> Text {
     :kept => "Fits the chalk, {job.centimetres_off(piece) else 0} cm off centre"
     :gone if job.is_lost(piece) => "Goes out, but has to stay"
     :gone => "Goes out of the door"
-    else => match corners_out(job, piece) {
-      some(count) => "Stops with {count.with_noun("corner", "corners")} over the chalk"
-      none => if is_in_doorway(job, piece) {
-        "Stops in the doorway"
-      } else {
-        "Stops in the wrong place"
-      }
-    }
+    _ if is_in_doorway(job, piece) => "Stops in the doorway"
+    _ if job.stray_corners(piece).is_empty() => "Stops in the wrong place"
+    else => "Stops with {miss_of(job, piece)} the chalk"
   }
 }
 
