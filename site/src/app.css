@@ -29,3 +29,25 @@ hgroup p { margin: 0; color: var(--muted-foreground) }
   background: var(--card);
 }
 header .tools { margin-inline-start: auto }
+
+/* In a low window the controls scroll, and the plan stays in view. */
+@media (max-height: 36rem) and (orientation: landscape) {
+  main { grid-template-columns: minmax(0, (100dvh - 1rem) * 1.8125) 18rem }
+  .stage { display: contents }
+  .heading, .advice, .stage > :global(ul) { grid-column: 1 / -1 }
+  .sheet { position: sticky; top: 0.5rem; grid-area: 2 / 1 }
+  .bench { grid-area: 2 / 2 }
+}
+
+/* On a narrow screen the controls go below the plan, which stays in view as they scroll. */
+@media (max-width: 60rem) and (orientation: portrait), (max-width: 36rem) {
+  .page { padding-inline: 0.5rem }
+  h1 { font-size: 1.35rem }
+  header { column-gap: 0.5rem }
+  header > :global(nav) { order: 1; width: 100%; justify-content: space-between }
+  main { display: flex; flex-direction: column; align-items: stretch; gap: 0.625rem }
+  .stage { display: contents }
+  .heading { align-items: start }
+  .sheet { position: sticky; top: 0; z-index: 1 }
+  .word { position: absolute; width: 1px; height: 1px; overflow: hidden; clip-path: inset(50%) }
+}

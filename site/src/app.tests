@@ -75,3 +75,16 @@ test "a shove ends in the same place on a slow screen as on a fast one" {
 
   expect ends[0] == ends[1] and ends[0] != (180.0, 170.0)
 }
+
+test "the busiest room fits a phone either way up, with the plan in view from the Shove button" {
+  tab = open_tab("/")
+  tab.click("Room 9")
+  for (width, height) in [(360, 740), (844, 390), (1280, 720)] {
+    tab.resize(width, height)
+    tab.hover("Shove!")
+    plan = tab.bounding_box(css("#plan"))
+    expect not tab.overflows_horizontally(css("html"))
+    expect plan.y >= 0.0 and plan.y + plan.height <= F64(height)
+    expect not plan.overlaps(tab.bounding_box("Shove!"))
+  }
+}

@@ -26,3 +26,8 @@ ul {
 .tag[aria-pressed="true"] { border-color: var(--primary) }
 .kept, .gone { --tone: light-dark(#1d7040, #6fd596) }
 .missed { --tone: light-dark(#b02a18, #ff9585) }
+
+/* On a phone the labels keep to one row, which scrolls. */
+@media (max-width: 36rem) {
+  ul { grid-template-columns: none; grid-auto-flow: column; grid-auto-columns: 10.25rem; overflow-x: auto }
+}
