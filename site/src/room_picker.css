@@ -17,5 +17,8 @@ nav { display: flex; gap: 0.3125rem }
 .door:hover { border-color: var(--primary) }
 .door[aria-current] { border-color: var(--primary); background: var(--primary); color: var(--primary-foreground) }
 
-.stars { height: 0.75rem; font-size: 0.6875rem; color: light-dark(#c98400, #ffc526) }
+/* The stars that have been earned are drawn over three faint ones. */
+.stars { position: relative; font-size: 0.6875rem; color: light-dark(#c98400, #ffc526); text-align: start }
+.stars::after { content: "★★★"; display: block; color: var(--foreground); opacity: 0.15 }
+.stars span { position: absolute; z-index: 1 }
 .door[aria-current] .stars { color: inherit }

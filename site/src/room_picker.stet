@@ -23,7 +23,7 @@ pub view RoomPicker() {
           role="img"
           aria-label={best.with_noun("star", "stars")}
         >
-          {"★".repeat(best)}
+          <span>{"★".repeat(best)}</span>
         </span>
       </button>
     }

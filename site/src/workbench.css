@@ -47,7 +47,7 @@ fieldset { display: grid; gap: 0.25rem }
   padding-inline: 0.25rem;
 }
 
-.letter { place-self: center }
+.letter { grid-area: 1 / 1; place-self: center }
 
 .choice {
   grid-row: 1;
@@ -59,8 +59,7 @@ fieldset { display: grid; gap: 0.25rem }
   background: var(--muted);
 }
 
-.letter { grid-area: 1 / 1 }
-.choice:nth-of-type(1) { grid-column: 2 }
+.choice:first-of-type { grid-column: 2 }
 .choice:hover:enabled { border-color: var(--border) }
 .choice[aria-pressed="true"], .choice[aria-pressed="true"]:hover { border-color: var(--primary); background: var(--card) }
 .choice[aria-pressed="false"] :global(svg) { opacity: 0.65; scale: 0.8 }
@@ -68,4 +67,4 @@ fieldset { display: grid; gap: 0.25rem }
 
 /* The button that turns a wheel shares the wheel's cell. */
 .turn { grid-area: 1 / 2; place-self: center end; margin-inline-end: 0.25rem }
-.leg:has(.turn) .choice:nth-of-type(1) { justify-items: start; padding-inline-start: 0.5rem }
+.leg:has(.turn) .choice:first-of-type { padding-inline-end: 2rem }
