@@ -9,6 +9,7 @@ import ./plan { Plan }
 import ./pointer
 import ./result { Result }
 import ./room_picker { RoomPicker }
+import ./sound
 import ./words
 import ./workbench { Workbench }
 
@@ -52,6 +53,14 @@ view Page() {
       <h1>"Shove the Spare Sofa"</h1>
       <RoomPicker/>
       <div class="tools">
+        <button
+          class="ghost icon"
+          aria-label="Mute"
+          aria-pressed={sound.is_muted}
+          on.click={sound.toggle()}
+        >
+          <Icon name={if sound.is_muted { icons.volume_x } else { icons.volume_2 }}/>
+        </button>
         <button class="ghost" on.click={@open_sheet = :help}>
           <Icon name={icons.circle_question_mark}/>
           <span class="word">"How to play"</span>

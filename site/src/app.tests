@@ -1,12 +1,14 @@
-import test_tabs { css, open_tab, wait }
-import ./player { advice, checklist, is_near, position, readings, set_sliders, shove_and_wait }
+import test_tabs { css, wait }
+import ./player {
+  advice, checklist, is_near, open_game, position, readings, set_sliders, shove_and_wait,
+}
 
 with test_tabs
 
 const minas = "#piece-0 .body"
 
 test "the plan shows the sofas, their fittings and the chalk where the room has them" {
-  tab = open_tab("/")
+  tab = open_game()
   expect tab.texts(css(".owner")) == ["Mina’s", "Theo’s"]
   expect tab.attribute(css("#piece-1 .body"), "transform") == "translate(520,420) rotate(0)"
   expect tab.count(css("#plan .felt")) == 4 and tab.count(css("#plan .rubber")) == 4
@@ -16,7 +18,7 @@ test "the plan shows the sofas, their fittings and the chalk where the room has 
 // On felt, each point of strength is worth 7.5 cm, so 59 is 442 cm. At -8° that ends at
 // (618, 108.5), less the 2 cm that the first tick's friction takes.
 test "a sofa that stops inside the chalk is kept, and the other then has to go" {
-  tab = open_tab("/")
+  tab = open_game()
   expect checklist(tab) == ["May stay or go", "May stay or go"]
   set_sliders(tab, -8, 59)
   expect readings(tab) == ["middle", "-8°", "59%"]
@@ -27,7 +29,7 @@ test "a sofa that stops inside the chalk is kept, and the other then has to go" 
 }
 
 test "a near miss says how many corners are out, and Undo keeps the aim" {
-  tab = open_tab("/")
+  tab = open_game()
   set_sliders(tab, -8, 55)
   shove_and_wait(tab)
   expect checklist(tab)[0] == "2 corners outside" and tab.is_disabled("Shove!")
@@ -43,14 +45,14 @@ test "a near miss says how many corners are out, and Undo keeps the aim" {
 }
 
 test "the step buttons stop at the ends, except that the direction goes round" {
-  tab = open_tab("/")
+  tab = open_game()
   set_sliders(tab, 179, 100, point: -90)
   for label in ["Point down", "Direction up", "Strength up"] { tab.click(label) }
   expect readings(tab) == ["90% left", "-180°", "100%"]
 }
 
 test "during a slide there's no second shove, but Undo and Start over cut it short" {
-  tab = open_tab("/")
+  tab = open_game()
   for escape in ["Undo", "Start over"] {
     tab.click("Shove!")
     wait(300ms)
@@ -66,7 +68,7 @@ test "during a slide there's no second shove, but Undo and Start over cut it sho
 test "a shove ends in the same place on a slow screen as on a fast one" {
   var ends = List<(F64, F64)>()
   for rate in [7, 144] {
-    tab = open_tab("/")
+    tab = open_game()
     tab.set_frame_rate(rate)
     set_sliders(tab, 30, 90, point: 40)
     shove_and_wait(tab)
@@ -77,7 +79,7 @@ test "a shove ends in the same place on a slow screen as on a fast one" {
 }
 
 test "the busiest room fits a phone either way up, with the plan in view from the Shove button" {
-  tab = open_tab("/")
+  tab = open_game()
   tab.click("Room 9")
   for (width, height) in [(360, 740), (844, 390), (1280, 720)] {
     tab.resize(width, height)

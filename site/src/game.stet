@@ -8,6 +8,7 @@ import ./job { Job }
 import ./progress
 import ./room { Room }
 import ./rooms
+import ./sound
 
 // All that Undo brings back. Each piece remembers its own aim, so a near miss is easy to adjust.
 data Play { job: Job, selected: Int, aims: List<Aim> }
@@ -57,7 +58,9 @@ pub fn set_aim(new_aim: Aim) {
 
 pub fn shove() {
   before = @play
-  if @play.job.shove(@selected, @aim) { @history.record(before) }
+  if not @play.job.shove(@selected, @aim) { return }
+  @history.record(before)
+  sound.shove()
 }
 
 pub fn undo_shove() { @history.undo(edit @play) }
@@ -82,16 +85,22 @@ task slide {
     last_frame = now
     while seconds_owed >= tick {
       seconds_owed -= tick
-      @play.job.advance()
+      bumps = @play.job.advance()
+      if bumps.first() is some(bump) { sound.knock(bump.speed) }
       if @job.is_still() { return come_to_rest() }
     }
   }
 }
 
 fn come_to_rest() {
-  if @job.is_done() { progress.record(@job) }
-
-  // A piece that missed stays selected, since the next move is most likely Undo.
-  if @job.status(@selected) == :missed { return }
-  @play.selected = @job.first_ready() else @selected
+  if @job.is_done() {
+    progress.record(@job)
+    sound.finished()
+  } else if @job.status(@selected) == :missed or @job.is_lost(@selected) {
+    // The piece stays selected, since the next move is most likely Undo.
+    sound.missed()
+  } else {
+    @play.selected = @job.first_ready() else @selected
+    sound.placed()
+  }
 }

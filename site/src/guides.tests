@@ -1,10 +1,10 @@
-import test_tabs { css, open_tab, role, wait }
-import ./player { checklist, readings }
+import test_tabs { css, role, wait }
+import ./player { checklist, open_game, readings }
 
 with test_tabs
 
 test "a hint gives the order and the fittings, and the numbers only when asked" {
-  tab = open_tab("/")
+  tab = open_game()
   tab.click("Room 7")
   tab.click("Hint")
   expect tab.texts(css("dialog li strong")) == ["1. Theo’s sofa", "2. Mina’s sofa"]
@@ -20,7 +20,7 @@ test "a hint gives the order and the fittings, and the numbers only when asked" 
 }
 
 test "the keys do what the help says, but not while it's open" {
-  tab = open_tab("/")
+  tab = open_game()
   tab.press("?")
   expect tab.is_visible("Next piece")
   tab.press("s")
@@ -39,7 +39,7 @@ test "the keys do what the help says, but not while it's open" {
 }
 
 test "holding S down gives one shove" {
-  tab = open_tab("/")
+  tab = open_game()
   tab.type("Direction", "-8")
   tab.type("Strength", "59")
   tab.key_down("s")

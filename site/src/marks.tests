@@ -1,10 +1,10 @@
-import test_tabs { css, open_tab }
-import ./player { advice, is_near, position, prediction, set_sliders, shove_and_wait }
+import test_tabs { css }
+import ./player { advice, is_near, open_game, position, prediction, set_sliders, shove_and_wait }
 
 with test_tabs
 
 test "the ghost follows the aim, and the sofa stops where the ghost was" {
-  tab = open_tab("/")
+  tab = open_game()
   expect is_near(position(tab, ".landing"), 180.0 + 225.0, 170.0)
   expect prediction(tab) == "Stops in the wrong place"
   set_sliders(tab, -8, 55)
@@ -20,7 +20,7 @@ test "the ghost follows the aim, and the sofa stops where the ghost was" {
 }
 
 test "the ghost follows the fittings" {
-  tab = open_tab("/")
+  tab = open_game()
   tab.click("Theo’s sofa")
   set_sliders(tab, 0, 100)
   expect is_near(position(tab, ".landing"), 520.0 + 141.0, 420.0)
@@ -30,7 +30,7 @@ test "the ghost follows the fittings" {
 }
 
 test "a bump is foretold, and leaves a scuff that Undo removes" {
-  tab = open_tab("/")
+  tab = open_game()
   set_sliders(tab, -180, 50)
   expect prediction(tab) == "Leaves a scuff" and is_near(position(tab, ".burst"), 0.0, 170.0)
   expect tab.count(css(".scuff")) == 0
@@ -41,7 +41,7 @@ test "a bump is foretold, and leaves a scuff that Undo removes" {
 }
 
 test "each leg leaves a track from where it stood" {
-  tab = open_tab("/")
+  tab = open_game()
   shove_and_wait(tab)
   track = tab.attribute(css("#plan > .track:first-of-type"), "points") else ""
   expect track.starts_with("108,144 ") and track.words().list().size > 20

@@ -1,7 +1,15 @@
 // Steps that the page tests share.
-import test_tabs { BrowserTab, css, role, wait }
+import test_tabs { BrowserTab, css, open_blank_tab, wait }
 import ./room { Room }
 import ./words
+
+// Sound needs Chromium, so a muted game can be tested in the much quicker simulated browser.
+pub fn open_game() -> BrowserTab {
+  tab = open_blank_tab()
+  tab.store(:local, "muted", "true")
+  tab.visit("/")
+  tab
+}
 
 pub fn set_sliders(tab: BrowserTab, direction: Int, strength: Int, point: Int = 0) {
   tab.type("Point", "{point}")

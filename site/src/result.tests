@@ -1,5 +1,5 @@
-import test_tabs { BrowserTab, css, open_tab }
-import ./player { advice, checklist, play_solution, set_sliders, shove_and_wait }
+import test_tabs { BrowserTab, css }
+import ./player { advice, checklist, open_game, play_solution, set_sliders, shove_and_wait }
 
 with test_tabs
 
@@ -15,7 +15,7 @@ fn play_roughly(tab: BrowserTab) {
 }
 
 test "the best score is kept, and the page reopens at the first room that isn't done" {
-  tab = open_tab("/")
+  tab = open_game()
   expect saved_stars(tab) == "0 stars"
   play_roughly(tab)
   expect tab.is_visible("Nicely shoved") and saved_stars(tab) == "2 stars"
@@ -31,7 +31,7 @@ test "the best score is kept, and the page reopens at the first room that isn't 
 }
 
 test "the last shove can be undone from the result" {
-  tab = open_tab("/")
+  tab = open_game()
   play_roughly(tab)
   expect tab.is_focused("Next room")
   tab.click("Undo")
@@ -39,7 +39,7 @@ test "the last shove can be undone from the result" {
 }
 
 test "two tabs both keep their stars" {
-  (first, second) = (open_tab("/"), open_tab("/"))
+  (first, second) = (open_game(), open_game())
   second.click("Room 3")
   play_solution(second, rooms.all[2])
   play_roughly(first)
@@ -48,7 +48,7 @@ test "two tabs both keep their stars" {
 }
 
 test "a saved score that's out of range is ignored" {
-  tab = open_tab("/")
+  tab = open_game()
   tab.store(:local, "stars", `{"best":{"One sofa too many":40}}`)
   tab.reload()
   expect saved_stars(tab) == "0 stars" and tab.is_visible("One sofa too many")
@@ -56,7 +56,7 @@ test "a saved score that's out of range is ignored" {
 
 test "the whole house can be moved into, with the page's own controls" {
   set_time_limit(120s)
-  tab = open_tab("/")
+  tab = open_game()
   tab.set_frame_rate(10)
   for number, room in rooms.all {
     expect tab.count(css(".moved-in")) == 0

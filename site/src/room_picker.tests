@@ -1,10 +1,10 @@
-import test_tabs { css, open_tab, wait }
-import ./player { box, checklist, position }
+import test_tabs { css, wait }
+import ./player { box, checklist, open_game, position }
 
 with test_tabs
 
 test "changing rooms in the middle of a slide starts the new room afresh" {
-  tab = open_tab("/")
+  tab = open_game()
   tab.click("Shove!")
   wait(300ms)
   tab.click("Room 3")
@@ -15,7 +15,7 @@ test "changing rooms in the middle of a slide starts the new room afresh" {
 }
 
 test "going from a crowded room to a bare one forgets the selection" {
-  tab = open_tab("/")
+  tab = open_game()
   tab.click("Room 9")
   tab.click("Theo’s desk")
   tab.click("Room 2")
@@ -23,7 +23,7 @@ test "going from a crowded room to a bare one forgets the selection" {
 }
 
 test "pressing the current room's door loses no work" {
-  tab = open_tab("/")
+  tab = open_game()
   tab.click("Room 3")
   tab.click("Wheel on leg B")
   tab.click("Turn wheel B")

@@ -1,10 +1,10 @@
-import test_tabs { css, open_tab }
-import ./player { advice, box, checklist, set_sliders, shove_and_wait }
+import test_tabs { css }
+import ./player { advice, box, checklist, open_game, set_sliders, shove_and_wait }
 
 with test_tabs
 
 test "a fitting comes out of the box, and the old one goes in" {
-  tab = open_tab("/")
+  tab = open_game()
   expect box(tab) == ["none left", "4 left", "none left"]
   expect tab.is_disabled("Rubber on leg A") and tab.is_disabled("Wheel on leg A")
 
@@ -23,7 +23,7 @@ test "a fitting comes out of the box, and the old one goes in" {
 }
 
 test "rubber holds a sofa back, and on felt it goes out of the door" {
-  tab = open_tab("/")
+  tab = open_game()
   tab.click("Theo’s sofa")
   set_sliders(tab, 0, 100)
   shove_and_wait(tab)
@@ -35,7 +35,7 @@ test "rubber holds a sofa back, and on felt it goes out of the door" {
 }
 
 test "a sofa that's only partly out hasn't gone" {
-  tab = open_tab("/")
+  tab = open_game()
   tab.click("Theo’s sofa")
   tab.click("Felt on every leg")
   set_sliders(tab, 0, 65)
@@ -44,7 +44,7 @@ test "a sofa that's only partly out hasn't gone" {
 }
 
 test "Start over puts the fittings back" {
-  tab = open_tab("/")
+  tab = open_game()
   tab.click("Theo’s sofa")
   tab.click("Felt on every leg")
   expect box(tab) == ["none left", "none left", "4 left"]
