@@ -44,7 +44,8 @@ test "two tabs both keep their stars" {
   play_solution(second, rooms.all[2])
   play_roughly(first)
   second.reload()
-  expect second.texts(css(".stars"))[..3] == ["★★", "", "★★★"]
+  expect second.texts(css("#stars-0 .won")) == ["★★"]
+    and second.texts(css("#stars-2 .won")) == ["★★★"]
 }
 
 test "a saved score that's out of range is ignored" {

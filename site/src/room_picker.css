@@ -17,8 +17,7 @@ nav { display: flex; gap: 0.3125rem }
 .door:hover { border-color: var(--primary) }
 .door[aria-current] { border-color: var(--primary); background: var(--primary); color: var(--primary-foreground) }
 
-/* The stars that have been earned are drawn over three faint ones. */
-.stars { position: relative; font-size: 0.6875rem; color: light-dark(#c98400, #ffc526); text-align: start }
-.stars::after { content: "★★★"; display: block; color: var(--foreground); opacity: 0.15 }
-.stars span { position: absolute; z-index: 1 }
-.door[aria-current] .stars { color: inherit }
+.stars { font-size: 0.6875rem }
+.won { color: light-dark(#c98400, #ffc526) }
+.door[aria-current] .won { color: inherit }
+.to-win { opacity: 0.18 }

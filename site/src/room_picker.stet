@@ -23,7 +23,8 @@ pub view RoomPicker() {
           role="img"
           aria-label={best.with_noun("star", "stars")}
         >
-          <span>{"★".repeat(best)}</span>
+          <span class="won">{"★".repeat(best)}</span>
+          <span class="to-win">{"★".repeat(3 - best)}</span>
         </span>
       </button>
     }
