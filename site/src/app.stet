@@ -100,7 +100,7 @@ view Stage() {
         </button>
       </div>
     </div>
-    <div class="sheet"><Plan key={game.room_number}/></div>
+    <div class="sheet"><Plan/></div>
     <p class="advice" role="status">{words.advice(game.job)}</p>
     <Checklist/>
   </section>

@@ -18,12 +18,16 @@ type Grabbed = tip | tail | leg(Int) | selected_piece | other_piece
 
 data Press {
   pointer: Int,
+  room: Int,
   piece: Int,
   grabbed: Grabbed,
   from: Vector,
   aim_before: Aim,
   is_drag: Bool = false,
 }
+
+// A key or another finger may have moved the game on since the press began.
+fn Press.is_current(self) -> Bool { @room == game.room_number and @piece == game.selected }
 
 var press: Press? = none
 
@@ -40,7 +44,14 @@ pub fn down(event: PointerEvent) {
   from = place_of(event)
   grabbed = grab(from, handle_radius * centimetres_a_pixel(event))
   if not game.can_shove { return }
-  @press = Press { pointer: event.id, piece: game.selected, grabbed, from, aim_before: game.aim }
+  @press = Press {
+    pointer: event.id,
+    room: game.room_number,
+    piece: game.selected,
+    grabbed,
+    from,
+    aim_before: game.aim,
+  }
 }
 
 // Works out what's been pressed, and selects it if it's another piece.
@@ -66,10 +77,9 @@ fn piece_at(point: Vector) -> Int? {
   game.job.bodies.find_where(body => not body.is_gone() and encloses(body.corners(), point))
 }
 
-// The press that an event belongs to. A key may have shoved the piece since it began.
 fn press_of(event: PointerEvent) -> Press? {
   held = try @press
-  if held.pointer == event.id and held.piece == game.selected { held } else { none }
+  if held.pointer == event.id and held.is_current() { held } else { none }
 }
 
 pub fn move(event: PointerEvent) {
@@ -103,5 +113,5 @@ fn click(held: Press) {
 // Abandons a drag, and puts the aim back.
 pub fn cancel() {
   held = @press.take() else return
-  if held.piece == game.selected { game.set_aim(held.aim_before) }
+  if held.is_current() { game.set_aim(held.aim_before) }
 }

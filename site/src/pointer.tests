@@ -81,3 +81,32 @@ test "a second finger is ignored, and a canceled touch puts the aim back" {
   tab.cancel_touch()
   expect readings(tab) == ["middle", "0°", "30%"]
 }
+
+test "a finger that's held on a leg while another changes rooms does nothing there" {
+  tab = open_blank_tab()
+  tab.add_touch_screen()
+  tab.visit("/")
+  plan = css("#plan")
+
+  // This is leg D, which the piano in room 6 doesn't have.
+  tab.finger_down(plan, 108.0, 196.0)
+  tab.press_in("Room 6", "enter")
+  tab.finger_up()
+  expect box(tab) == ["2 left", "4 left", "none left"]
+
+  // The plan still takes a new touch.
+  tab.finger_down(plan, 300.0, 250.0, finger: 2)
+  tab.finger_move(plan, 250.0, 250.0, finger: 2)
+  expect readings(tab) == ["middle", "-180°", "50%"] and tab.browser_messages().is_empty()
+}
+
+test "shoving in the middle of a drag doesn't let the drag aim the next piece" {
+  tab = open_tab("/")
+  tab.set_frame_rate(10)
+  press_at(tab, 305.0, 170.0)
+  point_at(tab, 375.6, 142.5)
+  tab.press("s")
+  wait(4s)
+  release_at(tab, 180.0, 370.0)
+  expect tab.texts(css(".bench h2")) == ["Theo’s sofa"] and readings(tab) == ["middle", "0°", "30%"]
+}
