@@ -1,6 +1,7 @@
 import test_tabs { css, wait }
 import ./player {
-  advice, checklist, is_near, open_game, position, readings, set_sliders, shove_and_wait,
+  advice, checklist, is_near, open_game, position, prediction, readings, set_sliders,
+  shove_and_wait,
 }
 
 with test_tabs
@@ -89,4 +90,26 @@ test "the busiest room fits a phone either way up, with the plan in view from th
     expect plan.y >= 0.0 and plan.y + plan.height <= F64(height)
     expect not plan.overlaps(tab.bounding_box("Shove!"))
   }
+}
+
+test "throwing out both of a pair is foretold, and then explained" {
+  tab = open_game()
+  tab.click("Room 5")
+  tab.click("Wheel on leg D")
+  set_sliders(tab, 17, 80, point: -12)
+  shove_and_wait(tab)
+  expect checklist(tab) == ["Out of the door", "Has to stay"]
+  expect tab.texts(css(".owner")) == ["FREE", "Theo’s"]
+  set_sliders(tab, -16, 90, point: -58)
+  expect prediction(tab) == "Goes out, but has to stay"
+  shove_and_wait(tab)
+  expect advice(tab) == "One desk had to stay, and there’s none left indoors. Undo that."
+}
+
+test "no run of clicks and keys breaks the page" {
+  set_time_limit(120s)
+  tab = open_game()
+  tab.set_frame_rate(10)
+  tab.run_random_steps(150)
+  expect tab.is_visible("Shove the Spare Sofa")
 }

@@ -1,7 +1,7 @@
 // What goes on the legs, and the box that it comes from.
 
 pub table Part | label: Str | manner: Str {
-  wheel        | "Wheel"    | "Rolls one way only"
+  wheel        | "Wheel"    | "Rolls along its line"
   felt         | "Felt"     | "Glides any way"
   rubber       | "Rubber"   | "Grips and drags"
 }

@@ -9,6 +9,10 @@ pub const wall_thickness = 20.0
 // Everything to the right of the front wall is outdoors.
 pub const outdoors_x: F64 = width + wall_thickness
 
+// The front wall runs on this far past each side of the house, so nothing can slide round behind
+// it.
+const terrace = 1000.0
+
 pub type Ground = boards | rug | gravel
 pub type Fixture = wall | counter | stairs | cartons
 pub data Obstacle { fixture: Fixture, area: Rect }
@@ -45,8 +49,8 @@ pub fn Floor.new(door: Door, inside: List<Obstacle> = [], take rugs: List<Rect> 
     wall(near, near, outdoors_x, 0.0),
     wall(near, depth, outdoors_x, far),
     wall(near, near, 0.0, far),
-    wall(width, near, outdoors_x, door.top),
-    wall(width, door.bottom, outdoors_x, far),
+    wall(width, -terrace, outdoors_x, door.top),
+    wall(width, door.bottom, outdoors_x, depth + terrace),
   ]
 
   Floor { door, obstacles: inside + outer_walls, rugs }

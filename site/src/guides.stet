@@ -41,7 +41,10 @@ pub view Hint(room: Room, on.close) {
 
   <dialog.Dialog class="guide" aria-label="Hint" on.close={on.close()}>
     <h2 tabindex="-1" autofocus>"One way to do it"</h2>
-    <p>"This starts from the room as you found it. The arrows don’t show how hard to shove."</p>
+    <p>
+      "Start over, and fit all the pieces before the first shove, since one may need another’s parts. "
+      "The arrows don’t show how hard to shove."
+    </p>
     <ol>
       for i, move in room.solution key i {
         <li>

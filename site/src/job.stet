@@ -25,7 +25,9 @@ pub type Job {
   claim @bodies.size == @is_shoved.size == @trails.size == @kit.fitted.size == @room.pieces.size
 
   // Each leg has exactly one fitting.
-  claim every i, piece in @room.pieces { @kit.fitted[i].size == piece.kind.legs().size }
+  claim every i, piece in @room.pieces {
+    @bodies[i].kind == piece.kind and @kit.fitted[i].size == piece.kind.legs().size
+  }
 
   // The fittings on the legs and in the box are always the ones that the room began with.
   claim every part: Part { @kit.total(part) == supplied(@room, part) }

@@ -1,4 +1,5 @@
 import ./contact
+import ./floor { outdoors_x }
 import ./job { Job }
 
 // Follows a room's solution. One piece may need a part from another, so the fitting goes round
@@ -44,5 +45,34 @@ test "nothing starts inside anything else, and no chalk runs under a wall" {
 
   for outline in room.outlines {
     expect obstacles.all(obstacle => contact.between(outline.chalk(), obstacle) is none)
+  }
+}
+
+data Try { piece: u8, fittings: [Fitting; 4], aim: Aim }
+
+test "whatever is tried, the front door is the only way out, and a slide is soon over" (
+  number: u8,
+  tries: [Try; 5],
+) {
+  var job = Job(all[Int(number) % all.size])
+  door = job.room.floor.door
+  for attempt in tries {
+    piece = Int(attempt.piece) % job.bodies.size
+    for leg in 0..job.kit.fitted[piece].size { job.fit(piece, leg, attempt.fittings[leg]) }
+    job.shove(piece, attempt.aim)
+
+    // This is ten seconds.
+    for _ in 0..1200 {
+      if job.is_still() { break }
+      job.advance()
+      for body in job.bodies {
+        centre = body.pose.position
+        if centre.x > outdoors_x { continue }
+        expect rect(0.0, 0.0, 900.0, 600.0).has(centre)
+          or rect(900.0, door.top, 920.0, door.bottom).has(centre)
+      }
+    }
+
+    expect job.is_still()
   }
 }
