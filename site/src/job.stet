@@ -96,6 +96,10 @@ pub fn Job.fit(edit self, piece: Int, leg: Int, fitting: Fitting) -> ignorable B
   claim result == (old @is_ready(piece) and old @kit.can_fit(piece, leg, fitting.part()))
   claim if result { @kit.fitted[piece][leg] == fitting } else { identical(self, old self) }
 
+  claim every i, legs in old @kit.fitted {
+    every j, before in legs { (i == piece and j == leg) or @kit.fitted[i][j] == before }
+  }
+
   // A piece that has been shoved keeps its fittings.
   claim if old @is_shoved[piece] { identical(self, old self) }
   claim identical(@is_shoved, old @is_shoved) and identical(@bodies, old @bodies)
