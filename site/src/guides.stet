@@ -5,7 +5,7 @@ import ./artwork { FittingIcon }
 import ./body { Body }
 import ./fittings { Part }
 import ./geometry { Pose, Vector }
-import ./plan { Arrow, FittedPiece, LegLetters }
+import ./plan { FittedPiece, Handles, LegLetters, Shaft }
 import ./room { Move, Piece, Room }
 import ./words
 
@@ -69,14 +69,16 @@ fn numbers(aim: Aim) -> Text {
 
 view Sketch(piece: Piece, move: Move) {
   body = Body { kind: piece.kind, pose: Pose { ..piece.start, position: Vector.zero() } }
+  aim = Aim { ..move.aim, strength: 32 }
   legs = List.filled_by(
     move.fittings.size,
     leg => "{words.letter(leg)}: {words.fitting(move.fittings[leg])}",
   )
 
   <svg class="sketch" viewBox="-165 -165 330 330" role="img" aria-label={legs.join("; ")}>
+    <Shaft aim={aim} body={body}/>
     <FittedPiece body={body} fittings={move.fittings}/>
     <LegLetters body={body}/>
-    <Arrow aim={Aim { ..move.aim, strength: 32 }} body={body}/>
+    <Handles aim={aim} body={body}/>
   </svg>
 }

@@ -35,10 +35,11 @@ pub view Plan() {
       <Chalk outline={outline} is_filled={game.job.bodies.any(body => outline.accepts(body))}/>
     }
     if game.forecast is some(forecast) { <Ghost forecast={forecast}/> }
+    if game.can_shove { <Shaft aim={game.aim} body={game.body}/> }
     for piece in 0..@room.pieces.size { <PlacedPiece job={game.job} piece={piece}/> }
     if game.can_shove {
       <LegLetters body={game.body}/>
-      <Arrow aim={game.aim} body={game.body}/>
+      <Handles aim={game.aim} body={game.body}/>
     }
   </svg>
 }
@@ -75,12 +76,17 @@ pub view LegLetters(body: Body) {
   }
 }
 
-pub view Arrow(aim: Aim, body: Body) {
-  (tail, tip) = (arrow.tail(aim, body), arrow.tip(aim, body))
-  shaft = svg.points([tail, tip])
+// This goes under the furniture, so that it hides no leg or name.
+pub view Shaft(aim: Aim, body: Body) {
+  ends = svg.points([arrow.tail(aim, body), arrow.tip(aim, body)])
 
-  <polyline class="shaft-edge" points={shaft}/>
-  <polyline class="shaft" points={shaft}/>
+  <polyline class="shaft-edge" points={ends}/>
+  <polyline class="shaft" points={ends}/>
+}
+
+pub view Handles(aim: Aim, body: Body) {
+  (tail, tip) = (arrow.tail(aim, body), arrow.tip(aim, body))
+
   <g class="handle tail" transform="{svg.translation(tail)} rotate({aim.heading})">
     <circle r="22"/>
     <path

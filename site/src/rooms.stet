@@ -23,7 +23,7 @@ pub const all: List<Room> = [
 
 const two_sofas = Room {
   title: "One sofa too many",
-  story: "Mina and Theo bought the same sofa. One goes on the chalk, and the other goes out of the door.",
+  story: "Mina and Theo own the same sofa. Each gets a single shove: one onto the chalk, one out of the door.",
   floor: Floor(Door { top: 320.0, bottom: 520.0 }, inside: [
     cartons(0.0, 530.0, 140.0, 600.0), cartons(830.0, 0.0, 900.0, 140.0),
   ]),
