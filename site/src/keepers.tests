@@ -1,11 +1,95 @@
 // Whichever of a pair the player chooses to keep, the room can be finished.
 import test_tabs { css }
-import ./aim { Aim, Strength, heading_of }
+import ./aim { Aim, Offset, Strength, heading_of }
+import ./fittings { Fitting }
 import ./floor
 import ./geometry { Vector }
-import ./player { checklist, open_game, prediction, set_sliders, shove_and_wait }
+import ./job { Job }
+import ./player { checklist, open_game, play_solution, prediction, set_sliders, shove_and_wait }
+import ./room { Move, Room }
 import ./rooms
 import ./words
+
+// A way to finish a room that keeps a piece which its hint throws out. The rooms are numbered as
+// they are on the page.
+data Way { room_number: Int, moves: List<Move> }
+
+fn move(
+  piece: Int,
+  fittings: List<Fitting>,
+  direction: Int,
+  strength: Strength,
+  point: Offset = 0,
+) -> Move {
+  Move { piece, fittings, aim: Aim { heading: direction.floor_mod(360), offset: point, strength } }
+}
+
+const other_ways: List<Way> = [
+  // This keeps Mina’s desk.
+  Way {
+    room_number: 5,
+    moves: [
+      move(1, [:felt, :felt, :felt, :felt], -18, 90, point: 6),
+      move(0, [:felt, :felt, :felt, :felt], 31, 42, point: -43),
+    ],
+  },
+  // This keeps Theo’s sofa.
+  Way {
+    room_number: 7,
+    moves: [
+      move(1, [:felt, :felt, :felt, :felt], 138, 74, point: -33),
+      move(0, [:wheel(:straight), :felt, :felt, :wheel(:straight)], 19, 94, point: -6),
+    ],
+  },
+  // This keeps Mina’s desk.
+  Way {
+    room_number: 9,
+    moves: [
+      move(1, [:wheel(:right), :felt, :felt, :felt], 35, 100, point: 7),
+      move(3, [:felt, :felt, :felt, :wheel(:left)], -68, 100, point: 90),
+      move(2, [:felt, :rubber, :felt, :felt], 37, 100, point: 43),
+      move(0, [:felt, :felt, :wheel(:left)], -112, 98, point: -44),
+      move(4, [:felt, :felt, :felt, :wheel(:sideways)], -20, 85, point: 6),
+    ],
+  },
+]
+
+// The room, with this way in place of its hint.
+fn Way.room(self) -> Room { Room { ..rooms.all[@room_number - 1], solution: @moves } }
+
+test "every piece that starts as “May stay or go” is the keeper in some way of finishing its room" {
+  var dead_ends = List<Text>()
+  for i, room in rooms.all {
+    others = other_ways.filter(way => way.room_number == i + 1).map(way => rooms.solved(way.room()))
+    finishes = (others + [rooms.solved(room)]).filter(job => job.is_done())
+    for piece in 0..room.pieces.size {
+      if words.progress_of(Job(room), piece) != "May stay or go" { continue }
+      if finishes.any(job => job.status(piece) == :kept) { continue }
+      dead_ends.push("{room.pieces[piece].name()} in room {i + 1}")
+    }
+  }
+
+  expect dead_ends == []
+}
+
+test "the other ways can be played with the page's own controls" with test_tabs {
+  set_time_limit(120s)
+  way = other_ways[each(0..other_ways.size)]
+  tab = open_game()
+  tab.set_frame_rate(10)
+  tab.click("Room {way.room_number}")
+  play_solution(tab, way.room())
+  expect tab.texts(css(".earned")).has("Earned: Everything in place")
+
+  job = rooms.solved(way.room())
+  for piece, label in checklist(tab) {
+    expect if job.status(piece) == :kept {
+      label.starts_with("Kept")
+    } else {
+      label == "Out of the door"
+    }
+  }
+}
 
 const first_room = rooms.all[0]
 

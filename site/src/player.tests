@@ -59,7 +59,10 @@ pub fn play_solution(tab: BrowserTab, room: Room) {
       :wheel(tilt) = fitting else continue
       for _ in 0..Int(tilt) { tab.click("Turn wheel {words.letter(leg)}") }
     }
+  }
 
+  for move in room.solution {
+    tab.click(room.pieces[move.piece].name())
     set_sliders(tab, words.signed(move.aim.heading), move.aim.strength, point: move.aim.offset)
     shove_and_wait(tab)
   }
