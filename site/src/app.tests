@@ -13,35 +13,35 @@ test "the plan shows the sofas, their fittings and the chalk where the room has 
   expect tab.texts(css(".owner")) == ["Mina’s", "Theo’s"]
   expect tab.attribute(css("#piece-1 .body"), "transform") == "translate(520,420) rotate(0)"
   expect tab.count(css("#plan .felt")) == 4 and tab.count(css("#plan .rubber")) == 4
-  expect tab.attribute(css(".chalk polygon"), "points") == "508,46 732,46 732,174 508,174"
+  expect tab.attribute(css(".chalk polygon"), "points") == "88,266 312,266 312,394 88,394"
 }
 
-// On felt, each point of strength is worth 7.5 cm, so 59 is 442 cm. At -8° that ends at
-// (618, 108.5), less the 2 cm that the first tick's friction takes.
+// On felt, each point of strength is worth 7.5 cm, so 42 is 315 cm. At 165° that ends at
+// (195.7, 331.5), less the 1.4 cm that the first tick's friction takes.
 test "a sofa that stops inside the chalk is kept, and the other then has to go" {
   tab = open_game()
   expect checklist(tab) == ["May stay or go", "May stay or go"]
-  set_sliders(tab, -8, 59)
-  expect readings(tab) == ["middle", "-8°", "59%"]
+  set_sliders(tab, 165, 42)
+  expect readings(tab) == ["middle", "165°", "42%"]
   shove_and_wait(tab)
-  expect is_near(position(tab, minas), 616.0, 109.0, within: 1.0)
-  expect checklist(tab) == ["Kept, 4 cm off centre", "Has to go"]
+  expect is_near(position(tab, minas), 197.0, 331.0, within: 1.0)
+  expect checklist(tab) == ["Kept, 3 cm off centre", "Has to go"]
   expect tab.texts(css(".bench h2")) == ["Theo’s sofa"]
 }
 
 test "a near miss says how many corners are out, and Undo keeps the aim" {
   tab = open_game()
-  set_sliders(tab, -8, 55)
+  set_sliders(tab, 165, 38)
   shove_and_wait(tab)
   expect checklist(tab)[0] == "2 corners outside" and tab.is_disabled("Shove!")
   expect tab.count(css(".stray")) == 2 and tab.count(css(".filled")) == 0
   expect advice(tab) == "Mina’s sofa isn’t in place. Undo, or knock it there with another piece."
   tab.click("Undo")
-  expect position(tab, minas) == (180.0, 170.0) and tab.is_disabled("Undo")
+  expect position(tab, minas) == (500.0, 250.0) and tab.is_disabled("Undo")
   for _ in 0..2 { tab.click("Strength up") }
-  expect readings(tab) == ["middle", "-8°", "57%"]
+  expect readings(tab) == ["middle", "165°", "40%"]
   shove_and_wait(tab)
-  expect checklist(tab)[0] == "Kept, 19 cm off centre"
+  expect checklist(tab)[0] == "Kept, 12 cm off centre"
   expect tab.count(css("#piece-0 .stray")) == 0 and tab.count(css(".filled")) == 1
 }
 
@@ -62,7 +62,7 @@ test "during a slide there's no second shove, but Undo and Start over cut it sho
     expect tab.texts(css(".bench h2")) == ["Mina’s sofa"]
     tab.click(escape)
     wait(3s)
-    expect position(tab, minas) == (180.0, 170.0) and tab.is_disabled("Undo")
+    expect position(tab, minas) == (500.0, 250.0) and tab.is_disabled("Undo")
   }
 }
 
@@ -76,7 +76,7 @@ test "a shove ends in the same place on a slow screen as on a fast one" {
     ends.push(position(tab, minas))
   }
 
-  expect ends[0] == ends[1] and ends[0] != (180.0, 170.0)
+  expect ends[0] == ends[1] and ends[0] != (500.0, 250.0)
 }
 
 test "the busiest room fits a phone either way up, with the plan in view from the Shove button" {

@@ -40,10 +40,10 @@ test "the keys do what the help says, but not while it's open" {
 
 test "holding S down gives one shove" {
   tab = open_game()
-  tab.type("Direction", "-8")
-  tab.type("Strength", "59")
+  tab.type("Direction", "165")
+  tab.type("Strength", "42")
   tab.key_down("s")
   wait(5s)
   tab.key_repeat("s")
-  expect checklist(tab) == ["Kept, 4 cm off centre", "Has to go"]
+  expect checklist(tab) == ["Kept, 3 cm off centre", "Has to go"]
 }

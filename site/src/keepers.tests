@@ -25,6 +25,14 @@ fn move(
 }
 
 const other_ways: List<Way> = [
+  // This keeps Theo’s sofa.
+  Way {
+    room_number: 1,
+    moves: [
+      move(1, [:felt, :felt, :felt, :felt], -164, 45),
+      move(0, [:felt, :felt, :felt, :felt], 18, 95),
+    ],
+  },
   // This keeps Mina’s desk.
   Way {
     room_number: 5,
@@ -109,13 +117,14 @@ fn plain_aim(piece: Int, keeper: Int) -> Aim {
   Aim { heading: heading_of(way.y.atan2(way.x)), strength }
 }
 
-test "in room 1, plain shoves on felt keep either sofa, with no bump" with test_tabs {
-  keeper = each(0, 1)
+test "in room 1, plain shoves on felt keep either sofa, in either order and with no bump"
+    with test_tabs {
+  (keeper, first) = (each(0, 1), each(0, 1))
   tab = open_game()
   expect checklist(tab) == ["May stay or go", "May stay or go"]
   tab.click("Theo’s sofa")
   tab.click("Felt on every leg")
-  for piece in [keeper, 1 - keeper] {
+  for piece in [first, 1 - first] {
     aim = plain_aim(piece, keeper)
     tab.click(first_room.pieces[piece].name())
     set_sliders(tab, words.signed(aim.heading), aim.strength)
@@ -128,4 +137,26 @@ test "in room 1, plain shoves on felt keep either sofa, with no bump" with test_
   expect checklist(tab)[keeper].starts_with("Kept")
     and checklist(tab)[1 - keeper] == "Out of the door"
   expect tab.texts(css(".earned"))[..2] == ["Earned: Everything in place", "Earned: No scuffs"]
+}
+
+// A full shove has the energy to slide a sofa 141 cm on rubber, and a bump adds none. So both
+// shoves together can't move Theo's this far.
+const beyond_rubber = 284.0
+
+test "in room 1, neither way works without a refit" (aims: [Aim; 2], is_minas_first: Bool) {
+  var job = Job(first_room)
+  start = job.bodies[1]
+  expect job.kit.fitted[1].all(fitting => fitting == :rubber)
+  expect floor.outdoors_x - start.pose.position.x > beyond_rubber
+
+  // A sofa that fits the chalk is within 22 cm of the cross each way, which is under 32 cm in all.
+  expect first_room.outlines[0].distance_to(start) - 32.0 > beyond_rubber
+
+  for piece in if is_minas_first { [0, 1] } else { [1, 0] } {
+    job.shove(piece, aims[piece])
+    job.settle()
+  }
+
+  expect (job.bodies[1].pose.position - start.pose.position).length() < beyond_rubber
+  expect not job.is_done()
 }

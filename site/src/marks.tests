@@ -5,13 +5,13 @@ with test_tabs
 
 test "the ghost follows the aim, and the sofa stops where the ghost was" {
   tab = open_game()
-  expect is_near(position(tab, ".landing"), 180.0 + 225.0, 170.0)
+  expect is_near(position(tab, ".landing"), 500.0 + 225.0, 250.0)
   expect prediction(tab) == "Stops in the wrong place"
-  set_sliders(tab, -8, 55)
+  set_sliders(tab, 165, 38)
   expect prediction(tab) == "Stops with 2 corners outside the chalk"
-  expect is_near(position(tab, ".stray:first-of-type"), 586.0 - 90.0, 113.0 - 42.0)
-  set_sliders(tab, -8, 59, point: 5)
-  expect prediction(tab) == "Fits the chalk, 4 cm off centre"
+  expect is_near(position(tab, ".stray:first-of-type"), 226.0 + 90.0, 323.0 - 42.0)
+  set_sliders(tab, 165, 42, point: 5)
+  expect prediction(tab) == "Fits the chalk, 3 cm off centre"
   expect tab.count(css(".forecast.outlook-good")) == 1
 
   promised = tab.attribute(css(".landing"), "transform")
@@ -31,11 +31,11 @@ test "the ghost follows the fittings" {
 
 test "a bump is foretold, and leaves a scuff that Undo removes" {
   tab = open_game()
-  set_sliders(tab, -180, 50)
-  expect prediction(tab) == "Leaves a scuff" and is_near(position(tab, ".burst"), 0.0, 170.0)
+  set_sliders(tab, -90, 50)
+  expect prediction(tab) == "Leaves a scuff" and is_near(position(tab, ".burst"), 500.0, 0.0)
   expect tab.count(css(".scuff")) == 0
   shove_and_wait(tab)
-  expect is_near(position(tab, ".scuff"), 0.0, 170.0) and tab.count(css(".forecast")) == 0
+  expect is_near(position(tab, ".scuff"), 500.0, 0.0) and tab.count(css(".forecast")) == 0
   tab.click("Undo")
   expect tab.count(css(".scuff")) == 0
 }
@@ -44,5 +44,5 @@ test "each leg leaves a track from where it stood" {
   tab = open_game()
   shove_and_wait(tab)
   track = tab.attribute(css("#plan > .track:first-of-type"), "points") else ""
-  expect track.starts_with("108,144 ") and track.words().list().size > 20
+  expect track.starts_with("428,224 ") and track.words().list().size > 20
 }

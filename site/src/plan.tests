@@ -34,6 +34,6 @@ test "each piece's tracks are those of its own fittings" {
 
 test "hitting furniture is told apart from hitting a wall" {
   tab = open_game()
-  set_sliders(tab, 36, 80)
+  set_sliders(tab, 83, 80)
   expect prediction(tab) == "Knocks into other furniture"
 }

@@ -15,17 +15,17 @@ fn release_at(tab: BrowserTab, x: F64, y: F64) {
   tab.pointer_up()
 }
 
-// Mina's sofa is at (180, 170), so its arrow runs from (66, 170) to (305, 170).
+// Mina's sofa is at (500, 250), so its arrow runs from (386, 250) to (625, 250).
 test "the tip, the hand and the bare floor can each be dragged" {
   tab = open_tab("/")
-  press_at(tab, 305.0, 170.0)
-  release_at(tab, 180.0, 370.0)
-  expect readings(tab) == ["middle", "90°", "60%"] and is_near(position(tab, ".tip"), 180.0, 370.0)
+  press_at(tab, 625.0, 250.0)
+  release_at(tab, 500.0, 450.0)
+  expect readings(tab) == ["middle", "90°", "60%"] and is_near(position(tab, ".tip"), 500.0, 450.0)
 
-  press_at(tab, 180.0, 104.0)
-  release_at(tab, 216.0, 60.0)
+  press_at(tab, 500.0, 184.0)
+  release_at(tab, 536.0, 140.0)
   expect readings(tab) == ["40% left", "90°", "60%"]
-    and is_near(position(tab, ".tail"), 216.0, 104.0)
+    and is_near(position(tab, ".tail"), 536.0, 184.0)
 
   press_at(tab, 700.0, 250.0)
   release_at(tab, 700.0, 300.0)
@@ -58,11 +58,11 @@ test "a first click selects a piece, and later ones change a leg or pick a point
 
 test "Escape abandons a drag" {
   tab = open_tab("/")
-  press_at(tab, 305.0, 170.0)
-  point_at(tab, 180.0, 370.0)
+  press_at(tab, 625.0, 250.0)
+  point_at(tab, 500.0, 450.0)
   expect readings(tab) == ["middle", "90°", "60%"]
   tab.press("escape")
-  release_at(tab, 100.0, 370.0)
+  release_at(tab, 420.0, 450.0)
   expect readings(tab) == ["middle", "0°", "30%"]
 }
 
@@ -71,11 +71,11 @@ test "a second finger is ignored, and a canceled touch puts the aim back" {
   tab.add_touch_screen()
   tab.visit("/")
   plan = css("#plan")
-  tab.finger_down(plan, 305.0, 170.0)
+  tab.finger_down(plan, 625.0, 250.0)
   tab.finger_down(plan, 520.0, 420.0, finger: 2)
   tab.finger_move(plan, 800.0, 420.0, finger: 2)
   tab.finger_up(finger: 2)
-  tab.finger_move(plan, 180.0, 370.0)
+  tab.finger_move(plan, 500.0, 450.0)
   expect readings(tab) == ["middle", "90°", "60%"]
     and tab.texts(css(".bench h2")) == ["Mina’s sofa"]
   tab.cancel_touch()
@@ -89,7 +89,7 @@ test "a finger that's held on a leg while another changes rooms does nothing the
   plan = css("#plan")
 
   // This is leg D, which the piano in room 6 doesn't have.
-  tab.finger_down(plan, 108.0, 196.0)
+  tab.finger_down(plan, 428.0, 276.0)
   tab.press_in("Room 6", "enter")
   tab.finger_up()
   expect box(tab) == ["2 left", "4 left", "none left"]
@@ -103,10 +103,10 @@ test "a finger that's held on a leg while another changes rooms does nothing the
 test "shoving in the middle of a drag doesn't let the drag aim the next piece" {
   tab = open_tab("/")
   tab.set_frame_rate(10)
-  press_at(tab, 305.0, 170.0)
-  point_at(tab, 375.6, 142.5)
+  press_at(tab, 625.0, 250.0)
+  point_at(tab, 350.3, 290.1)
   tab.press("s")
   wait(4s)
-  release_at(tab, 180.0, 370.0)
+  release_at(tab, 500.0, 450.0)
   expect tab.texts(css(".bench h2")) == ["Theo’s sofa"] and readings(tab) == ["middle", "0°", "30%"]
 }

@@ -5,9 +5,9 @@ with test_tabs
 
 fn saved_stars(tab: BrowserTab) -> Text? { tab.attribute(css("#stars-0"), "aria-label") }
 
-// This leaves the keeper 19 cm off centre.
+// This leaves the keeper 12 cm off centre.
 fn play_roughly(tab: BrowserTab) {
-  set_sliders(tab, -8, 57)
+  set_sliders(tab, 165, 40)
   shove_and_wait(tab)
   tab.click("Felt on every leg")
   set_sliders(tab, 0, 100)
@@ -30,12 +30,19 @@ test "the best score is kept, and the page reopens at the first room that isn't 
   expect saved_stars(tab) == "3 stars" and tab.is_visible("Dragging a foot")
 }
 
+test "stars that were saved before a room was rearranged still count" {
+  tab = open_game()
+  tab.store(:local, "stars", `{"best":{"One sofa too many":3}}`)
+  tab.reload()
+  expect saved_stars(tab) == "3 stars" and tab.attribute("Room 2", "aria-current") == "step"
+}
+
 test "the last shove can be undone from the result" {
   tab = open_game()
   play_roughly(tab)
   expect tab.is_focused("Next room")
   tab.click("Undo")
-  expect checklist(tab) == ["Kept, 19 cm off centre", "Has to go"] and tab.is_enabled("Shove!")
+  expect checklist(tab) == ["Kept, 12 cm off centre", "Has to go"] and tab.is_enabled("Shove!")
 }
 
 test "two tabs both keep their stars" {

@@ -24,20 +24,20 @@ pub const all: List<Room> = [
 const two_sofas = Room {
   title: "One sofa too many",
   story: "Mina and Theo own the same sofa. Each gets a single shove: one onto the chalk, one out of the door.",
-  floor: Floor(Door { top: 320.0, bottom: 520.0 }, inside: [
+  floor: Floor(Door { top: 280.0, bottom: 520.0 }, inside: [
     cartons(0.0, 530.0, 140.0, 600.0), cartons(830.0, 0.0, 900.0, 140.0),
   ]),
   pieces: [
-    Piece { owner: :mina, kind: :sofa, start: pose(180.0, 170.0), fittings: on_felt },
+    Piece { owner: :mina, kind: :sofa, start: pose(500.0, 250.0), fittings: on_felt },
     Piece { owner: :theo, kind: :sofa, start: pose(520.0, 420.0), fittings: on_rubber },
   ],
-  outlines: [Outline { kind: :sofa, pose: pose(620.0, 110.0) }],
+  outlines: [Outline { kind: :sofa, pose: pose(200.0, 330.0) }],
   spares: Spares { felts: 4 },
   solution: [
     Move {
       piece: 0,
       fittings: [:felt, :felt, :felt, :felt],
-      aim: Aim { heading: 352, offset: 0, strength: 59 },
+      aim: Aim { heading: 165, offset: 0, strength: 42 },
     },
     Move {
       piece: 1,

@@ -14,7 +14,7 @@ test "the sound stays off once it's been muted" {
 test "with the sound on, a shove and a knock play out in a real browser" {
   tab = open_tab("/")
   tab.set_frame_rate(10)
-  set_sliders(tab, -180, 50)
+  set_sliders(tab, -90, 50)
   shove_and_wait(tab)
   expect checklist(tab)[0] == "Missed" and tab.browser_messages().is_empty()
 }
