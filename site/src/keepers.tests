@@ -33,12 +33,28 @@ const other_ways: List<Way> = [
       move(0, [:felt, :felt, :felt, :felt], 18, 95),
     ],
   },
+  // This keeps Theo’s armchair.
+  Way {
+    room_number: 4,
+    moves: [
+      move(0, [:wheel(:straight), :felt, :wheel(:straight), :wheel(:straight)], 22, 96, point: -36),
+      move(1, [:felt, :wheel(:left), :felt, :wheel(:left)], -34, 100, point: -23),
+    ],
+  },
   // This keeps Mina’s desk.
   Way {
     room_number: 5,
     moves: [
       move(1, [:felt, :felt, :felt, :felt], -18, 90, point: 6),
       move(0, [:felt, :felt, :felt, :felt], 31, 42, point: -43),
+    ],
+  },
+  // This keeps Theo’s piano.
+  Way {
+    room_number: 6,
+    moves: [
+      move(1, [:wheel(:straight), :felt, :wheel(:straight)], 174, 75, point: 80),
+      move(0, [:felt, :felt, :felt], -22, 100, point: 28),
     ],
   },
   // This keeps Theo’s sofa.
@@ -49,15 +65,35 @@ const other_ways: List<Way> = [
       move(0, [:wheel(:straight), :felt, :felt, :wheel(:straight)], 19, 94, point: -6),
     ],
   },
+  // This keeps Mina’s armchair.
+  Way {
+    room_number: 8,
+    moves: [
+      move(0, [:felt, :wheel(:straight), :wheel(:straight), :felt], 105, 56, point: -90),
+      move(2, [:rubber, :felt, :felt, :rubber], -62, 96, point: 4),
+      move(1, [:felt, :wheel(:straight), :felt, :wheel(:straight)], 1, 96, point: 6),
+    ],
+  },
+  // This keeps Mina’s sofa.
+  Way {
+    room_number: 9,
+    moves: [
+      move(0, [:felt, :felt, :wheel(:left)], -139, 83, point: -2),
+      move(4, [:felt, :rubber, :felt, :wheel(:right)], -74, 92, point: -25),
+      move(3, [:felt, :felt, :felt, :felt], -24, 96, point: 10),
+      move(2, [:felt, :felt, :wheel(:straight), :wheel(:straight)], 0, 100),
+      move(1, [:felt, :felt, :felt, :wheel(:left)], 119, 66, point: -49),
+    ],
+  },
   // This keeps Mina’s desk.
   Way {
     room_number: 9,
     moves: [
-      move(1, [:wheel(:right), :felt, :felt, :felt], 35, 100, point: 7),
-      move(3, [:felt, :felt, :felt, :wheel(:left)], -68, 100, point: 90),
-      move(2, [:felt, :rubber, :felt, :felt], 37, 100, point: 43),
-      move(0, [:felt, :felt, :wheel(:left)], -112, 98, point: -44),
-      move(4, [:felt, :felt, :felt, :wheel(:sideways)], -20, 85, point: 6),
+      move(0, [:felt, :felt, :wheel(:left)], -139, 83, point: -2),
+      move(1, [:felt, :wheel(:left), :felt, :felt], 33, 95, point: 44),
+      move(4, [:felt, :felt, :rubber, :felt], -22, 96, point: -42),
+      move(3, [:felt, :wheel(:left), :felt, :felt], -79, 62, point: -72),
+      move(2, [:wheel(:right), :felt, :felt, :felt], 22, 41, point: -70),
     ],
   },
 ]

@@ -10,9 +10,9 @@ fn area(tab: BrowserTab, selector: Str) -> List<Text> {
 test "the door, the rug and the fixtures are drawn where the furniture meets them" {
   tab = open_game()
   tab.click("Room 6")
-  expect area(tab, ".sill") == ["900", "30", "20", "200"]
+  expect area(tab, ".sill") == ["900", "110", "20", "220"]
   expect area(tab, ".fringe") == ["30", "290", "190", "280"]
-  expect area(tab, ".counter") == ["520", "270", "240", "110"]
+  expect area(tab, ".counter") == ["90", "0", "240", "90"]
   expect tab.count(css(".wall")) == 5
 }
 

@@ -91,13 +91,13 @@ const rug = Room {
   floor: Floor(
     Door { top: 350.0, bottom: 520.0 },
     inside: [cartons(0.0, 265.0, 70.0, 335.0), cartons(830.0, 0.0, 900.0, 210.0)],
-    rugs: [rect(300.0, 15.0, 560.0, 585.0)],
+    rugs: [rect(300.0, 15.0, 530.0, 585.0)],
   ),
   pieces: [
     Piece { owner: :mina, kind: :armchair, start: pose(180.0, 150.0), fittings: on_felt },
     Piece { owner: :theo, kind: :armchair, start: pose(180.0, 450.0), fittings: on_felt },
   ],
-  outlines: [Outline { kind: :armchair, pose: pose(680.0, 130.0) }],
+  outlines: [Outline { kind: :armchair, pose: pose(620.0, 130.0) }],
   spares: Spares { wheels: 5 },
   solution: [
     Move {
@@ -108,7 +108,7 @@ const rug = Room {
     Move {
       piece: 0,
       fittings: [:wheel(:straight), :felt, :wheel(:straight), :felt],
-      aim: Aim { heading: 4, offset: 8, strength: 89 },
+      aim: Aim { heading: 352, offset: 9, strength: 79 },
     },
   ],
 }
@@ -144,9 +144,9 @@ const two_pianos = Room {
   title: "Duet",
   story: "They both play. A piano weighs 100 kg, has three legs, and won’t go far on rubber.",
   floor: Floor(
-    Door { top: 30.0, bottom: 230.0 },
+    Door { top: 110.0, bottom: 330.0 },
     inside: [
-      counter(520.0, 270.0, 760.0, 380.0), stairs(520.0, 520.0, 900.0, 600.0),
+      counter(90.0, 0.0, 330.0, 90.0), stairs(520.0, 520.0, 900.0, 600.0),
       cartons(0.0, 0.0, 70.0, 210.0),
     ],
     rugs: [rect(30.0, 290.0, 220.0, 570.0)],
@@ -155,23 +155,23 @@ const two_pianos = Room {
     Piece {
       owner: :mina,
       kind: :piano,
-      start: pose(470.0, 130.0, degrees: 180.0),
+      start: pose(650.0, 340.0, degrees: 180.0),
       fittings: on_rubber[..3],
     },
-    Piece { owner: :theo, kind: :piano, start: pose(710.0, 110.0), fittings: on_rubber[..3] },
+    Piece { owner: :theo, kind: :piano, start: pose(660.0, 110.0), fittings: on_rubber[..3] },
   ],
-  outlines: [Outline { kind: :piano, pose: pose(375.0, 415.0, degrees: 55.0) }],
+  outlines: [Outline { kind: :piano, pose: pose(375.0, 280.0, degrees: 145.0) }],
   spares: Spares { wheels: 2, felts: 4 },
   solution: [
     Move {
       piece: 0,
-      fittings: [:wheel(:straight), :wheel(:left), :felt],
-      aim: Aim { heading: 171, offset: -4, strength: 77 },
+      fittings: [:wheel(:right), :felt, :felt],
+      aim: Aim { heading: 202, offset: 53, strength: 53 },
     },
     Move {
       piece: 1,
-      fittings: [:felt, :felt, :felt],
-      aim: Aim { heading: 7, offset: -33, strength: 95 },
+      fittings: [:wheel(:straight), :felt, :felt],
+      aim: Aim { heading: 9, offset: -55, strength: 96 },
     },
   ],
 }
@@ -228,7 +228,7 @@ const odds_and_ends = Room {
       start: pose(100.0, 510.0),
       fittings: [:felt, :rubber, :felt, :rubber],
     },
-    Piece { owner: :theo, kind: :desk, start: pose(380.0, 380.0), fittings: on_felt },
+    Piece { owner: :theo, kind: :desk, start: pose(470.0, 400.0), fittings: on_felt },
   ],
   outlines: [
     Outline { kind: :armchair, pose: pose(160.0, 280.0) },
@@ -239,7 +239,7 @@ const odds_and_ends = Room {
     Move {
       piece: 0,
       fittings: [:felt, :wheel(:straight), :wheel(:straight), :felt],
-      aim: Aim { heading: 101, offset: -14, strength: 81 },
+      aim: Aim { heading: 104, offset: -9, strength: 84 },
     },
     Move {
       piece: 1,
@@ -248,8 +248,8 @@ const odds_and_ends = Room {
     },
     Move {
       piece: 2,
-      fittings: [:wheel(:left), :wheel(:sideways), :felt, :felt],
-      aim: Aim { heading: 326, offset: -40, strength: 76 },
+      fittings: [:wheel(:sideways), :felt, :felt, :wheel(:straight)],
+      aim: Aim { heading: 308, offset: 20, strength: 83 },
     },
   ],
 }
@@ -273,12 +273,7 @@ const moving_day = Room {
       start: pose(640.0, 120.0, degrees: 90.0),
       fittings: on_felt,
     },
-    Piece {
-      owner: :theo,
-      kind: :sofa,
-      start: pose(110.0, 270.0, degrees: 90.0),
-      fittings: on_felt,
-    },
+    Piece { owner: :theo, kind: :sofa, start: pose(160.0, 360.0), fittings: on_felt },
     Piece { owner: :mina, kind: :desk, start: pose(480.0, 520.0), fittings: on_felt },
     Piece {
       owner: :theo,
@@ -311,8 +306,8 @@ const moving_day = Room {
     },
     Move {
       piece: 2,
-      fittings: [:wheel(:right), :felt, :felt, :felt],
-      aim: Aim { heading: 48, offset: 47, strength: 53 },
+      fittings: [:felt, :wheel(:right), :felt, :felt],
+      aim: Aim { heading: 58, offset: 42, strength: 55 },
     },
     Move {
       piece: 0,
