@@ -135,6 +135,47 @@ test "the other ways can be played with the page's own controls" with test_tabs 
   }
 }
 
+// Each aim that's one step of one slider away.
+fn nudges(aim: Aim) -> List<Aim> {
+  var aims = List<Aim>()
+  for step in [-1, 1] {
+    aims.push(Aim { ..aim, heading: (aim.heading + step).floor_mod(360) })
+    if Offset.of(aim.offset + step) is some(offset) { aims.push(Aim { ..aim, offset }) }
+    if Strength.of(aim.strength + step) is some(strength) { aims.push(Aim { ..aim, strength }) }
+  }
+
+  aims
+}
+
+test "the other ways aren't flukes, and still work with any one slider a step out" {
+  set_time_limit(120s)
+  way = other_ways[each(0..other_ways.size)]
+  for i, planned in way.moves {
+    for aim in nudges(planned.aim) {
+      var room = way.room()
+      room.solution[i].aim = aim
+      expect rooms.solved(room).is_done()
+    }
+  }
+}
+
+test "in room 5, Mina's desk can be kept with no refit, for two stars" with test_tabs {
+  tab = open_game()
+  tab.click("Room 5")
+  tab.click("Theo’s desk")
+  set_sliders(tab, -17, 94, point: 9)
+  shove_and_wait(tab)
+  set_sliders(tab, 30, 40, point: -46)
+  shove_and_wait(tab)
+  expect checklist(tab) == ["Kept, 23 cm off centre", "Out of the door"]
+  expect tab.attribute(css("#stars-4"), "aria-label") == "2 stars"
+}
+
+test "room 5's hint keeps Theo's desk, and room 7's keeps Mina's sofa" {
+  expect rooms.solved(rooms.all[4]).status(1) == :kept
+  expect rooms.solved(rooms.all[6]).status(0) == :kept
+}
+
 const first_room = rooms.all[0]
 
 // What a newcomer would try: a shove from the middle, straight at the cross or the doorway. On

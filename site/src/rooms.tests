@@ -48,6 +48,28 @@ test "nothing starts inside anything else, and no chalk runs under a wall" {
   }
 }
 
+test "on the felt that it came on, neither chair gets across Granny's rug" (aim: Aim) {
+  (piece, heading) = (each(0, 1), each(0, aim.heading))
+  var job = Job(rug)
+  job.shove(piece, Aim { ..aim, heading, strength: 100 })
+  job.settle()
+  expect job.bodies.all(body => body.pose.position.x < rug.floor.rugs[0].right)
+}
+
+test "on the rubber that it came on, neither piano gets to the chalk or the door" (aim: Aim) {
+  piece = each(0, 1)
+  var job = Job(two_pianos)
+  job.shove(piece, Aim { ..aim, strength: 100 })
+  job.settle()
+  expect job.status(piece) == :missed
+}
+
+test "among the odds and ends, there's no spare felt and some leg has to wear rubber" {
+  fitted = odds_and_ends.pieces.flat_map(piece => piece.fittings)
+  expect odds_and_ends.spares.felts == 0
+  expect fitted.count(fitting => fitting == :rubber) > odds_and_ends.spares.wheels
+}
+
 data Try { piece: u8, fittings: [Fitting; 4], aim: Aim }
 
 test "whatever is tried, the front door is the only way out, and a slide is soon over" (
