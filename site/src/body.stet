@@ -12,10 +12,16 @@ pub data Body { kind: Kind, pose: Pose, velocity: Vector = Vector.zero(), spin: 
 pub fn Body.corners(self) -> List<Vector> { @pose.place(@kind.corners()) }
 pub fn Body.legs(self) -> List<Vector> { @pose.place(@kind.legs()) }
 
-pub fn Body.is_still(self) -> Bool { @velocity.x == 0.0 and @velocity.y == 0.0 and @spin == 0.0 }
+pub fn Body.is_still(self) -> Bool {
+  claim result == (@velocity == Vector.zero() and @spin == 0.0)
+
+  @velocity.x == 0.0 and @velocity.y == 0.0 and @spin == 0.0
+}
 
 // A piece that has stopped with all its corners outdoors is carted off, so nothing can hit it.
 pub fn Body.is_gone(self) -> Bool {
+  claim result == (@is_still() and every corner in @corners() { corner.x > outdoors_x })
+
   @is_still() and @corners().all(corner => corner.x > outdoors_x)
 }
 

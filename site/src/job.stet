@@ -2,6 +2,7 @@
 import ./aim { Aim }
 import ./body { Body }
 import ./fittings { Fitting, Kit, Part }
+import ./floor { outdoors_x }
 import ./geometry { Vector }
 import ./goal
 import ./physics { Bump }
@@ -38,19 +39,44 @@ spec fn supplied(room: Room, part: Part) -> Int {
 }
 
 pub fn Job.new(take room: Room) -> Job {
+  claim identical(result.room, old room) and result.scuffs.is_empty()
+  claim every i, piece in result.room.pieces {
+    identical(result.bodies[i].pose, piece.start)
+      and result.bodies[i].is_still()
+      and result.kit.fitted[i] == piece.fittings
+      and not result.is_shoved[i]
+  }
+
   kit = Kit(room.pieces.map(piece => piece.fittings), room.spares)
   bodies = room.pieces.map(piece => Body { kind: piece.kind, pose: piece.start })
   trails = room.pieces.map(piece => Trail(piece.start))
   Job { kit, bodies, trails, is_shoved: List.filled(room.pieces.size, false), room }
 }
 
-pub fn Job.is_still(self) -> Bool { @bodies.all(body => body.is_still()) }
+pub fn Job.is_still(self) -> Bool {
+  claim result == every body in @bodies { body.is_still() }
 
-pub fn Job.is_done(self) -> Bool { goal.is_arranged(@bodies, @room.outlines) }
+  @bodies.all(body => body.is_still())
+}
+
+pub fn Job.is_done(self) -> Bool {
+  // Only where the pieces are counts, and not whether they were shoved or knocked there.
+  spec are_filled = every outline in @room.outlines {
+    @bodies.count(body => outline.accepts(body)) == 1
+  }
+
+  spec are_placed = every piece in 0..@bodies.size { @status(piece) is :kept | :gone }
+  claim result == (are_filled and are_placed)
+
+  goal.is_arranged(@bodies, @room.outlines)
+}
 
 pub fn Job.status(self, piece: Int) -> Status {
   spec body = @bodies[piece]
   claim (result == :kept) == any outline in @room.outlines { outline.accepts(body) }
+  claim (result == :sliding) == not body.is_still()
+  claim (result == :gone) == (result != :kept and body.is_gone())
+  claim if result is :waiting | :missed { (result == :missed) == @is_shoved[piece] }
 
   if not @bodies[piece].is_still() { return :sliding }
   if goal.is_kept(@bodies[piece], @room.outlines) { return :kept }
@@ -79,10 +105,17 @@ pub fn Job.centimetres_off(self, piece: Int) -> Int? {
 
 // Whether a piece can be refitted and shoved now.
 pub fn Job.is_ready(self, piece: Int) -> Bool {
+  spec is_at_rest = every body in @bodies { body.is_still() }
+  spec is_out = every corner in @bodies[piece].corners() { corner.x > outdoors_x }
+  claim result == (is_at_rest and not @is_shoved[piece] and not is_out and not @is_done())
+
   @is_still() and not @is_shoved[piece] and not @bodies[piece].is_gone() and not @is_done()
 }
 
 pub fn Job.first_ready(self) -> Int? {
+  claim if result is some(piece) { 0 <= piece < @bodies.size and @is_ready(piece) }
+  claim every piece in 0..(result else @bodies.size) { not @is_ready(piece) }
+
   for piece in 0..@bodies.size {
     if @is_ready(piece) { return piece }
   }
@@ -104,6 +137,9 @@ pub fn Job.fit(edit self, piece: Int, leg: Int, fitting: Fitting) -> ignorable B
   claim if old @is_shoved[piece] { identical(self, old self) }
   claim identical(@is_shoved, old @is_shoved) and identical(@bodies, old @bodies)
 
+  // So does one that has been carted off.
+  claim if old @bodies[piece].is_gone() { identical(self, old self) }
+
   @is_ready(piece) and @kit.fit(piece, leg, fitting)
 }
 
@@ -119,6 +155,9 @@ pub fn Job.shove(edit self, piece: Int, aim: Aim) -> ignorable Bool {
   claim if result {
     not old @is_shoved[piece] and every body in old @bodies { body.is_still() }
   }
+
+  // A piece that has been carted off can't be shoved back in, and a finished room stays finished.
+  claim if old @bodies[piece].is_gone() or old @is_done() { identical(self, old self) }
 
   if not @is_ready(piece) { return false }
   @is_shoved[piece] = true

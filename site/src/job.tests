@@ -24,8 +24,8 @@ const down_to_outline = Aim { heading: 90, strength: 20 }
 const up_to_outline = Aim { heading: 270, strength: 20 }
 const to_street = Aim { strength: 100 }
 
-fn after(shoves: [(Int, Aim)]) -> Job {
-  var job = Job(showroom)
+fn after(shoves: [(Int, Aim)], room: Room = showroom) -> Job {
+  var job = Job(room)
   for (piece, aim) in shoves {
     expect job.shove(piece, aim)
     job.settle()
@@ -77,4 +77,57 @@ test "hitting a wall leaves one scuff, where it hit" {
   job = after([(0, Aim { heading: 180, strength: 80 })])
   expect job.scuffs.size == 1
   expect job.scuffs[0].x.is_near(0.0, 3.0) and job.scuffs[0].y.is_near(150.0, 1.0)
+}
+
+// A full shove sends Mina's sofa into Theo's, which goes out of the door. Hers stops at x = 724.
+const queue = Room {
+  ..showroom,
+  pieces: [
+    Piece { owner: :mina, kind: :sofa, start: pose(610.0, 300.0), fittings: felt },
+    Piece { owner: :theo, kind: :sofa, start: pose(800.0, 300.0), fittings: felt },
+  ],
+  outlines: [Outline { kind: :sofa, pose: pose(724.0, 300.0) }],
+}
+
+test "a spare that's knocked out of the door needs no shove of its own" {
+  job = after([(0, to_street)], room: queue)
+  expect job.is_shoved == [true, false] and (job.status(0), job.status(1)) == (:kept, :gone)
+  expect job.is_done()
+}
+
+// They meet at 496 cm/s. The sofa goes on at 214 cm/s for 138 cm, and the desk at 338 for 343.
+test "a keeper that's knocked onto its chalk needs no shove of its own, and then gets none" {
+  room = Room {
+    ..showroom,
+    pieces: [
+      Piece { owner: :mina, kind: :sofa, start: pose(100.0, 300.0), fittings: felt },
+      Piece { owner: :theo, kind: :desk, start: pose(270.0, 300.0), fittings: felt },
+    ],
+    outlines: [
+      Outline { kind: :sofa, pose: pose(248.0, 300.0) },
+      Outline { kind: :desk, pose: pose(613.0, 300.0) },
+    ],
+  }
+
+  var job = after([(0, to_street)], room: room)
+  expect job.is_shoved == [true, false] and (job.status(0), job.status(1)) == (:kept, :kept)
+  expect job.is_done() and job.first_ready() is none
+  expect not job.fit(1, 0, :wheel(:straight)) and not job.shove(1, to_street)
+}
+
+test "a piece that's knocked outdoors can't be refitted or shoved, though the room isn't done" {
+  var job = after([(0, to_street)], room: Room {
+    ..queue,
+    outlines: [Outline { kind: :sofa, pose: pose(200.0, 300.0) }],
+  })
+
+  expect job.status(1) == :gone and not job.is_shoved[1] and not job.is_done()
+  expect not job.is_ready(1) and job.first_ready() is none
+  expect not job.fit(1, 0, :wheel(:straight)) and not job.shove(1, Aim { heading: 180 })
+}
+
+test "a piece that's knocked about indoors still has its shove" {
+  var job = after([(0, Aim { strength: 20 })], room: queue)
+  expect job.bodies[1].pose.position.x > 820.0 and job.status(1) == :waiting
+  expect job.fit(1, 0, :wheel(:straight)) and job.shove(1, to_street)
 }
