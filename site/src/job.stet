@@ -136,6 +136,7 @@ pub fn Job.fit(edit self, piece: Int, leg: Int, fitting: Fitting) -> ignorable B
   // A piece that has been shoved keeps its fittings.
   claim if old @is_shoved[piece] { identical(self, old self) }
   claim identical(@is_shoved, old @is_shoved) and identical(@bodies, old @bodies)
+  claim identical(@room, old @room) and identical(@scuffs, old @scuffs)
 
   // So does one that has been carted off.
   claim if old @bodies[piece].is_gone() { identical(self, old self) }
@@ -149,6 +150,12 @@ pub fn Job.shove(edit self, piece: Int, aim: Aim) -> ignorable Bool {
   claim result == old @is_ready(piece)
   claim if not result { identical(self, old self) }
   claim identical(@kit, old @kit)
+  claim identical(@room, old @room) and identical(@scuffs, old @scuffs)
+
+  // A shove only sets one piece going. Nothing has moved yet.
+  claim every i, body in old @bodies {
+    identical(@bodies[i].pose, body.pose) and (i == piece or identical(@bodies[i], body))
+  }
 
   // Each piece gets a single shove, and only while everything is at rest.
   claim if result { @is_shoved == (old @is_shoved).with_item_at(piece, true) }
@@ -168,6 +175,17 @@ pub fn Job.shove(edit self, piece: Int, aim: Aim) -> ignorable Bool {
 // Moves the furniture on by one tick.
 pub fn Job.advance(edit self) -> ignorable List<Bump> {
   claim identical(@kit, old @kit) and identical(@is_shoved, old @is_shoved)
+  claim identical(@room, old @room)
+
+  // The room is unscuffed until the first bump on a wall or fixture, however gentle that is.
+  spec has_hit = any bump in result { bump.against == :fixture }
+  claim @scuffs.is_empty() == (old @scuffs.is_empty() and not has_hit)
+
+  // No scuff is ever rubbed out, and each new one is where such a bump was.
+  claim @scuffs.size >= old @scuffs.size and identical(@scuffs[..old @scuffs.size], old @scuffs[..])
+  claim every scuff in @scuffs[old @scuffs.size..] {
+    any bump in result { bump.against == :fixture and identical(bump.point, scuff) }
+  }
 
   bumps = physics.advance(edit @bodies, @kit.fitted, @room.floor)
   for piece, edit trail in @trails { trail.follow(@bodies[piece].pose) }

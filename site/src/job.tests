@@ -1,6 +1,6 @@
 import ./fittings { Spares }
-import ./floor { Door, Floor }
-import ./geometry { pose }
+import ./floor { Door, Fixture, Floor, Obstacle }
+import ./geometry { pose, rect }
 import ./goal { Outline }
 import ./room { Piece }
 
@@ -77,6 +77,30 @@ test "hitting a wall leaves one scuff, where it hit" {
   job = after([(0, Aim { heading: 180, strength: 80 })])
   expect job.scuffs.size == 1
   expect job.scuffs[0].x.is_near(0.0, 3.0) and job.scuffs[0].y.is_near(150.0, 1.0)
+}
+
+// The weakest shove slides a sofa 7.3 cm, so it crosses a gap of 7.2 at about 5 cm/s.
+test "the gentlest touch on any fixture leaves a scuff, and stopping just short leaves none" (
+  fixture: Fixture,
+) {
+  for (gap, scuffs) in [(0.0, 1), (5.0, 1), (7.2, 1), (7.4, 0)] {
+    obstacle = Obstacle { fixture, area: rect(590.0 + gap, 0.0, 700.0, 300.0) }
+    room = Room { ..showroom, floor: Floor(showroom.floor.door, inside: [obstacle]) }
+    expect after([(0, Aim { strength: 1 })], room: room).scuffs.size == scuffs
+  }
+}
+
+test "a scuff stays through later shoves, which add their own" {
+  to_wall = Aim { heading: 180, strength: 80 }
+  first = after([(0, to_wall)]).scuffs
+  expect first.size == 1 and after([(0, to_wall), (1, to_street)]).scuffs == first
+  both = after([(0, to_wall), (1, to_wall)]).scuffs
+  expect both.size == 2 and both[0] == first[0] and both[1].y.is_near(450.0, 1.0)
+}
+
+test "a piece that's knocked into a wall leaves a scuff too" {
+  job = after([(0, Aim { heading: 90, strength: 100 })])
+  expect job.scuffs.size == 1 and job.scuffs[0].y.is_near(600.0, 3.0)
 }
 
 // A full shove sends Mina's sofa into Theo's, which goes out of the door. Hers stops at x = 724.

@@ -40,6 +40,17 @@ test "a bump is foretold, and leaves a scuff that Undo removes" {
   expect tab.count(css(".scuff")) == 0
 }
 
+test "a scuff stays through the next shove, and through undoing that one" {
+  tab = open_game()
+  set_sliders(tab, -90, 50)
+  shove_and_wait(tab)
+  tab.click("Theo’s sofa")
+  shove_and_wait(tab)
+  expect tab.count(css(".scuff")) == 1
+  tab.click("Undo")
+  expect is_near(position(tab, ".scuff"), 500.0, 0.0)
+}
+
 test "each leg leaves a track from where it stood" {
   tab = open_game()
   shove_and_wait(tab)

@@ -58,6 +58,10 @@ fn part_all(edit bodies: [Body], floor: Floor) -> List<Bump> {
 }
 
 fn rebound(edit body: Body, obstacle: [Vector]) -> Bump? {
+  // A wall never stops or turns a piece without a bump, since that's what leaves a scuff.
+  claim (result is none) == (overlap(old body.corners(), obstacle) is none)
+  claim if result is some(bump) { bump.against == :fixture } else { identical(body, old body) }
+
   Contact { point, normal, depth } = try overlap(body.corners(), obstacle)
   speed = max(0.0, -body.velocity_at(point).dot(normal))
   along = normal / body.give(point, normal)
@@ -67,6 +71,15 @@ fn rebound(edit body: Body, obstacle: [Vector]) -> Bump? {
 }
 
 fn collide(edit first: Body, edit second: Body) -> Bump? {
+  claim if result is some(bump) {
+    bump.against == :furniture
+  } else {
+    identical(first, old first) and identical(second, old second)
+  }
+
+  // Nothing hits a piece that has been carted off.
+  claim if old first.is_gone() or old second.is_gone() { result is none }
+
   distance = (first.pose.position - second.pose.position).length()
   if distance > first.kind.reach + second.kind.reach { return none }
   if first.is_gone() or second.is_gone() { return none }

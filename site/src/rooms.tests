@@ -1,5 +1,5 @@
 import ./contact
-import ./floor { outdoors_x }
+import ./floor { cleared, outdoors_x }
 import ./job { Job }
 
 // Follows a room's solution. One piece may need a part from another, so the fitting goes round
@@ -72,6 +72,13 @@ test "among the odds and ends, there's no spare felt and some leg has to wear ru
 
 data Try { piece: u8, fittings: [Fitting; 4], aim: Aim }
 
+// Refits and shoves a piece, as far as the rules allow.
+fn Try.make(self, edit job: Job) {
+  piece = Int(@piece) % job.bodies.size
+  for leg in 0..job.kit.fitted[piece].size { job.fit(piece, leg, @fittings[leg]) }
+  job.shove(piece, @aim)
+}
+
 test "whatever is tried, the front door is the only way out, and a slide is soon over" (
   number: u8,
   tries: [Try; 5],
@@ -79,9 +86,7 @@ test "whatever is tried, the front door is the only way out, and a slide is soon
   var job = Job(all[Int(number) % all.size])
   door = job.room.floor.door
   for attempt in tries {
-    piece = Int(attempt.piece) % job.bodies.size
-    for leg in 0..job.kit.fitted[piece].size { job.fit(piece, leg, attempt.fittings[leg]) }
-    job.shove(piece, attempt.aim)
+    attempt.make(edit job)
 
     // This is ten seconds.
     for _ in 0..1200 {
@@ -96,5 +101,20 @@ test "whatever is tried, the front door is the only way out, and a slide is soon
     }
 
     expect job.is_still()
+  }
+}
+
+test "whatever is tried, a room is unscuffed exactly when its walls and fixtures made no difference" (
+  number: u8,
+  tries: [Try; 5],
+) {
+  room = all[Int(number) % all.size]
+  var job = Job(room), unwalled = Job(Room { ..room, floor: cleared(room.floor) })
+  for attempt in tries {
+    attempt.make(edit job)
+    attempt.make(edit unwalled)
+    job.settle()
+    unwalled.settle()
+    expect job.scuffs.is_empty() == (job.bodies == unwalled.bodies)
   }
 }
