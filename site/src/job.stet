@@ -99,6 +99,15 @@ pub fn Job.stray_corners(self, piece: Int) -> List<Vector> {
 
 // How far a piece's centre is from the centre of its outline, to the nearest centimetre.
 pub fn Job.centimetres_off(self, piece: Int) -> Int? {
+  claim if @room.outline_for(piece) is some(outline) {
+    distance = outline.distance_to(@bodies[piece])
+    if 0.0 <= distance <= 1e6 {
+      result is some(shown) and (F64(shown) - distance).abs() < 0.500001
+    }
+  } else {
+    result is none
+  }
+
   outline = try @room.outline_for(piece)
   outline.distance_to(@bodies[piece]).round().to_int()
 }

@@ -1,4 +1,5 @@
 import test_tabs { BrowserTab, css }
+import ./aim { Aim }
 import ./player { advice, checklist, open_game, play_solution, set_sliders, shove_and_wait }
 
 with test_tabs
@@ -35,6 +36,19 @@ test "stars that were saved before a room was rearranged still count" {
   tab.store(:local, "stars", `{"best":{"One sofa too many":3}}`)
   tab.reload()
   expect saved_stars(tab) == "3 stars" and tab.attribute("Room 2", "aria-current") == "step"
+}
+
+test "in room 3, a sofa that stops 5.45 cm off reads 5 cm, and earns the third star" {
+  var room = rooms.all[2]
+  room.solution[0].aim = Aim { offset: 30, heading: 8, strength: 80 }
+  expect room.outlines[0].distance_to(rooms.solved(room).bodies[0]).is_near(5.45, 0.005)
+
+  tab = open_game()
+  tab.click("Room 3")
+  play_solution(tab, room)
+  expect checklist(tab) == ["Kept, 5 cm off centre"]
+  expect tab.texts(css(".earned")).has("Earned: Keepers within 5 cm of centre")
+  expect tab.attribute(css("#stars-2"), "aria-label") == "3 stars"
 }
 
 test "the last shove can be undone from the result" {

@@ -31,6 +31,13 @@ pub data Room {
 }
 
 pub fn Room.outline_for(self, piece: Int) -> Outline? {
+  spec kind = @pieces[piece].kind
+  claim if result is some(found) {
+    found.kind == kind and any outline in @outlines { identical(outline, found) }
+  } else {
+    every outline in @outlines { outline.kind != kind }
+  }
+
   @outlines.first_where(outline => outline.kind == @pieces[piece].kind)
 }
 
