@@ -57,6 +57,14 @@ pub fn Floor.new(door: Door, inside: List<Obstacle> = [], take rugs: List<Rect> 
 }
 
 pub fn Floor.ground_at(self, point: Vector) -> Ground {
+  claim (result == :gravel) == (point.x > outdoors_x)
+
+  spec is_on_rug = any rug in @rugs {
+    rug.left <= point.x <= rug.right and rug.top <= point.y <= rug.bottom
+  }
+
+  claim if result != :gravel { (result == :rug) == is_on_rug }
+
   if point.x > outdoors_x { return :gravel }
   if @rugs.any(rug => rug.has(point)) { :rug } else { :boards }
 }

@@ -1,6 +1,6 @@
 import ./floor { Door }
 import ./furniture { Kind }
-import ./geometry { pose, rect }
+import ./geometry { Pose, pose, rect }
 
 const bare = Floor(Door { top: 200.0, bottom: 400.0 })
 const wheel = Fitting.wheel(:straight)
@@ -10,14 +10,14 @@ const start = pose(-5000.0, 0.0)
 
 // Returns the sofa where it stops, measured from where it began. Its legs are listed back left,
 // front left, front right and back right, for a sofa that's travelling along x.
-fn slide(fittings: [Fitting], velocity: Vector, floor: Floor = bare) -> Body {
-  var sofa = Body { kind: :sofa, pose: start, velocity }
+fn slide(fittings: [Fitting], velocity: Vector, floor: Floor = bare, from: Pose = start) -> Body {
+  var sofa = Body { kind: :sofa, pose: from, velocity }
   while not sofa.is_still() {
     slow(edit sofa, fittings, floor)
     sofa.coast()
   }
 
-  sofa.pose.position -= start.position
+  sofa.pose.position -= from.position
   sofa
 }
 
@@ -50,6 +50,41 @@ test "a rug stops felt, and wheels roll over it" {
   carpeted = Floor(bare.door, rugs: [rect(-6000.0, -500.0, 0.0, 500.0)])
   expect slide([Fitting.felt; 4], vec2(300.0, 0.0), floor: carpeted).pose.position.x < 60.0
   expect slide([wheel; 4], vec2(300.0, 0.0), floor: carpeted).pose.position.x > 370.0
+}
+
+// At 300 cm/s, v² / 2μg is 45.9 cm / μ. Moving in ticks takes off half of the first one's 2.5 cm.
+test "each fitting slides its own distance on a rug, and on the gravel" {
+  (fitting, on_rug, on_gravel) =
+    each((wheel, 381.0, 162.6), (Fitting.felt, 56.1, 162.6), (Fitting.rubber, 49.7, 49.7))
+  (legs, velocity) = ([fitting; 4], vec2(300.0, 0.0))
+  carpeted = Floor(bare.door, rugs: [rect(-6000.0, -500.0, 0.0, 500.0)])
+  expect slide(legs, velocity, floor: carpeted).pose.position.x.is_near(on_rug, 0.5)
+  expect slide(legs, velocity, from: pose(1100.0, 300.0)).pose.position.x.is_near(on_gravel, 0.5)
+}
+
+// The front legs reach the gravel after 48 cm and the back ones after 192, so μ is 0.17, then 0.225
+// and then 0.28. At 400 cm/s, μ times the distance adds up to 81.5 cm, which leaves 146 for the
+// last.
+test "a sofa on its way out is slowed by the gravel, a pair of legs at a time" {
+  stopped = slide([Fitting.felt; 4], vec2(400.0, 0.0), from: pose(800.0, 300.0))
+  expect stopped.pose.position.x.is_near(192.0 + 146.0, 3.0)
+}
+
+test "a sofa with one side on a rug swings toward that side" {
+  on_left = Floor(bare.door, rugs: [rect(-6000.0, -500.0, 0.0, 0.0)])
+  expect slide([Fitting.felt; 4], vec2(300.0, 0.0), floor: on_left).pose.angle < -0.1
+  on_right = Floor(bare.door, rugs: [rect(-6000.0, 0.0, 0.0, 500.0)])
+  expect slide([Fitting.felt; 4], vec2(300.0, 0.0), floor: on_right).pose.angle > 0.1
+}
+
+test "every kind of piece slides as far as a sofa does, on three legs or four" (kind: Kind) {
+  var body = Body { kind, pose: start, velocity: vec2(300.0, 0.0) }
+  while not body.is_still() {
+    slow(edit body, List.filled(kind.legs().size, Fitting.felt), bare)
+    body.coast()
+  }
+
+  expect (body.pose.position.x - start.position.x).is_near(270.0, 3.0)
 }
 
 test "friction only ever takes energy away, until the piece stops" (
