@@ -5,7 +5,9 @@ import ./fittings { Fitting }
 import ./floor
 import ./geometry { Vector }
 import ./job { Job }
-import ./player { checklist, open_game, play_solution, prediction, set_sliders, shove_and_wait }
+import ./player {
+  checklist, open_game, play_move, play_solution, prediction, set_sliders, shove_and_wait,
+}
 import ./room { Move, Room }
 import ./rooms
 import ./words
@@ -133,6 +135,60 @@ test "the other ways can be played with the page's own controls" with test_tabs 
       label == "Out of the door"
     }
   }
+}
+
+// This keeps both Mina’s sofa and Mina’s desk in room 9. It relies on knocks, so each piece has to
+// stay on its old fittings until its own shove.
+const both_of_minas: List<Move> = [
+  move(0, [:felt, :felt, :wheel(:left)], -138, 69, point: -18),
+  move(4, [:felt, :felt, :felt, :felt], -17, 65, point: -49),
+  move(3, [:felt, :felt, :felt, :felt], -53, 84, point: 12),
+  move(1, [:wheel(:left), :felt, :felt, :felt], 105, 76, point: -69),
+  move(2, [:wheel(:straight), :wheel(:straight), :wheel(:straight), :felt], 1, 85, point: 53),
+]
+
+// Refits each piece only just before its shove.
+fn played_in_turn(room: Room, moves: [Move]) -> Job {
+  var job = Job(room)
+  for planned in moves {
+    for leg, fitting in planned.fittings { expect job.fit(planned.piece, leg, fitting) }
+    expect job.shove(planned.piece, planned.aim)
+    job.settle()
+  }
+
+  job
+}
+
+test "room 9 can be finished with either sofa and either desk, in all four combinations" {
+  room = rooms.all[8]
+  others = other_ways.filter(way => way.room_number == 9).map(way => rooms.solved(way.room()))
+  var keepers = List<Text>()
+  for job in others + [rooms.solved(room), played_in_turn(room, both_of_minas)] {
+    expect job.is_done()
+    kept = [1, 2, 3, 4].filter(piece => job.status(piece) == :kept)
+    keepers.push(kept.map(piece => room.pieces[piece].name()).join(" and "))
+  }
+
+  expect keepers.sorted() == [
+    "Mina’s sofa and Mina’s desk", "Mina’s sofa and Theo’s desk",
+    "Theo’s sofa and Mina’s desk", "Theo’s sofa and Theo’s desk",
+  ]
+}
+
+test "in room 9, keeping both Mina's sofa and Mina's desk earns one star" with test_tabs {
+  set_time_limit(120s)
+  tab = open_game()
+  tab.set_frame_rate(10)
+  tab.click("Room 9")
+  for planned in both_of_minas { play_move(tab, rooms.all[8], planned) }
+  expect checklist(tab) == [
+    "Kept, 22 cm off centre", "Kept, 11 cm off centre", "Out of the door",
+    "Kept, 16 cm off centre", "Out of the door",
+  ]
+
+  expect tab.is_visible("That’ll do")
+  expect tab.texts(css(".earned")) == ["Earned: Everything in place"]
+  expect tab.attribute(css("#stars-8"), "aria-label") == "1 star"
 }
 
 // Each aim that's one step of one slider away.

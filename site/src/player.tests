@@ -1,6 +1,6 @@
 // Steps that the page tests share.
 import test_tabs { BrowserTab, css, open_blank_tab, wait }
-import ./room { Room }
+import ./room { Move, Room }
 import ./words
 
 // Sound needs Chromium, so a muted game can be tested in the much quicker simulated browser.
@@ -41,29 +41,49 @@ pub fn is_near(found: (F64, F64), x: F64, y: F64, within: F64 = 3.0) -> Bool {
 pub fn box(tab: BrowserTab) -> List<Text> { tab.texts(css(".tray small")) }
 pub fn prediction(tab: BrowserTab) -> Text { tab.texts(css(".prediction")).join("") }
 
+fn choose_parts(tab: BrowserTab, move: Move) {
+  for leg, fitting in move.fittings {
+    choice = "{fitting.part().label} on leg {words.letter(leg)}"
+    if tab.is_enabled(choice) { tab.click(choice) }
+  }
+}
+
+fn turn_wheels(tab: BrowserTab, move: Move) {
+  for leg, fitting in move.fittings {
+    :wheel(tilt) = fitting else continue
+    for _ in 0..Int(tilt) { tab.click("Turn wheel {words.letter(leg)}") }
+  }
+}
+
+fn aim_and_shove(tab: BrowserTab, move: Move) {
+  set_sliders(tab, words.signed(move.aim.heading), move.aim.strength, point: move.aim.offset)
+  shove_and_wait(tab)
+}
+
+// Refits one piece and shoves it, leaving the others on what they have.
+pub fn play_move(tab: BrowserTab, room: Room, move: Move) {
+  tab.click(room.pieces[move.piece].name())
+  choose_parts(tab, move)
+  turn_wheels(tab, move)
+  aim_and_shove(tab, move)
+}
+
 // Does a room with the page's own controls, the way that its solution says.
 pub fn play_solution(tab: BrowserTab, room: Room) {
   for _ in 0..2 {
     for move in room.solution {
       tab.click(room.pieces[move.piece].name())
-      for leg, fitting in move.fittings {
-        choice = "{fitting.part().label} on leg {words.letter(leg)}"
-        if tab.is_enabled(choice) { tab.click(choice) }
-      }
+      choose_parts(tab, move)
     }
   }
 
   for move in room.solution {
     tab.click(room.pieces[move.piece].name())
-    for leg, fitting in move.fittings {
-      :wheel(tilt) = fitting else continue
-      for _ in 0..Int(tilt) { tab.click("Turn wheel {words.letter(leg)}") }
-    }
+    turn_wheels(tab, move)
   }
 
   for move in room.solution {
     tab.click(room.pieces[move.piece].name())
-    set_sliders(tab, words.signed(move.aim.heading), move.aim.strength, point: move.aim.offset)
-    shove_and_wait(tab)
+    aim_and_shove(tab, move)
   }
 }
