@@ -1,0 +1,92 @@
+import test_tabs { BrowserTab, becomes_true, css, wait }
+import ./player { advice, box, checklist, open_game, readings, set_sliders, shove_and_wait }
+import ./rooms
+
+with test_tabs
+
+// All that Undo has to bring back. Selecting each piece in turn shows its aim, and ends up where it
+// began.
+fn snapshot(tab: BrowserTab) -> List<Text> {
+  var seen = checklist(tab) + box(tab) + ["{tab.count(css(".scuff"))} scuffs"]
+  for piece in 0..checklist(tab).size {
+    seen.push(tab.attribute(css("#piece-{piece} .body"), "transform") else panic("it isn't drawn"))
+    seen.extend(tab.texts(css(".bench h2")) + readings(tab))
+    seen.push("{tab.count(css("#piece-{piece} .wheel"))} wheels")
+    tab.press("n")
+  }
+
+  seen
+}
+
+test "Undo takes back one shove at a time, with the fittings and aims as they were" {
+  set_time_limit(120s)
+  tab = open_game()
+  tab.set_frame_rate(10)
+  tab.click("Room 8")
+  var earlier = List<List<Text>>()
+  for i, piece in rooms.all[7].pieces {
+    tab.click(piece.name())
+    tab.click("Wheel on leg B")
+    set_sliders(tab, 170, 80 + i, point: 10 * i)
+    earlier.push(snapshot(tab))
+    shove_and_wait(tab)
+  }
+
+  expect tab.count(css(".scuff")) > 0
+  for before in reverse earlier {
+    expect snapshot(tab) != before
+    tab.click("Undo")
+    expect snapshot(tab) == before
+  }
+
+  expect tab.is_disabled("Undo")
+}
+
+test "a shove that's refused changes nothing, and isn't a step for Undo" {
+  tab = open_game()
+  start = snapshot(tab)
+  tab.press("s")
+  tab.press("s")
+  wait(5s)
+  missed = snapshot(tab)
+  tab.press("s")
+  wait(5s)
+  expect checklist(tab)[0] == "Missed" and snapshot(tab) == missed
+  tab.click("Undo")
+  expect snapshot(tab) == start and tab.is_disabled("Undo")
+}
+
+test "Start over begins the same room afresh" {
+  tab = open_game()
+  tab.click("Room 5")
+  start = snapshot(tab)
+  tab.click("Theo’s desk")
+  tab.click("Wheel on leg A")
+  set_sliders(tab, -180, 100, point: 20)
+  shove_and_wait(tab)
+  expect tab.count(css(".scuff")) > 0
+  tab.click("Start over")
+  expect snapshot(tab) == start and tab.is_visible("After you") and tab.is_disabled("Undo")
+}
+
+test "a slide goes on until the piece that was knocked has stopped too" {
+  tab = open_game()
+  tab.click("Theo’s sofa")
+  tab.click("Felt on every leg")
+  set_sliders(tab, -90, 30)
+  tab.click("Shove!")
+  expect becomes_true(5s, () => checklist(tab) == ["Sliding…", "Missed"])
+  expect advice(tab) == "Stand back…"
+  wait(5s)
+  tab.click("Mina’s sofa")
+  expect checklist(tab) == ["May stay or go", "Missed"] and tab.is_enabled("Shove!")
+}
+
+test "running out of shoves doesn't finish a room" {
+  tab = open_game()
+  tab.click("Room 2")
+  shove_and_wait(tab)
+  expect advice(tab) == "Theo’s desk isn’t in place. Undo, and try again."
+  expect tab.is_disabled("Shove!") and not tab.is_visible("Next room")
+  expect tab.attribute(css("#stars-1"), "aria-label") == "0 stars"
+}
