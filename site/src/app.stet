@@ -7,11 +7,16 @@ import ./game
 import ./guides { Help, Hint }
 import ./plan { Plan }
 import ./pointer
+import ./progress
 import ./result { Result }
 import ./room_picker { RoomPicker }
 import ./sound
 import ./words
 import ./workbench { Workbench }
+
+// Whatever is pressed, nothing is saved but a finished room's stars and the mute button.
+claim before progress.record(job) { job.is_done() }
+claim never uses Storage.set except [progress.record, sound.toggle]
 
 type Sheet = hint | help
 

@@ -1,3 +1,4 @@
+import json
 import test_tabs { BrowserTab, css }
 import ./aim { Aim }
 import ./player { advice, checklist, open_game, play_solution, set_sliders, shove_and_wait }
@@ -57,6 +58,49 @@ test "the last shove can be undone from the result" {
   expect tab.is_focused("Next room")
   tab.click("Undo")
   expect checklist(tab) == ["Kept, 12 cm off centre", "Has to go"] and tab.is_enabled("Shove!")
+  expect saved_stars(tab) == "2 stars"
+}
+
+test "a scuffed room with its keeper on the cross earns the first star and the third" {
+  tab = open_game()
+  set_sliders(tab, 165, 42)
+  shove_and_wait(tab)
+  tab.click("Felt on every leg")
+  set_sliders(tab, 10, 100)
+  shove_and_wait(tab)
+  expect tab.count(css(".scuff")) > 0 and saved_stars(tab) == "2 stars"
+  expect tab.texts(css(".earned"))
+    == ["Earned: Everything in place", "Earned: Keepers within 5 cm of centre"]
+}
+
+// Gives every room one star, apart from those that are listed.
+fn open_with_rooms_left(numbers: [Int]) -> BrowserTab {
+  var scores = stars.Scores()
+  for i, room in rooms.all {
+    if not numbers.has(i + 1) { scores.record(room.title, 1) }
+  }
+
+  tab = open_game()
+  tab.store(:local, "stars", json.encode(scores))
+  tab.reload()
+  tab.set_frame_rate(10)
+  tab
+}
+
+test "one star counts as done, and the last room leads back to one that was skipped" {
+  set_time_limit(120s)
+  tab = open_with_rooms_left([3, 9])
+  expect tab.attribute("Room 3", "aria-current") == "step"
+  tab.click("Room 9")
+  play_solution(tab, rooms.all[8])
+  expect tab.count(css(".moved-in")) == 0
+  tab.click("Next room")
+  play_solution(tab, rooms.all[2])
+  expect tab.is_visible("Mina and Theo have moved in, and you have 13 of 27 stars.")
+}
+
+test "with every room done, the page opens at the first" {
+  expect open_with_rooms_left([]).attribute("Room 1", "aria-current") == "step"
 }
 
 test "two tabs both keep their stars" {
