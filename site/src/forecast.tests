@@ -1,5 +1,6 @@
 import ./fittings { Fitting }
 import ./job { showroom }
+import ./rooms { Try }
 
 test "a forecast with no bump is exactly what happens" (aim: Aim, leg: u8, fitting: Fitting) {
   var job = Job(showroom)
@@ -9,6 +10,37 @@ test "a forecast with no bump is exactly what happens" (aim: Aim, leg: u8, fitti
   job.settle()
   if forecast.bump is none { expect forecast.after.bodies == job.bodies }
   if job.scuffs.size > 0 { expect forecast.outlook() == :bump }
+}
+
+test "at any stage of any room, a forecast has the first bump, or else the very ending" (
+  number: u8,
+  tries: [Try; 5],
+) {
+  var job = Job(rooms.all[Int(number) % rooms.all.size])
+  for attempt in tries {
+    piece = attempt.refit(edit job)
+    foretold = Forecast.of(job, piece, attempt.aim)
+    expect job.shove(piece, attempt.aim) == (foretold is not none)
+    forecast = foretold else continue
+
+    var bumps = List<Bump>()
+    while not job.is_still() { bumps.extend(job.advance()) }
+    expect forecast.bump == bumps.first()
+    if bumps.is_empty() { expect forecast.after == job }
+  }
+}
+
+test "the longest roll is foretold to its end" {
+  var room = showroom
+  room.pieces[0].start.position.x = 100.0
+  room.pieces[0].fittings = List.filled(4, Fitting.wheel(:straight))
+  forecast = Forecast.of(Job(room), 0, Aim { strength: 100 }) else panic("the sofa is ready")
+  expect forecast.after.status(0) == :gone
+}
+
+test "the outlook is good on the chalk, and poor short of it" {
+  expect Forecast.of(Job(showroom), 0, Aim { heading: 90, strength: 20 })?.outlook() == :good
+  expect Forecast.of(Job(showroom), 0, Aim { heading: 90, strength: 15 })?.outlook() == :poor
 }
 
 test "it ends at the first bump" {

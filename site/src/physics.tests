@@ -53,11 +53,22 @@ test "a sofa that's broadside on doesn't fit through the door" {
   expect bodies[0].corners().all(corner => corner.x < 901.0)
 }
 
-fn deepest_overlap(bodies: [Body]) -> F64 {
+test "a sofa can't get round the side of the house from outdoors" {
+  var bodies: List<Body> = [sofa(1050.0, each(-300.0, 900.0), speed: -500.0)]
+  expect settle(edit bodies).size == 1 and bodies[0].is_gone()
+}
+
+test "pushing a sofa that stands against a wall bumps the wall in the same tick" {
+  var bodies: List<Body> = [sofa(810.0, 500.0), sofa(630.0, 500.0, speed: 300.0)]
+  bumps = advance(edit bodies, on_felt, house)
+  expect bumps.size > 1 and (bumps[0].against, bumps[1].against) == (:furniture, :fixture)
+}
+
+pub fn deepest_overlap(bodies: [Body], floor: Floor) -> F64 {
   var deepest = 0.0
   present = bodies.filter(body => not body.is_gone())
   for i, body in present {
-    others = house.obstacles.map(it => it.area.corners()) + present[..i].map(it => it.corners())
+    others = floor.obstacles.map(it => it.area.corners()) + present[..i].map(it => it.corners())
     for other in others {
       deepest = max(deepest, contact.between(body.corners(), other)?.depth else 0.0)
     }
@@ -87,7 +98,7 @@ test "however they're thrown about, pieces lose energy, never overlap and soon s
     before = bodies.sum(body => body.energy())
     _ = advance(edit bodies, fitted, house)
     expect bodies.sum(body => body.energy()) < before
-    expect deepest_overlap(bodies) < 1.0
+    expect deepest_overlap(bodies, house) < 1.0
   }
 
   expect bodies.all(body => body.is_still())

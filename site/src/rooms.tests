@@ -1,6 +1,7 @@
 import ./contact
 import ./floor { cleared, outdoors_x }
 import ./job { Job }
+import ./physics { deepest_overlap }
 
 // Follows a room's solution. One piece may need a part from another, so the fitting goes round
 // twice.
@@ -70,12 +71,17 @@ test "among the odds and ends, there's no spare felt and some leg has to wear ru
   expect fitted.count(fitting => fitting == :rubber) > odds_and_ends.spares.wheels
 }
 
-data Try { piece: u8, fittings: [Fitting; 4], aim: Aim }
+pub data Try { piece: u8, fittings: [Fitting; 4], aim: Aim }
 
-// Refits and shoves a piece, as far as the rules allow.
-fn Try.make(self, edit job: Job) {
+// Picks a piece, and refits it as far as the rules allow.
+pub fn Try.refit(self, edit job: Job) -> Int {
   piece = Int(@piece) % job.bodies.size
   for leg in 0..job.kit.fitted[piece].size { job.fit(piece, leg, @fittings[leg]) }
+  piece
+}
+
+fn Try.make(self, edit job: Job) -> ignorable Bool {
+  piece = @refit(edit job)
   job.shove(piece, @aim)
 }
 
@@ -116,5 +122,32 @@ test "whatever is tried, a room is unscuffed exactly when its walls and fixtures
     job.settle()
     unwalled.settle()
     expect job.scuffs.is_empty() == (job.bodies == unwalled.bodies)
+  }
+}
+
+// Plays out a slide, and checks each tick of it.
+fn watch_slide(edit job: Job) {
+  gone = job.bodies.filter(body => body.is_gone())
+  while not job.is_still() {
+    before = job.bodies.sum(body => body.energy())
+    job.advance()
+    expect job.bodies.sum(body => body.energy()) < before
+    expect deepest_overlap(job.bodies, job.room.floor) < 1.0
+  }
+
+  expect gone.all(body => job.bodies.has(body))
+}
+
+test "whatever is tried, only a shove adds energy, nothing overlaps, and what has gone stays gone" (
+  number: u8,
+  tries: [Try; 5],
+) {
+  set_time_limit(120s)
+  var job = Job(all[Int(number) % all.size])
+  for attempt in tries {
+    if not attempt.make(edit job) { continue }
+    energy = job.bodies.sum(body => body.energy())
+    expect energy.is_near(75_000.0 * F64(attempt.aim.strength), 0.01)
+    watch_slide(edit job)
   }
 }
