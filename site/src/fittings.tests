@@ -25,6 +25,12 @@ test "each turn of a wheel is 45 degrees clockwise" (tilt: Tilt) {
   expect (next.degrees - tilt.degrees).floor_mod(180.0) == 45.0
 }
 
+test "only a wheel can be turned, and with an empty box it goes round and round" {
+  expect Fitting.felt.turned() == :felt and Fitting.rubber.turned() == :rubber
+  kit = Kit([[:wheel(:left), :felt]], Spares {})
+  expect kit.next_choice(0, 0) == :wheel(:straight) and kit.next_choice(0, 1) == :felt
+}
+
 test "stepping through a leg's choices skips what's run out, and comes back round" {
   var kit = two_stools(), seen = List<Fitting>()
   for _ in 0..5 {

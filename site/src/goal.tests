@@ -14,6 +14,33 @@ test "a sofa has 22 cm to spare on each side" {
   }
 }
 
+// Each side is measured here from its two corners, without the geometry that the game uses.
+test "every kind has 22 cm to spare beyond each side, however its outline is turned" (
+  kind: Kind,
+  degrees: u16,
+) {
+  chalked = Outline { kind, pose: pose(400.0, 300.0, degrees: F64(degrees)) }
+  centred = Body { kind, pose: chalked.pose }
+  (corners, chalk) = (centred.corners(), chalked.chalk())
+  expect corners.size == kind.corners().size and chalk.size == corners.size
+  for i, corner in corners {
+    next = (i + 1) % corners.size
+    side = corners[next] - corner
+    out = vec2(side.y, -side.x) / side.length()
+    expect [chalk[i], chalk[next]].all(mark => (mark - corner).dot(out).is_near(22.0, 1e-6))
+    for (distance, is_accepted) in [(21.9, true), (22.1, false)] {
+      var body = copy centred
+      body.pose.position += out * distance
+      expect chalked.accepts(body) == is_accepted
+    }
+  }
+}
+
+test "a piano doesn't fit its outline the other way round" {
+  chalked = Outline { kind: :piano, pose: pose(400.0, 300.0) }
+  expect not chalked.accepts(Body { kind: :piano, pose: pose(400.0, 300.0, degrees: 180.0) })
+}
+
 test "a single corner over the line is enough to refuse it" {
   askew = sofa(400.0, 310.0, degrees: 10.0)
   expect outline.corners_outside(askew).size == 1 and not outline.accepts(askew)

@@ -86,6 +86,13 @@ pub fn Job.status(self, piece: Int) -> Status {
 
 // Whether a piece has gone, although its outline has nothing else to fill it.
 pub fn Job.is_lost(self, piece: Int) -> Bool {
+  // It's never said of a piece that's still here, and always once all of a wanted kind have gone.
+  spec kind = @room.pieces[piece].kind
+  spec is_wanted = any outline in @room.outlines { outline.kind == kind }
+  spec have_all_gone = every body in @bodies { body.kind != kind or body.is_gone() }
+  claim if result { is_wanted and @bodies[piece].is_gone() }
+  claim if is_wanted and have_all_gone { result }
+
   twin = @room.twin_of(piece) else piece
   @bodies[piece].is_gone() and @bodies[twin].is_gone() and @room.outline_for(piece) is not none
 }

@@ -1,5 +1,5 @@
 import ./fittings { Spares }
-import ./floor { Door, Fixture, Floor, Obstacle }
+import ./floor { Door, Fixture, Floor, Obstacle, wall }
 import ./geometry { pose, rect }
 import ./goal { Outline }
 import ./room { Piece }
@@ -96,6 +96,14 @@ test "a scuff stays through later shoves, which add their own" {
   expect first.size == 1 and after([(0, to_wall), (1, to_street)]).scuffs == first
   both = after([(0, to_wall), (1, to_wall)]).scuffs
   expect both.size == 2 and both[0] == first[0] and both[1].y.is_near(450.0, 1.0)
+}
+
+test "knocks on the two sides of a thin wall share a scuff, and on a thick one they don't" {
+  for (thickness, scuffs) in [(25.0, 1), (35.0, 2)] {
+    between = wall(300.0, 290.0, 700.0, 290.0 + thickness)
+    room = Room { ..showroom, floor: Floor(showroom.floor.door, inside: [between]) }
+    expect after([(0, down_to_outline), (1, up_to_outline)], room: room).scuffs.size == scuffs
+  }
 }
 
 test "a piece that's knocked into a wall leaves a scuff too" {

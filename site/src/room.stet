@@ -43,6 +43,13 @@ pub fn Room.outline_for(self, piece: Int) -> Outline? {
 
 // The other piece of the same kind. A room never has more than two.
 pub fn Room.twin_of(self, piece: Int) -> Int? {
+  spec kind = @pieces[piece].kind
+  claim if result is some(twin) {
+    0 <= twin < @pieces.size and twin != piece and @pieces[twin].kind == kind
+  } else {
+    every i, other in @pieces { i == piece or other.kind != kind }
+  }
+
   for i, other in @pieces {
     if i != piece and other.kind == @pieces[piece].kind { return i }
   }
