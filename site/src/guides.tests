@@ -10,6 +10,10 @@ test "a hint gives the order and the fittings, and the numbers only when asked" 
   expect tab.texts(css("dialog li strong")) == ["1. Theo’s sofa", "2. Mina’s sofa"]
   expect tab.attribute(css("li:first-child .sketch"), "aria-label")
     == "A: felt; B: wheel, turned left; C: felt; D: wheel, straight"
+
+  // Theo's sofa starts at a quarter turn, and Mina's doesn't.
+  expect tab.attribute(css("li:first-child .sketch .body"), "transform")
+    == "translate(0,0) rotate(90)"
   expect tab.count(css("dialog small")) == 0
   tab.click("Show the numbers")
   expect tab.texts(css("dialog small"))

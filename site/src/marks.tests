@@ -1,5 +1,8 @@
-import test_tabs { css }
-import ./player { advice, is_near, open_game, position, prediction, set_sliders, shove_and_wait }
+import test_tabs { css, wait }
+import ./player {
+  advice, is_near, open_game, play_move, position, prediction, set_sliders, shove_and_wait,
+}
+import ./rooms
 
 with test_tabs
 
@@ -56,4 +59,31 @@ test "each leg leaves a track from where it stood" {
   shove_and_wait(tab)
   track = tab.attribute(css("#plan > .track:first-of-type"), "points") else ""
   expect track.starts_with("428,224 ") and track.words().list().size > 20
+}
+
+test "the forecast tells stopping in the doorway from going out" {
+  tab = open_game()
+  tab.click("Theo’s sofa")
+  tab.click("Felt on every leg")
+  set_sliders(tab, 0, 65)
+  expect prediction(tab) == "Stops in the doorway" and tab.count(css(".forecast.outlook-poor")) == 1
+}
+
+test "the cross is drawn at the point that the third star is measured from" {
+  expect position(open_game(), ".chalk > g") == (200.0, 330.0)
+}
+
+test "an outline lights up only once its own piece has stopped there" {
+  tab = open_game()
+  set_sliders(tab, 165, 42)
+  tab.click("Shove!")
+  while advice(tab) == "Stand back…" {
+    expect tab.count(css(".filled")) == 0
+    wait(100ms)
+  }
+
+  expect tab.count(css(".filled")) == 1
+  tab.click("Room 9")
+  play_move(tab, rooms.all[8], rooms.all[8].solution[4])
+  expect tab.texts(css(".filled text")) == ["piano"]
 }

@@ -51,3 +51,11 @@ test "Start over puts the fittings back" {
   tab.click("Start over")
   expect box(tab) == ["none left", "4 left", "none left"]
 }
+
+test "a part that has run out is offered only to the legs that are wearing it" {
+  tab = open_game()
+  tab.click("Room 8")
+  tab.click("Theo’s armchair")
+  expect ["A", "B", "C", "D"].filter(leg => tab.is_enabled("Felt on leg {leg}")) == ["A", "C"]
+  expect ["A", "B", "C", "D"].filter(leg => tab.is_enabled("Rubber on leg {leg}")) == ["B", "D"]
+}
