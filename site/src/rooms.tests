@@ -151,3 +151,23 @@ test "whatever is tried, only a shove adds energy, nothing overlaps, and what ha
     watch_slide(edit job)
   }
 }
+
+// Generated games seldom trap one piece between another and a wall, so this came from a long
+// search.
+test "nothing overlaps even when the piano rams other furniture into a wall" {
+  (felt, across) = (Fitting.felt, Fitting.wheel(:sideways))
+  var job = Job(moving_day)
+  for attempt in [
+    Try { piece: 2, fittings: [felt; 4], aim: Aim { heading: 152, offset: 86, strength: 47 } },
+    Try { piece: 1, fittings: [felt; 4], aim: Aim { heading: 127, offset: 75, strength: 83 } },
+    Try { piece: 4, fittings: [felt; 4], aim: Aim { heading: 220, offset: 81, strength: 100 } },
+    Try {
+      piece: 0,
+      fittings: [across, felt, across, felt],
+      aim: Aim { heading: 92, offset: -54, strength: 100 },
+    },
+  ] {
+    expect attempt.make(edit job)
+    watch_slide(edit job)
+  }
+}
