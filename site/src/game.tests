@@ -82,6 +82,20 @@ test "a slide goes on until the piece that was knocked has stopped too" {
   expect checklist(tab) == ["May stay or go", "Missed"] and tab.is_enabled("Shove!")
 }
 
+test "a desk that's knocked out of the door is carted off, and can't be refitted or shoved" {
+  tab = open_game()
+  tab.set_frame_rate(10)
+  tab.click("Room 9")
+  tab.click("Mina’s desk")
+  set_sliders(tab, -19, 100, point: 20)
+  shove_and_wait(tab)
+  tab.click("Theo’s desk")
+  expect checklist(tab)[4] == "Out of the door"
+  expect tab.is_disabled("Shove!") and tab.is_disabled("Wheel on leg A")
+  tab.press("s")
+  expect checklist(tab)[4] == "Out of the door"
+}
+
 test "running out of shoves doesn't finish a room" {
   tab = open_game()
   tab.click("Room 2")

@@ -160,6 +160,12 @@ pub fn Job.fit(edit self, piece: Int, leg: Int, fitting: Fitting) -> ignorable B
   @is_ready(piece) and @kit.fit(piece, leg, fitting)
 }
 
+spec fn launched(body: Body, aim: Aim) -> Body {
+  var after = body
+  aim.launch(edit after)
+  after
+}
+
 pub fn Job.shove(edit self, piece: Int, aim: Aim) -> ignorable Bool {
   require 0 <= piece < @bodies.size
 
@@ -168,7 +174,8 @@ pub fn Job.shove(edit self, piece: Int, aim: Aim) -> ignorable Bool {
   claim identical(@kit, old @kit)
   claim identical(@room, old @room) and identical(@scuffs, old @scuffs)
 
-  // A shove only sets one piece going. Nothing has moved yet.
+  // A shove only sets one piece going, with the aim that was asked for. Nothing has moved yet.
+  claim if result { identical(@bodies[piece], launched(old @bodies[piece], aim)) }
   claim every i, body in old @bodies {
     identical(@bodies[i].pose, body.pose) and (i == piece or identical(@bodies[i], body))
   }
