@@ -1,5 +1,10 @@
 import test_tabs { BrowserTab, becomes_true, css, wait }
-import ./player { advice, box, checklist, open_game, readings, set_sliders, shove_and_wait }
+import ./aim { Aim }
+import ./player {
+  advice, box, checklist, is_near, open_game, play_move, position, readings, set_sliders,
+  shove_and_wait,
+}
+import ./room { Move }
 import ./rooms
 
 with test_tabs
@@ -93,6 +98,27 @@ test "a desk that's knocked out of the door is carted off, and can't be refitted
   expect checklist(tab)[4] == "Out of the door"
   expect tab.is_disabled("Shove!") and tab.is_disabled("Wheel on leg A")
   tab.press("s")
+  expect checklist(tab)[4] == "Out of the door"
+}
+
+test "a desk that curls round outdoors, and stops against the front of the house, has gone" {
+  tab = open_game()
+  tab.set_frame_rate(10)
+  tab.click("Room 9")
+  play_move(tab, rooms.all[8], Move {
+    piece: 3,
+    fittings: [:felt, :wheel(:sideways), :felt, :felt],
+    aim: Aim { heading: 349, offset: -33, strength: 91 },
+  })
+
+  play_move(tab, rooms.all[8], Move {
+    piece: 4,
+    fittings: [:wheel(:straight), :wheel(:right), :wheel(:right), :wheel(:sideways)],
+    aim: Aim { heading: 311, offset: 20, strength: 98 },
+  })
+
+  // The door is from y = 210 to 410, and this scuff is on the outside of the wall above it.
+  expect is_near(position(tab, ".scuff"), 920.0, 155.0, within: 10.0)
   expect checklist(tab)[4] == "Out of the door"
 }
 
