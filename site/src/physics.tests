@@ -1,5 +1,6 @@
 import vectors { vec2 }
 import ./floor { Door, wall }
+import ./furniture { Kind }
 import ./geometry { pose }
 
 const house = Floor(Door { top: 220.0, bottom: 380.0 }, inside: [wall(440.0, 0.0, 460.0, 150.0)])
@@ -56,6 +57,23 @@ test "a sofa that's broadside on doesn't fit through the door" {
 test "a sofa can't get round the side of the house from outdoors" {
   var bodies: List<Body> = [sofa(1050.0, each(-300.0, 900.0), speed: -500.0)]
   expect settle(edit bodies).size == 1 and bodies[0].is_gone()
+}
+
+// It starts just clear of the wall and well away from the door, and is slow enough to stay there.
+test "a piece that's outdoors has gone once it stops, however it meets the front of the house" (
+  kind: Kind,
+  fittings: [Fitting; 4],
+  degrees: u16,
+  speeds: [i8; 3],
+) {
+  var body = Body { kind, pose: pose(0.0, each(-100.0, 700.0), degrees: F64(degrees)) }
+  body.pose.position.x = 920.01 - (body.corners().map(it => it.x).min() else panic("no corners"))
+  body.velocity = vec2(F64(speeds[0]), F64(speeds[1])) / 2.0
+  body.spin = F64(speeds[2]) / 100.0
+
+  var bodies: List<Body> = [body]
+  while not bodies[0].is_still() { _ = advance(edit bodies, [fittings.map(it => it)], house) }
+  expect bodies[0].is_gone()
 }
 
 test "pushing a sofa that stands against a wall bumps the wall in the same tick" {
