@@ -7,6 +7,10 @@ import ./geometry { Pose, Vector }
 // always ends in the same place.
 pub const tick: F64 = 1.0 / 120.0
 
+// The physics lets a piece rest a hair's breadth into a wall. So that one which leans on the front
+// of the house is outdoors, a corner may be this many centimetres short of the wall's outer face.
+const leeway = 0.1
+
 pub data Body { kind: Kind, pose: Pose, velocity: Vector = Vector.zero(), spin: F64 = 0.0 }
 
 pub fn Body.corners(self) -> List<Vector> { @pose.place(@kind.corners()) }
@@ -20,9 +24,9 @@ pub fn Body.is_still(self) -> Bool {
 
 // A piece that has stopped with all its corners outdoors is carted off, so nothing can hit it.
 pub fn Body.is_gone(self) -> Bool {
-  claim result == (@is_still() and every corner in @corners() { corner.x > outdoors_x })
+  claim result == (@is_still() and every corner in @corners() { corner.x > outdoors_x - 0.1 })
 
-  @is_still() and @corners().all(corner => corner.x > outdoors_x)
+  @is_still() and @corners().all(corner => corner.x > outdoors_x - leeway)
 }
 
 pub fn Body.inertia(self) -> F64 { @kind.kilograms * @kind.gyration * @kind.gyration }

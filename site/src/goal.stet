@@ -37,7 +37,7 @@ pub fn is_arranged(bodies: [Body], outlines: [Outline]) -> Bool {
   spec are_filled = every outline in outlines { bodies.count(body => outline.accepts(body)) == 1 }
   spec are_placed = every body in bodies {
     (any outline in outlines { outline.accepts(body) })
-      or (body.is_still() and every corner in body.corners() { corner.x > outdoors_x })
+      or (body.is_still() and every corner in body.corners() { corner.x > outdoors_x - 0.1 })
   }
 
   claim result == (are_filled and are_placed)

@@ -58,6 +58,11 @@ test "a desk fits in a sofa's outline, but isn't accepted there" {
   expect outline.corners_outside(desk).is_empty() and not outline.accepts(desk)
 }
 
+// The front wall's outer face is at x = 920, and a sofa reaches 90 cm from its centre.
+test "a spare has gone when its last corner is within a millimetre of outdoors" {
+  expect sofa(1009.91, 300.0).is_gone() and not sofa(1009.89, 300.0).is_gone()
+}
+
 test "one of a pair stays and the other goes all the way out, whichever is which" {
   (kept, gone, in_doorway) = (sofa(400.0, 300.0), sofa(1011.0, 300.0), sofa(1009.0, 300.0))
   expect is_arranged([kept, gone], [outline]) and is_arranged([gone, kept], [outline])

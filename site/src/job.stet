@@ -122,7 +122,7 @@ pub fn Job.centimetres_off(self, piece: Int) -> Int? {
 // Whether a piece can be refitted and shoved now.
 pub fn Job.is_ready(self, piece: Int) -> Bool {
   spec is_at_rest = every body in @bodies { body.is_still() }
-  spec is_out = every corner in @bodies[piece].corners() { corner.x > outdoors_x }
+  spec is_out = every corner in @bodies[piece].corners() { corner.x > outdoors_x - 0.1 }
   claim result == (is_at_rest and not @is_shoved[piece] and not is_out and not @is_done())
 
   @is_still() and not @is_shoved[piece] and not @bodies[piece].is_gone() and not @is_done()
