@@ -1,7 +1,9 @@
 import test_tabs { css, wait }
+import ./aim { Aim }
 import ./player {
   advice, is_near, open_game, play_move, position, prediction, set_sliders, shove_and_wait,
 }
+import ./room { Move }
 import ./rooms
 
 with test_tabs
@@ -52,6 +54,22 @@ test "a scuff stays through the next shove, and through undoing that one" {
   expect tab.count(css(".scuff")) == 1
   tab.click("Undo")
   expect is_near(position(tab, ".scuff"), 500.0, 0.0)
+}
+
+// Room 7's door is exactly as wide as a sofa is long.
+test "a sofa that's jammed between the doorposts doesn't spoil the next piece's ghost" {
+  tab = open_game()
+  tab.click("Room 7")
+  play_move(tab, rooms.all[6], Move {
+    piece: 1,
+    fittings: [:felt, :wheel(:right), :wheel(:left), :felt],
+    aim: Aim { heading: 52, offset: 85, strength: 98 },
+  })
+
+  expect prediction(tab) == "Stuck in the doorway"
+  tab.click("Mina’s sofa")
+  expect prediction(tab) == "Stops in the wrong place"
+  expect is_near(position(tab, ".landing"), 330.0 + 225.0, 120.0)
 }
 
 test "each leg leaves a track from where it stood" {
