@@ -21,6 +21,10 @@ pub type Against = fixture | furniture
 pub data Bump { against: Against, point: Vector, speed: F64 }
 
 pub fn advance(edit bodies: [Body], fitted: [List<Fitting>], floor: Floor) -> List<Bump> {
+  // Furniture that's at rest stays put and bumps nothing, even if it's jammed against something.
+  spec is_at_rest = every body in old bodies { body.is_still() }
+  claim if is_at_rest { result.is_empty() and identical(bodies, old bodies) }
+
   for i, edit body in bodies {
     if body.is_still() { continue }
     friction.slow(edit body, fitted[i], floor)

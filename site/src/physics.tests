@@ -82,6 +82,23 @@ test "pushing a sofa that stands against a wall bumps the wall in the same tick"
   expect bumps.size > 1 and (bumps[0].against, bumps[1].against) == (:furniture, :fixture)
 }
 
+// The two at rest are put anywhere near the inner wall, even into it or into each other.
+test "pieces at rest make no difference to a slide that's nowhere near them, and don't move" (
+  kinds: [Kind; 2],
+  places: [[i8; 3]; 2],
+  speed: u8,
+) {
+  resting = List.filled_by(2, i => {
+    (x, y, degrees) = (F64(places[i][0]), F64(places[i][1]), F64(places[i][2]))
+    Body { kind: kinds[i], pose: pose(450.0 + x, 150.0 + y, degrees: degrees) }
+  })
+
+  var alone: List<Body> = [sofa(750.0, 500.0, speed: F64(speed))]
+  var together = resting + alone
+  expect settle(edit together) == settle(edit alone)
+  expect together == resting + alone
+}
+
 pub fn deepest_overlap(bodies: [Body], floor: Floor) -> F64 {
   var deepest = 0.0
   present = bodies.filter(body => not body.is_gone())
