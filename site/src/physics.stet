@@ -25,15 +25,17 @@ pub fn advance(edit bodies: [Body], fitted: [List<Fitting>], floor: Floor) -> Li
   spec is_at_rest = every body in old bodies { body.is_still() }
   claim if is_at_rest { result.is_empty() and identical(bodies, old bodies) }
 
+  // These are the pieces that have slid or been hit in this tick. Only they can bump anything.
+  var has_moved = bodies.map(body => not body.is_still())
   for i, edit body in bodies {
-    if body.is_still() { continue }
+    if not has_moved[i] { continue }
     friction.slow(edit body, fitted[i], floor)
     body.coast()
   }
 
   var bumps = List<Bump>()
   for _ in 0..most_passes {
-    found = part_all(edit bodies, floor)
+    found = part_all(edit bodies, edit has_moved, floor)
     if found.is_empty() { break }
     bumps.extend(found)
   }
@@ -41,17 +43,24 @@ pub fn advance(edit bodies: [Body], fitted: [List<Fitting>], floor: Floor) -> Li
   bumps
 }
 
-fn part_all(edit bodies: [Body], floor: Floor) -> List<Bump> {
+fn part_all(edit bodies: [Body], edit has_moved: [Bool], floor: Floor) -> List<Bump> {
+  spec is_at_rest = not (old has_moved).has(true)
+  claim if is_at_rest { result.is_empty() and identical(bodies, old bodies) }
+
   var bumps = List<Bump>()
   for i in 0..bodies.size {
     for j in 0..i {
+      if not (has_moved[i] or has_moved[j]) { continue }
       var first = bodies[i], second = bodies[j]
       bump = collide(edit first, edit second) else continue
       bodies[i] = first
       bodies[j] = second
+      has_moved[i] = true
+      has_moved[j] = true
       bumps.push(bump)
     }
 
+    if not has_moved[i] { continue }
     for obstacle in floor.obstacles {
       if obstacle.area.distance_to(bodies[i].pose.position) > bodies[i].kind.reach { continue }
       if rebound(edit bodies[i], obstacle.area.corners()) is some(bump) { bumps.push(bump) }
