@@ -1,5 +1,5 @@
 import test_tabs { BrowserTab, css, open_blank_tab, open_tab, wait }
-import ./player { box, is_near, position, readings }
+import ./player { box, is_near, position, readings, set_sliders }
 
 with test_tabs
 
@@ -30,6 +30,40 @@ test "the tip, the hand and the bare floor can each be dragged" {
   press_at(tab, 700.0, 250.0)
   release_at(tab, 700.0, 300.0)
   expect readings(tab) == ["40% left", "90°", "80%"]
+}
+
+test "on a large screen, the hand can be dragged by its rim" {
+  tab = open_tab("/")
+  tab.resize(1920, 1080)
+  press_at(tab, 367.0, 250.0)
+  release_at(tab, 367.0, 271.0)
+  expect readings(tab) == ["50% right", "0°", "30%"]
+}
+
+// This aim puts the tip right over leg C, which is at (572, 276).
+test "a tip that covers a leg can be dragged, and clicking it doesn't refit the leg" {
+  tab = open_tab("/")
+  tab.click("Theo’s sofa")
+  tab.click("Felt on leg A")
+  tab.click("Mina’s sofa")
+  set_sliders(tab, 20, 11)
+  press_at(tab, 573.0, 276.5)
+  tab.pointer_up()
+  expect tab.attribute("Felt on leg C", "aria-pressed") == "true"
+  press_at(tab, 573.0, 276.5)
+  release_at(tab, 500.0, 450.0)
+  expect readings(tab) == ["middle", "90°", "60%"]
+}
+
+// A shove along the corner of the sofa puts the hand about 50 cm from the tip.
+test "on a phone, the hand can be dragged when the tip is close to it" {
+  tab = open_tab("/")
+  tab.resize(360, 740)
+  set_sliders(tab, 20, 10, point: -90)
+  (x, y) = position(tab, ".tail")
+  press_at(tab, x, y)
+  release_at(tab, 500.0, 250.0)
+  expect readings(tab) == ["middle", "20°", "10%"]
 }
 
 test "dragging from another piece selects it and draws a new arrow" {
