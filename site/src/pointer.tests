@@ -1,5 +1,9 @@
+import random
 import test_tabs { BrowserTab, css, open_blank_tab, open_tab, wait }
+import ./aim { Aim }
+import ./geometry { Vector, direction }
 import ./player { box, is_near, position, readings, set_sliders }
+import ./words
 
 with test_tabs
 
@@ -64,6 +68,46 @@ test "on a phone, the hand can be dragged when the tip is close to it" {
   press_at(tab, x, y)
   release_at(tab, 500.0, 250.0)
   expect readings(tab) == ["middle", "20°", "10%"]
+}
+
+fn middle_of(tab: BrowserTab, handle: Str) -> Vector {
+  (x, y) = position(tab, handle)
+  Vector { x, y }
+}
+
+// The piano's handles are always on the plan, and a gentle aim puts the tip among its legs.
+// The cases come from a seed, since Chromium is too slow for a test with parameters.
+test "a drag moves whichever handle is drawn on top where it begins, in any size of window" {
+  set_time_limit(120s)
+  tab = open_tab("/")
+  (width, height) = each((360, 740), (1920, 1080))
+  tab.resize(width, height)
+  tab.click("Room 9")
+  radius = tab.attribute(css(".tip circle"), "r")?.to_float() else panic("it has no radius")
+  var rng = random.new(u64(width))
+  for _ in 0..20 {
+    aim = Aim { heading: rng.below(360), offset: rng.below(181) - 90, strength: 1 + rng.below(30) }
+    set_sliders(tab, words.signed(aim.heading), aim.strength, point: aim.offset)
+    before = readings(tab)
+    from = middle_of(tab, if rng.below(2) == 0 { ".tip" } else { ".tail" })
+      + direction(F64(rng.below(360)).to_radians()) * (radius * rng.float().sqrt())
+
+    // The tip is drawn over the hand. A press on its outline could fairly take either.
+    past_tip = (from - middle_of(tab, ".tip")).length() - radius
+    if 0.0 < past_tip < 2.0 { continue }
+
+    // This goes across the line of the shove, toward the middle of the piano.
+    to = from + aim.forward().perpendicular() * (if aim.offset > 0 { -40.0 } else { 40.0 })
+    press_at(tab, from.x, from.y)
+    release_at(tab, to.x, to.y)
+    (point, heading, strength) = (0, 1, 2)
+    is_same = List.filled_by(3, slider => readings(tab)[slider] == before[slider])
+    if past_tip <= 0.0 {
+      expect is_same[point] and not is_same[heading]
+    } else {
+      expect not is_same[point] and is_same[heading] and is_same[strength]
+    }
+  }
 }
 
 test "dragging from another piece selects it and draws a new arrow" {
