@@ -8,6 +8,9 @@ import ./geometry { Vector }
 const stub = 50.0
 const step = 2.5
 
+// The tip and the hand are each drawn as a disc of this radius.
+pub const handle_radius = 22.0
+
 // The handle for the hands is drawn this far behind them, clear of the piece.
 const wrists = 24.0
 

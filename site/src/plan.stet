@@ -88,14 +88,14 @@ pub view Handles(aim: Aim, body: Body) {
   (tail, tip) = (arrow.tail(aim, body), arrow.tip(aim, body))
 
   <g class="handle tail" transform="{svg.translation(tail)} rotate({aim.heading})">
-    <circle r="22"/>
+    <circle r={arrow.handle_radius}/>
     <path
       class="hand"
       d="M -11 7 v -11 l 5 -10 q 4 -1 4 3 l -1 5 h 14 m -10 4 h 13 m -13 4 h 12 m -12 4 h 9 m -9 1 h -8"
     />
   </g>
   <g class="handle tip" transform="{svg.translation(tip)} rotate({aim.heading})">
-    <circle r="22"/>
+    <circle r={arrow.handle_radius}/>
     <path class="head" d="M -7 -12 L 14 0 L -7 12 L -3 0 Z"/>
   </g>
 }

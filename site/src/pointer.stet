@@ -7,11 +7,12 @@ import ./geometry { Vector, encloses }
 import ./scenery { frame }
 
 // These are in screen pixels, so that a small plan is no harder to use than a large one.
-const handle_radius = 20.0
+const near_miss = 20.0
 const least_drag = 5.0
 
-// This is in centimetres.
+// These are in centimetres. A handle's rim takes in the line that's drawn round it.
 const leg_radius = 17.0
+const handle_rim: F64 = arrow.handle_radius + 1.25
 
 // `other_piece` is one that this press has only just selected.
 type Grabbed = tip | tail | leg(Int) | selected_piece | other_piece
@@ -42,7 +43,7 @@ pub fn down(event: PointerEvent) {
   if event.button != 0 or is_second_finger { return }
 
   from = place_of(event)
-  grabbed = grab(from, handle_radius * centimetres_a_pixel(event))
+  grabbed = grab(from, near_miss * centimetres_a_pixel(event))
   if not game.can_shove { return }
   @press = Press {
     pointer: event.id,
@@ -55,11 +56,18 @@ pub fn down(event: PointerEvent) {
 }
 
 // Works out what's been pressed, and selects it if it's another piece.
-fn grab(point: Vector, radius: F64) -> Grabbed {
+fn grab(point: Vector, reach: F64) -> Grabbed {
   if game.can_shove {
+    to_tip = (arrow.tip(game.aim, game.body) - point).length()
+    to_tail = (arrow.tail(game.aim, game.body) - point).length()
+
+    // Whatever is drawn on top comes first, and only then a handle that was narrowly missed.
+    if to_tip < handle_rim { return :tip }
+    if to_tail < handle_rim { return :tail }
     if leg_at(point) is some(leg) { return :leg(leg) }
-    if (arrow.tip(game.aim, game.body) - point).length() < radius { return :tip }
-    if (arrow.tail(game.aim, game.body) - point).length() < radius { return :tail }
+    if min(to_tip, to_tail) < reach {
+      return if to_tip < to_tail { :tip } else { :tail }
+    }
   }
 
   // Dragging the bare floor moves the tip too, which keeps a finger out of the way of the ghost.

@@ -70,6 +70,21 @@ test "on a phone, the hand can be dragged when the tip is close to it" {
   expect readings(tab) == ["middle", "20°", "10%"]
 }
 
+// On a phone, 20 pixels are 67 cm. The hand is at (386, 250), and the first press is 40 cm off it.
+test "on a phone, a finger that narrowly misses a handle takes the nearer one" {
+  tab = open_tab("/")
+  tab.resize(360, 740)
+  press_at(tab, 346.0, 250.0)
+  release_at(tab, 346.0, 271.0)
+  expect readings(tab) == ["50% right", "0°", "30%"]
+
+  set_sliders(tab, 20, 10, point: -90)
+  (x, y) = position(tab, ".tail")
+  press_at(tab, x, y - 30.0)
+  release_at(tab, 500.0, 220.0)
+  expect readings(tab) == ["middle", "20°", "10%"]
+}
+
 fn middle_of(tab: BrowserTab, handle: Str) -> Vector {
   (x, y) = position(tab, handle)
   Vector { x, y }
