@@ -175,6 +175,15 @@ test "a second finger is ignored, and a canceled touch puts the aim back" {
   expect readings(tab) == ["middle", "0°", "30%"]
 }
 
+test "a stray touch that's canceled doesn't abandon the mouse's drag" {
+  tab = open_tab("/")
+  press_at(tab, 625.0, 250.0)
+  point_at(tab, 500.0, 450.0)
+  tab.finger_down(css("#plan"), 800.0, 550.0)
+  tab.cancel_touch()
+  expect readings(tab) == ["middle", "90°", "60%"]
+}
+
 test "a finger that's held on a leg while another changes rooms does nothing there" {
   tab = open_blank_tab()
   tab.add_touch_screen()
