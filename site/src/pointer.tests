@@ -184,6 +184,30 @@ test "a stray touch that's canceled doesn't abandon the mouse's drag" {
   expect readings(tab) == ["middle", "90°", "60%"]
 }
 
+// The finger lands on the floor, Theo's sofa, one of Mina's legs, and then each of her handles.
+test "wherever a finger lands during a drag, and however it leaves, it makes no difference" {
+  set_time_limit(120s)
+  tab = open_tab("/")
+  plan = css("#plan")
+  tab.click("Theo’s sofa")
+  tab.click("Felt on leg A")
+  tab.click("Mina’s sofa")
+  press_at(tab, 625.0, 250.0)
+  point_at(tab, 500.0, 450.0)
+  before = tab.screen()
+  for (x, y) in [(800.0, 550.0), (570.0, 420.0), (428.0, 224.0), (500.0, 184.0), (500.0, 450.0)] {
+    for (slides, is_canceled) in [(false, false), (false, true), (true, false), (true, true)] {
+      tab.finger_down(plan, x, y)
+      if slides { tab.finger_move(plan, x + 60.0, y - 60.0) }
+      if is_canceled { tab.cancel_touch() } else { tab.finger_up() }
+      expect tab.screen() == before
+    }
+  }
+
+  release_at(tab, 500.0, 500.0)
+  expect readings(tab) == ["middle", "90°", "80%"]
+}
+
 test "a finger that's held on a leg while another changes rooms does nothing there" {
   tab = open_blank_tab()
   tab.add_touch_screen()
