@@ -24,7 +24,7 @@ pub view Plan() {
     on.pointerdown={pointer.down(event)}
     on.pointermove={pointer.move(event)}
     on.pointerup={pointer.up(event)}
-    on.pointercancel={pointer.cancel()}
+    on.pointercancel={pointer.interrupt(event)}
   >
     <Scenery floor={@room.floor}/>
     for i, trail in game.job.trails key i {

@@ -118,6 +118,11 @@ fn click(held: Press) {
   }
 }
 
+// The browser has taken a pointer away, which may not be the one that's dragging.
+pub fn interrupt(event: PointerEvent) {
+  if @press?.pointer == event.id { cancel() }
+}
+
 // Abandons a drag, and puts the aim back.
 pub fn cancel() {
   held = @press.take() else return
