@@ -92,6 +92,21 @@ test "the busiest room fits a phone either way up, with the plan in view from th
   }
 }
 
+test "in a narrow window, tabbing back to the furniture doesn't put the focus behind the plan" {
+  tab = open_game()
+  tab.resize(390, 660)
+  tab.focus("Shove!")
+  while not tab.is_focused("Theo’s sofa") { tab.press("shift+tab") }
+  expect not tab.bounding_box(css("#plan")).overlaps(tab.bounding_box("Theo’s sofa"))
+}
+
+test "on a small phone that's on its side, the plan doesn't cover the Shove button" {
+  tab = open_game()
+  tab.resize(568, 320)
+  tab.focus("Shove!")
+  expect not tab.bounding_box(css("#plan")).overlaps(tab.bounding_box("Shove!"))
+}
+
 test "throwing out both of a pair is foretold, and then explained" {
   tab = open_game()
   tab.click("Room 5")
