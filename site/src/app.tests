@@ -107,6 +107,24 @@ test "on a small phone that's on its side, the plan doesn't cover the Shove butt
   expect not tab.bounding_box(css("#plan")).overlaps(tab.bounding_box("Shove!"))
 }
 
+// These are on both sides of each size at which the layout changes. The smallest is a laptop at
+// 400%.
+test "in any shape of window, each control that the keyboard reaches can be seen" {
+  set_time_limit(120s)
+  (width, height) = each((320, 180), (320, 568), (576, 576), (577, 400), (700, 700), (961, 962))
+  tab = open_game()
+  tab.resize(width, height)
+  tab.focus("Start over")
+  for (key, last) in [("tab", "Shove!"), ("shift+tab", "Start over")] {
+    while not tab.is_focused(last) {
+      tab.press(key)
+      control = tab.bounding_box(css(":focus"))
+      expect not control.overlaps(tab.bounding_box(css("#plan")))
+      expect 0.0 <= control.y + control.height / 2.0 <= F64(height)
+    }
+  }
+}
+
 test "throwing out both of a pair is foretold, and then explained" {
   tab = open_game()
   tab.click("Room 5")
