@@ -48,6 +48,10 @@ header .tools { margin-inline-start: auto }
   main { display: flex; flex-direction: column; align-items: stretch; gap: 0.625rem }
   .stage { display: contents }
   .heading { align-items: start }
-  .sheet { position: sticky; top: 0; z-index: 1 }
+
+  /* The plan takes at most half the window, and the focus scrolls into the part that's below it. */
+  .sheet { position: sticky; top: 0; z-index: 1; align-self: center; width: min(100%, 50svh * 1.8125) }
+  :global(html) { scroll-padding-top: calc(min(100vw / 1.8125, 50svh) + 0.25rem) }
+
   .word { position: absolute; width: 1px; height: 1px; overflow: hidden; clip-path: inset(50%) }
 }
