@@ -122,6 +122,34 @@ test "a desk that curls round outdoors, and stops against the front of the house
   expect checklist(tab)[4] == "Out of the door"
 }
 
+test "a piece that had to stay is still selected once it has gone, though others are waiting" {
+  tab = open_game()
+  tab.set_frame_rate(10)
+  tab.click("Room 9")
+  tab.click("Theo’s desk")
+  set_sliders(tab, -27, 62, point: -21)
+  shove_and_wait(tab)
+  expect checklist(tab)[4] == "Out of the door" and tab.texts(css(".bench h2")) == ["Mina’s piano"]
+  tab.click("Mina’s desk")
+  set_sliders(tab, -24, 96, point: 10)
+  shove_and_wait(tab)
+  expect checklist(tab)[3] == "Out of the door" and tab.texts(css(".bench h2")) == ["Mina’s desk"]
+}
+
+// This slide takes 1.6 seconds.
+test "a slide waits while its tab is hidden, and then goes on" {
+  tab = open_game()
+  tab.click("Shove!")
+  wait(200ms)
+  tab.hide()
+  wait(1m)
+  tab.show()
+  wait(500ms)
+  expect checklist(tab)[0] == "Sliding…"
+  wait(2s)
+  expect is_near(position(tab, "#piece-0 .body"), 500.0 + 225.0, 250.0)
+}
+
 test "running out of shoves doesn't finish a room" {
   tab = open_game()
   tab.click("Room 2")

@@ -2,7 +2,7 @@ import random
 import test_tabs { BrowserTab, css, open_blank_tab, open_tab, wait }
 import ./aim { Aim }
 import ./geometry { Vector, direction }
-import ./player { box, is_near, position, readings, set_sliders }
+import ./player { box, checklist, is_near, position, readings, set_sliders, shove_and_wait }
 import ./words
 
 with test_tabs
@@ -235,4 +235,29 @@ test "shoving in the middle of a drag doesn't let the drag aim the next piece" {
   wait(4s)
   release_at(tab, 500.0, 450.0)
   expect tab.texts(css(".bench h2")) == ["Theo’s sofa"] and readings(tab) == ["middle", "0°", "30%"]
+}
+
+test "a drag that goes on after the shove doesn't change that piece's aim" {
+  tab = open_tab("/")
+  tab.set_frame_rate(10)
+  press_at(tab, 625.0, 250.0)
+  tab.press("s")
+  point_at(tab, 500.0, 450.0)
+  expect checklist(tab)[0] == "Sliding…" and readings(tab) == ["middle", "0°", "30%"]
+  wait(4s)
+  release_at(tab, 420.0, 450.0)
+  expect checklist(tab)[0] == "Missed" and readings(tab) == ["middle", "0°", "30%"]
+}
+
+test "clicking where a piece was carted off doesn't select it" {
+  tab = open_tab("/")
+  tab.set_frame_rate(10)
+  tab.click("Theo’s sofa")
+  tab.click("Felt on every leg")
+  set_sliders(tab, 0, 85)
+  shove_and_wait(tab)
+  (x, y) = position(tab, "#piece-1 .body")
+  press_at(tab, x, y)
+  tab.pointer_up()
+  expect checklist(tab)[1] == "Out of the door" and tab.texts(css(".bench h2")) == ["Mina’s sofa"]
 }
