@@ -21,6 +21,8 @@ pub type Against = fixture | furniture
 pub data Bump { against: Against, point: Vector, speed: F64 }
 
 pub fn advance(edit bodies: [Body], fitted: [List<Fitting>], floor: Floor) -> List<Bump> {
+  claim every i, body in old bodies { bodies[i].kind == body.kind }
+
   // Furniture that's at rest stays put and bumps nothing, even if it's jammed against something.
   spec is_at_rest = every body in old bodies { body.is_still() }
   claim if is_at_rest { result.is_empty() and identical(bodies, old bodies) }
@@ -44,6 +46,8 @@ pub fn advance(edit bodies: [Body], fitted: [List<Fitting>], floor: Floor) -> Li
 }
 
 fn part_all(edit bodies: [Body], edit has_moved: [Bool], floor: Floor) -> List<Bump> {
+  claim every i, body in old bodies { bodies[i].kind == body.kind }
+
   spec is_at_rest = not (old has_moved).has(true)
   claim if is_at_rest { result.is_empty() and identical(bodies, old bodies) }
 
