@@ -44,7 +44,7 @@ fn press_key(event: KeyEvent) {
   command = @listener.press(event, commands) else return
   match command {
     :shove => game.shove()
-    :undo => game.undo_shove()
+    :undo => game.undo()
     :next_piece => game.select((game.selected + 1) % game.job.bodies.size)
     :start_over => game.start_over()
     :hint => @open_sheet = :hint

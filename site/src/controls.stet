@@ -75,7 +75,7 @@ pub view ShoveButtons() {
     <button class="primary shove" disabled={not game.can_shove} on.click={game.shove()}>
       "Shove!"
     </button>
-    <button disabled={not game.can_undo} on.click={game.undo_shove()}>
+    <button disabled={not game.can_undo} on.click={game.undo()}>
       <Icon name={icons.undo_2}/>
       "Undo"
     </button>

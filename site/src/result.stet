@@ -33,7 +33,7 @@ pub view Result() {
     if @next is some(number) {
       <button class="primary" autofocus on.click={game.enter(number)}>"Next room"</button>
     }
-    <button on.click={game.undo_shove()}>
+    <button on.click={game.undo()}>
       <Icon name={icons.undo_2}/>
       "Undo"
     </button>

@@ -1,0 +1,44 @@
+// All that's been done in one room: how it stands now, and the steps that Undo can take back.
+import ./aim { Aim, heading_of }
+import ./fittings { Fitting }
+import ./job { Job }
+import ./physics { Bump }
+import ./room { Room }
+
+// All that Undo brings back. Each piece remembers its own aim, so a near miss is easy to adjust.
+pub data Play { job: Job, selected: Int, aims: List<Aim> }
+
+fn new_play(room: Room) -> Play {
+  aims = room.pieces.map(piece => Aim { heading: heading_of(piece.start.angle) })
+  Play { job: Job(room), selected: 0, aims }
+}
+
+// `steps` has the room as it was just before each step, with the latest last.
+pub type Tries { pub readonly play: Play, pub readonly steps: List<Play> = [] }
+
+pub fn Tries.new(room: Room) -> Tries { Tries { play: new_play(room) } }
+
+pub fn Tries.select(edit self, piece: Int) {
+  if @play.job.is_still() { @play.selected = piece }
+}
+
+pub fn Tries.fit(edit self, leg: Int, fitting: Fitting) {
+  @play.job.fit(@play.selected, leg, fitting)
+}
+
+pub fn Tries.set_aim(edit self, aim: Aim) {
+  if @play.job.is_ready(@play.selected) { @play.aims[@play.selected] = aim }
+}
+
+pub fn Tries.shove(edit self) -> ignorable Bool {
+  before = @play
+  if not @play.job.shove(before.selected, before.aims[before.selected]) { return false }
+  @steps.push(before)
+  true
+}
+
+pub fn Tries.advance(edit self) -> ignorable List<Bump> { @play.job.advance() }
+
+pub fn Tries.undo(edit self) {
+  @play = @steps.pop() else return
+}
