@@ -51,7 +51,7 @@ pub fn enter(number: Int) {
   @here = Tries(rooms.all[number])
 }
 
-pub fn start_over() { enter(@room_number) }
+pub fn start_over() { @here.start_over() }
 
 task slide {
   run while @is_sliding

@@ -1,27 +1,12 @@
-import test_tabs { BrowserTab, becomes_true, css, wait }
+import test_tabs { becomes_true, css, wait }
 import ./aim { Aim }
 import ./player {
-  advice, box, checklist, is_near, open_game, play_move, position, readings, set_sliders,
-  shove_and_wait,
+  advice, checklist, is_near, open_game, play_move, position, set_sliders, shove_and_wait, snapshot,
 }
 import ./room { Move }
 import ./rooms
 
 with test_tabs
-
-// All that Undo has to bring back. Selecting each piece in turn shows its aim, and ends up where it
-// began.
-fn snapshot(tab: BrowserTab) -> List<Text> {
-  var seen = checklist(tab) + box(tab) + ["{tab.count(css(".scuff"))} scuffs"]
-  for piece in 0..checklist(tab).size {
-    seen.push(tab.attribute(css("#piece-{piece} .body"), "transform") else panic("it isn't drawn"))
-    seen.extend(tab.texts(css(".bench h2")) + readings(tab))
-    seen.push("{tab.count(css("#piece-{piece} .wheel"))} wheels")
-    tab.press("n")
-  }
-
-  seen
-}
 
 test "Undo takes back one shove at a time, with the fittings and aims as they were" {
   set_time_limit(120s)
@@ -71,7 +56,7 @@ test "Start over begins the same room afresh" {
   shove_and_wait(tab)
   expect tab.count(css(".scuff")) > 0
   tab.click("Start over")
-  expect snapshot(tab) == start and tab.is_visible("After you") and tab.is_disabled("Undo")
+  expect snapshot(tab) == start and tab.is_visible("After you") and tab.is_enabled("Undo")
 }
 
 test "a slide goes on until the piece that was knocked has stopped too" {

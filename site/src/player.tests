@@ -41,6 +41,28 @@ pub fn is_near(found: (F64, F64), x: F64, y: F64, within: F64 = 3.0) -> Bool {
 pub fn box(tab: BrowserTab) -> List<Text> { tab.texts(css(".tray small")) }
 pub fn prediction(tab: BrowserTab) -> Text { tab.texts(css(".prediction")).join("") }
 
+// All that Undo has to bring back. Selecting each piece in turn shows its aim, and ends up where it
+// began.
+pub fn snapshot(tab: BrowserTab) -> List<Text> {
+  var seen = checklist(tab) + box(tab) + ["{tab.count(css(".scuff"))} scuffs"]
+  for piece in 0..checklist(tab).size {
+    seen.push(tab.attribute(css("#piece-{piece} .body"), "transform") else panic("it isn't drawn"))
+    seen.extend(tab.texts(css(".bench h2")) + readings(tab))
+    seen.push("{tab.count(css("#piece-{piece} .wheel"))} wheels")
+    tab.press("n")
+  }
+
+  // The first of the tracks is the one that the first piece's first leg has left.
+  seen + [tab.attribute(css("#plan > .track:first-of-type"), "points") else panic("it isn't drawn")]
+}
+
+// Sets up room 2's desk for the shove that earns three stars.
+pub fn line_up_desk(tab: BrowserTab) {
+  tab.click("Room 2")
+  for leg in ["A", "B", "C"] { tab.click("Felt on leg {leg}") }
+  set_sliders(tab, 31, 83, point: -49)
+}
+
 fn choose_parts(tab: BrowserTab, move: Move) {
   for leg, fitting in move.fittings {
     choice = "{fitting.part().label} on leg {words.letter(leg)}"

@@ -39,6 +39,16 @@ pub fn Tries.shove(edit self) -> ignorable Bool {
 
 pub fn Tries.advance(edit self) -> ignorable List<Bump> { @play.job.advance() }
 
-pub fn Tries.undo(edit self) {
-  @play = @steps.pop() else return
+pub fn Tries.undo(edit self) { @play = @steps.pop() else return }
+
+// Nothing is kept with a piece moving, so a shove that's cut short is taken back.
+fn Tries.stop_slide(edit self) {
+  if not @play.job.is_still() { @undo() }
+}
+
+pub fn Tries.start_over(edit self) {
+  @stop_slide()
+  fresh = new_play(@play.job.room)
+  if @play.job != fresh.job or @play.aims != fresh.aims { @steps.push(@play) }
+  @play = fresh
 }
