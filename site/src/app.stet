@@ -106,7 +106,7 @@ view Stage() {
       </div>
     </div>
     <div class="sheet"><Plan/></div>
-    <p class="advice" role="status">{words.advice(game.job)}</p>
+    <p class="advice" role="status">{words.advice(game.job, game.has_just_started_over)}</p>
     <Checklist/>
   </section>
 }

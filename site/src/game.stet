@@ -21,6 +21,7 @@ pub live is_sliding = not @job.is_still()
 pub live can_shove = @job.is_ready(@selected)
 pub live forecast = Forecast.of(@job, @selected, @aim)
 pub live can_undo = not @here.steps.is_empty()
+pub live has_just_started_over = @here.has_just_started_over
 
 pub fn select(piece: Int) { @here.select(piece) }
 

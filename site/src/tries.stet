@@ -14,7 +14,11 @@ fn new_play(room: Room) -> Play {
 }
 
 // `steps` has the room as it was just before each step, with the latest last.
-pub type Tries { pub readonly play: Play, pub readonly steps: List<Play> = [] }
+pub type Tries {
+  pub readonly play: Play,
+  pub readonly steps: List<Play> = [],
+  pub readonly has_just_started_over: Bool = false,
+}
 
 pub fn Tries.new(room: Room) -> Tries { Tries { play: new_play(room) } }
 
@@ -23,23 +27,30 @@ pub fn Tries.select(edit self, piece: Int) {
 }
 
 pub fn Tries.fit(edit self, leg: Int, fitting: Fitting) {
-  @play.job.fit(@play.selected, leg, fitting)
+  if @play.job.kit.fitted[@play.selected][leg] == fitting { return }
+  if @play.job.fit(@play.selected, leg, fitting) { @has_just_started_over = false }
 }
 
 pub fn Tries.set_aim(edit self, aim: Aim) {
-  if @play.job.is_ready(@play.selected) { @play.aims[@play.selected] = aim }
+  if not @play.job.is_ready(@play.selected) or @play.aims[@play.selected] == aim { return }
+  @play.aims[@play.selected] = aim
+  @has_just_started_over = false
 }
 
 pub fn Tries.shove(edit self) -> ignorable Bool {
   before = @play
   if not @play.job.shove(before.selected, before.aims[before.selected]) { return false }
   @steps.push(before)
+  @has_just_started_over = false
   true
 }
 
 pub fn Tries.advance(edit self) -> ignorable List<Bump> { @play.job.advance() }
 
-pub fn Tries.undo(edit self) { @play = @steps.pop() else return }
+pub fn Tries.undo(edit self) {
+  @play = @steps.pop() else return
+  @has_just_started_over = false
+}
 
 // Nothing is kept with a piece moving, so a shove that's cut short is taken back.
 fn Tries.stop_slide(edit self) {
@@ -49,6 +60,10 @@ fn Tries.stop_slide(edit self) {
 pub fn Tries.start_over(edit self) {
   @stop_slide()
   fresh = new_play(@play.job.room)
-  if @play.job != fresh.job or @play.aims != fresh.aims { @steps.push(@play) }
+  if @play.job != fresh.job or @play.aims != fresh.aims {
+    @steps.push(@play)
+    @has_just_started_over = true
+  }
+
   @play = fresh
 }

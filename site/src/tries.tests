@@ -1,6 +1,6 @@
 import test_tabs { BrowserTab, css, wait }
 import ./player {
-  box, checklist, line_up_desk, open_game, position, prediction, readings, set_sliders,
+  advice, box, checklist, line_up_desk, open_game, position, prediction, readings, set_sliders,
   shove_and_wait, snapshot,
 }
 import ./rooms
@@ -8,6 +8,7 @@ import ./rooms
 with test_tabs
 
 const undecided: List<Text> = ["May stay or go", "May stay or go"]
+const reassurance = "The room is as it began. Undo brings your last try back."
 
 // Keeps Mina's sofa, lines up Theo's for the door, and then presses Start over.
 fn start_over_halfway() -> BrowserTab {
@@ -24,6 +25,7 @@ fn start_over_halfway() -> BrowserTab {
 test "Undo brings back the try that Start over put away, and it can still be finished" {
   tab = start_over_halfway()
   expect checklist(tab) == undecided and box(tab) == ["none left", "4 left", "none left"]
+  expect advice(tab) == reassurance
   tab.click("Undo")
   expect checklist(tab) == ["Kept, 3 cm off centre", "Has to go"]
   expect tab.texts(css(".bench h2")) == ["Theo’s sofa"] and readings(tab) == ["middle", "0°", "85%"]
@@ -103,6 +105,38 @@ test "Undo goes back through shoves and fresh starts one at a time, with their t
   }
 
   expect tab.is_disabled("Undo")
+}
+
+test "the advice offers the last try until a refit, a change of aim, a shove or Undo" {
+  labels = each(
+    ["Felt on leg A"],
+    ["Felt on leg A", "Rubber on leg A"],
+    ["Strength up"],
+    ["Strength up", "Strength down"],
+    ["Shove!"],
+    ["Shove!", "Undo"],
+    ["Shove!", "Start over"],
+    ["Undo"],
+  )
+
+  tab = start_over_halfway()
+
+  // None of these changes anything but the selection.
+  for label in ["Start over", "Room 1", "Felt on every leg", "Theo’s sofa", "Rubber on leg A"] {
+    tab.click(label)
+  }
+
+  tab.type("Strength", "30")
+  expect advice(tab) == reassurance
+  for label in labels { tab.click(label) }
+  expect advice(tab) != reassurance
+}
+
+test "the advice doesn't offer Undo after a Start over that wasn't a step" {
+  tab = open_game()
+  usual = advice(tab)
+  tab.click("Start over")
+  expect advice(tab) == usual and tab.is_disabled("Undo")
 }
 
 test "no number of fresh starts pushes out the oldest step" {
