@@ -3,15 +3,14 @@ import ./aim { Aim }
 import ./body { tick }
 import ./fittings { Part }
 import ./forecast { Forecast }
+import ./house { House }
 import ./progress
-import ./rooms
 import ./sound
-import ./tries { Tries }
 
-pub var room_number = progress.first_unfinished() else 0
-var here = Tries(rooms.all[@room_number])
+var house = House(progress.first_unfinished() else 0)
 
-live play = @here.play
+pub live room_number = @house.room_number
+live play = @house.here.play
 pub live job = @play.job
 pub live selected = @play.selected
 pub live body = @job.bodies[@selected]
@@ -20,14 +19,14 @@ pub live aim = @play.aims[@play.selected]
 pub live is_sliding = not @job.is_still()
 pub live can_shove = @job.is_ready(@selected)
 pub live forecast = Forecast.of(@job, @selected, @aim)
-pub live can_undo = not @here.steps.is_empty()
-pub live has_just_started_over = @here.has_just_started_over
+pub live can_undo = not @house.here.steps.is_empty()
+pub live has_just_started_over = @house.here.has_just_started_over
 
-pub fn select(piece: Int) { @here.select(piece) }
+pub fn select(piece: Int) { @house.here.select(piece) }
 
 // Choosing the part that a leg already has leaves a wheel at its angle.
 pub fn fit(leg: Int, part: Part) {
-  if @fittings[leg].part() != part { @here.fit(leg, part.fitting()) }
+  if @fittings[leg].part() != part { @house.here.fit(leg, part.fitting()) }
 }
 
 // This goes on for as long as the box lasts.
@@ -35,24 +34,21 @@ pub fn fit_every_leg(part: Part) {
   for leg in 0..@fittings.size { fit(leg, part) }
 }
 
-pub fn fit_next(leg: Int) { @here.fit(leg, @job.kit.next_choice(@selected, leg)) }
+pub fn fit_next(leg: Int) { @house.here.fit(leg, @job.kit.next_choice(@selected, leg)) }
 
-pub fn turn_wheel(leg: Int) { @here.fit(leg, @fittings[leg].turned()) }
+pub fn turn_wheel(leg: Int) { @house.here.fit(leg, @fittings[leg].turned()) }
 
-pub fn set_aim(new_aim: Aim) { @here.set_aim(new_aim) }
+pub fn set_aim(new_aim: Aim) { @house.here.set_aim(new_aim) }
 
 pub fn shove() {
-  if @here.shove() { sound.shove() }
+  if @house.here.shove() { sound.shove() }
 }
 
-pub fn undo() { @here.undo() }
+pub fn undo() { @house.here.undo() }
 
-pub fn enter(number: Int) {
-  @room_number = number
-  @here = Tries(rooms.all[number])
-}
+pub fn enter(number: Int) { @house.enter(number) }
 
-pub fn start_over() { @here.start_over() }
+pub fn start_over() { @house.here.start_over() }
 
 task slide {
   run while @is_sliding
@@ -66,7 +62,7 @@ task slide {
     last_frame = now
     while seconds_owed >= tick {
       seconds_owed -= tick
-      bumps = @here.advance()
+      bumps = @house.here.advance()
       if bumps.first() is some(bump) { sound.knock(bump.speed) }
       if @job.is_still() { return come_to_rest() }
     }

@@ -14,7 +14,7 @@ pub view RoomPicker() {
         aria-describedby="stars-{number}"
         aria-current={if is_current { "step" } else { none }}
         data-tip={room.title}
-        on.click={if not is_current { game.enter(number) }}
+        on.click={game.enter(number)}
       >
         "{number + 1}"
         <span

@@ -67,3 +67,8 @@ pub fn Tries.start_over(edit self) {
 
   @play = fresh
 }
+
+pub fn Tries.leave(edit self) {
+  @stop_slide()
+  @has_just_started_over = false
+}

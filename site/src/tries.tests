@@ -107,7 +107,7 @@ test "Undo goes back through shoves and fresh starts one at a time, with their t
   expect tab.is_disabled("Undo")
 }
 
-test "the advice offers the last try until a refit, a change of aim, a shove or Undo" {
+test "the advice offers the last try until a refit, a change of aim, a shove, Undo or a door" {
   labels = each(
     ["Felt on leg A"],
     ["Felt on leg A", "Rubber on leg A"],
@@ -117,6 +117,8 @@ test "the advice offers the last try until a refit, a change of aim, a shove or 
     ["Shove!", "Undo"],
     ["Shove!", "Start over"],
     ["Undo"],
+    ["Room 2"],
+    ["Room 2", "Room 1"],
   )
 
   tab = start_over_halfway()
