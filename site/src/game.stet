@@ -11,6 +11,7 @@ var house = House(progress.first_unfinished() else 0)
 
 pub live room_number = @house.room_number
 live play = @house.here.play
+pub live current_try = (@room_number, @play.try_number)
 pub live job = @play.job
 pub live selected = @play.selected
 pub live body = @job.bodies[@selected]

@@ -19,7 +19,7 @@ type Grabbed = tip | tail | leg(Int) | selected_piece | other_piece
 
 data Press {
   pointer: Int,
-  room: Int,
+  in_try: (Int, Int),
   piece: Int,
   grabbed: Grabbed,
   from: Vector,
@@ -28,7 +28,7 @@ data Press {
 }
 
 // A key or another finger may have moved the game on since the press began.
-fn Press.is_current(self) -> Bool { @room == game.room_number and @piece == game.selected }
+fn Press.is_current(self) -> Bool { @in_try == game.current_try and @piece == game.selected }
 
 var press: Press? = none
 
@@ -47,7 +47,7 @@ pub fn down(event: PointerEvent) {
   if not game.can_shove { return }
   @press = Press {
     pointer: event.id,
-    room: game.room_number,
+    in_try: game.current_try,
     piece: game.selected,
     grabbed,
     from,

@@ -261,3 +261,29 @@ test "clicking where a piece was carted off doesn't select it" {
   tab.pointer_up()
   expect checklist(tab)[1] == "Out of the door" and tab.texts(css(".bench h2")) == ["Mina’s sofa"]
 }
+
+test "a drag that began before Start over doesn't carry its aim into the new try" {
+  tab = open_tab("/")
+  set_sliders(tab, 165, 42)
+  press_at(tab, 700.0, 100.0)
+  point_at(tab, 700.0, 150.0)
+  dragged = readings(tab)
+  tab.press("shift+r")
+  point_at(tab, 700.0, 200.0)
+  tab.press("escape")
+  tab.pointer_up()
+  expect readings(tab) == ["middle", "0°", "30%"]
+  tab.click("Undo")
+  expect readings(tab) == dragged
+}
+
+test "a drag that began after Start over doesn't spoil the try that Undo brings back" {
+  tab = open_tab("/")
+  set_sliders(tab, 165, 42)
+  tab.click("Start over")
+  press_at(tab, 625.0, 250.0)
+  point_at(tab, 500.0, 450.0)
+  tab.press("z")
+  release_at(tab, 420.0, 450.0)
+  expect readings(tab) == ["middle", "165°", "42%"]
+}

@@ -6,11 +6,12 @@ import ./physics { Bump }
 import ./room { Room }
 
 // All that Undo brings back. Each piece remembers its own aim, so a near miss is easy to adjust.
-pub data Play { job: Job, selected: Int, aims: List<Aim> }
+// `try_number` goes up by one at each fresh start.
+pub data Play { try_number: Int, job: Job, selected: Int, aims: List<Aim> }
 
-fn new_play(room: Room) -> Play {
+fn new_play(room: Room, try_number: Int) -> Play {
   aims = room.pieces.map(piece => Aim { heading: heading_of(piece.start.angle) })
-  Play { job: Job(room), selected: 0, aims }
+  Play { try_number, job: Job(room), selected: 0, aims }
 }
 
 // `steps` has the room as it was just before each step, with the latest last.
@@ -20,7 +21,7 @@ pub type Tries {
   pub readonly has_just_started_over: Bool = false,
 }
 
-pub fn Tries.new(room: Room) -> Tries { Tries { play: new_play(room) } }
+pub fn Tries.new(room: Room) -> Tries { Tries { play: new_play(room, 1) } }
 
 pub fn Tries.select(edit self, piece: Int) {
   if @play.job.is_still() { @play.selected = piece }
@@ -59,13 +60,13 @@ fn Tries.stop_slide(edit self) {
 
 pub fn Tries.start_over(edit self) {
   @stop_slide()
-  fresh = new_play(@play.job.room)
-  if @play.job != fresh.job or @play.aims != fresh.aims {
-    @steps.push(@play)
+  fresh = new_play(@play.job.room, @play.try_number + 1)
+  if @play.job == fresh.job and @play.aims == fresh.aims {
+    @play.selected = fresh.selected
+  } else {
+    @steps.push(replace(edit @play, fresh))
     @has_just_started_over = true
   }
-
-  @play = fresh
 }
 
 pub fn Tries.leave(edit self) {
