@@ -36,7 +36,11 @@ pub view Plan() {
     }
     if game.forecast is some(forecast) { <Ghost forecast={forecast}/> }
     if game.can_shove { <Shaft aim={game.aim} body={game.body}/> }
-    for piece in 0..@room.pieces.size { <PlacedPiece job={game.job} piece={piece}/> }
+
+    // Each try draws its own pieces, so one that has gone doesn't fade out again when you return.
+    for piece in 0..@room.pieces.size {
+      <PlacedPiece key={game.current_try} job={game.job} piece={piece}/>
+    }
     if game.can_shove {
       <LegLetters body={game.body}/>
       <Handles aim={game.aim} body={game.body}/>
