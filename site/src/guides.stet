@@ -31,6 +31,11 @@ pub view Help(children: view(), on.close) {
       "Drag the arrow for direction and strength, and the hand for the point to shove. The ghost "
       "shows what will happen, as far as the first bump."
     </p>
+    <p>
+      "Undo takes back a shove or a Start over, one at a time. The numbered doors lose nothing: each "
+      "room waits as you left it, with its own steps for Undo, until you reload. Leaving or starting "
+      "over during a slide first takes that shove back."
+    </p>
     children()
     <footer><button class="primary" on.click={on.close()}>"Back to the furniture"</button></footer>
   </dialog.Dialog>

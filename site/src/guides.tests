@@ -42,6 +42,13 @@ test "the keys do what the help says, but not while it's open" {
   expect tab.is_visible("One way to do it")
 }
 
+test "the help says what Undo and the doors do" {
+  tab = open_game()
+  tab.click("How to play")
+  expect tab.has_text(role(:dialog), "Undo takes back a shove or a Start over")
+  expect tab.has_text(role(:dialog), "each room waits as you left it")
+}
+
 test "holding S down gives one shove" {
   tab = open_game()
   tab.type("Direction", "165")
