@@ -20,25 +20,72 @@ pub type Tries {
   pub readonly steps: List<Play> = [],
   pub readonly has_just_started_over: Bool = false,
 }
+  // Undo never leads to another room, or to a piece that's moving.
+  claim every step in @steps {
+    identical(step.job.room, @play.job.room) and step.job.is_still()
+  }
 
-pub fn Tries.new(room: Room) -> Tries { Tries { play: new_play(room, 1) } }
+  // During a slide, the latest step is a shove, and not a fresh start.
+  claim @play.job.is_still()
+    or (@steps.last() is some(step) and step.try_number == @play.try_number)
+
+  // No piece has two shoves in one try.
+  claim every step in @steps { can_precede(step, @play) }
+  claim every later in 0..@steps.size {
+    every earlier in 0..later { can_precede(@steps[earlier], @steps[later]) }
+  }
+
+// A step in the same try shoved its selected piece for the first time, and that isn't forgotten.
+spec fn can_precede(step: Play, later: Play) -> Bool {
+  if step.try_number != later.try_number { return step.try_number < later.try_number }
+  step.job.is_shoved.get(step.selected) == false and later.job.is_shoved.get(step.selected) == true
+}
+
+// The room as it is, or as it was just before the slide that's under way.
+pub spec fn Tries.play_at_rest(self) -> Play {
+  if @play.job.is_still() { @play } else { @steps[@steps.size - 1] }
+}
+
+pub spec fn Tries.steps_at_rest(self) -> [Play] {
+  if @play.job.is_still() { @steps } else { @steps[..@steps.size - 1] }
+}
+
+spec fn Play.is_as_it_began(self) -> Bool {
+  @job == Job(@job.room) and @aims == new_play(@job.room, 1).aims
+}
+
+pub fn Tries.new(room: Room) -> Tries {
+  claim identical(result.play.job, Job(room)) and result.steps.is_empty()
+
+  Tries { play: new_play(room, 1) }
+}
 
 pub fn Tries.select(edit self, piece: Int) {
+  claim identical(@steps, old @steps) and identical(@play.job, old @play.job)
+
   if @play.job.is_still() { @play.selected = piece }
 }
 
 pub fn Tries.fit(edit self, leg: Int, fitting: Fitting) {
+  claim identical(@steps, old @steps) and identical(@play.job.room, old @play.job.room)
+
   if @play.job.kit.fitted[@play.selected][leg] == fitting { return }
   if @play.job.fit(@play.selected, leg, fitting) { @has_just_started_over = false }
 }
 
 pub fn Tries.set_aim(edit self, aim: Aim) {
+  claim identical(@steps, old @steps) and identical(@play.job, old @play.job)
+
   if not @play.job.is_ready(@play.selected) or @play.aims[@play.selected] == aim { return }
   @play.aims[@play.selected] = aim
   @has_just_started_over = false
 }
 
 pub fn Tries.shove(edit self) -> ignorable Bool {
+  claim result == old @play.job.is_ready(@play.selected)
+  claim if result { identical(@steps, old @steps + [old @play]) } else { identical(self, old self) }
+  claim identical(@play.job.room, old @play.job.room) and @play.try_number == old @play.try_number
+
   before = @play
   if not @play.job.shove(before.selected, before.aims[before.selected]) { return false }
   @steps.push(before)
@@ -46,9 +93,19 @@ pub fn Tries.shove(edit self) -> ignorable Bool {
   true
 }
 
-pub fn Tries.advance(edit self) -> ignorable List<Bump> { @play.job.advance() }
+pub fn Tries.advance(edit self) -> ignorable List<Bump> {
+  claim identical(@steps, old @steps) and identical(@play.job.room, old @play.job.room)
+
+  @play.job.advance()
+}
 
 pub fn Tries.undo(edit self) {
+  claim if old @steps.is_empty() {
+    identical(self, old self)
+  } else {
+    identical(@steps + [@play], old @steps)
+  }
+
   @play = @steps.pop() else return
   @has_just_started_over = false
 }
@@ -59,6 +116,15 @@ fn Tries.stop_slide(edit self) {
 }
 
 pub fn Tries.start_over(edit self) {
+  spec left = old @play_at_rest()
+  spec earlier = old @steps_at_rest()
+  claim identical(@play.job.room, old @play.job.room) and @play.selected == 0
+  claim if left.is_as_it_began() {
+    identical(@play, Play { ..left, selected: 0 }) and identical(@steps[..], earlier)
+  } else {
+    identical(@play.job, Job(left.job.room)) and identical(@steps[..], earlier + [left])
+  }
+
   @stop_slide()
   fresh = new_play(@play.job.room, @play.try_number + 1)
   if @play.job == fresh.job and @play.aims == fresh.aims {
@@ -70,6 +136,23 @@ pub fn Tries.start_over(edit self) {
 }
 
 pub fn Tries.leave(edit self) {
+  claim identical(@play, old @play_at_rest()) and identical(@steps[..], old @steps_at_rest())
+
   @stop_slide()
   @has_just_started_over = false
+}
+
+fn started_over_and_undone(tries: Tries) -> Tries? {
+  var after = tries
+  after.start_over()
+  after.undo()
+  after
+}
+
+pub proof fn undoing_a_fresh_start_loses_nothing_but_a_slide(before: Tries, after: Tries) {
+  require not before.play_at_rest().is_as_it_began()
+  require identical(started_over_and_undone(before), some(after))
+
+  claim identical(after.play, before.play_at_rest())
+  claim identical(after.steps[..], before.steps_at_rest())
 }

@@ -54,7 +54,10 @@ pub fn prediction(forecast: Forecast) -> Text {
 
 // A sentence on what to do next.
 pub fn advice(job: Job, has_just_started_over: Bool) -> Text {
-  if has_just_started_over { return "The room is as it began. Undo brings your last try back." }
+  if has_just_started_over {
+    return "The room is as it began. Undo brings your last try back."
+  }
+
   if not job.is_still() { return "Stand back…" }
   if job.is_done() { return "Everything is where it belongs." }
   if first_piece(job, piece => job.is_lost(piece)) is some(lost) {
