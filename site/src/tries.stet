@@ -41,6 +41,10 @@ spec fn can_precede(step: Play, later: Play) -> Bool {
   step.job.is_shoved.get(step.selected) == false and later.job.is_shoved.get(step.selected) == true
 }
 
+spec fn is_same_try(a: Play, b: Play) -> Bool {
+  identical(a.job.room, b.job.room) and a.try_number == b.try_number
+}
+
 // The room as it is, or as it was just before the slide that's under way.
 pub spec fn Tries.play_at_rest(self) -> Play {
   if @play.job.is_still() { @play } else { @steps[@steps.size - 1] }
@@ -61,20 +65,22 @@ pub fn Tries.new(room: Room) -> Tries {
 }
 
 pub fn Tries.select(edit self, piece: Int) {
-  claim identical(@steps, old @steps) and identical(@play.job, old @play.job)
+  claim identical(@steps, old @steps) and is_same_try(@play, old @play)
+  claim identical(@play.job, old @play.job)
 
   if @play.job.is_still() { @play.selected = piece }
 }
 
 pub fn Tries.fit(edit self, leg: Int, fitting: Fitting) {
-  claim identical(@steps, old @steps) and identical(@play.job.room, old @play.job.room)
+  claim identical(@steps, old @steps) and is_same_try(@play, old @play)
 
   if @play.job.kit.fitted[@play.selected][leg] == fitting { return }
   if @play.job.fit(@play.selected, leg, fitting) { @has_just_started_over = false }
 }
 
 pub fn Tries.set_aim(edit self, aim: Aim) {
-  claim identical(@steps, old @steps) and identical(@play.job, old @play.job)
+  claim identical(@steps, old @steps) and is_same_try(@play, old @play)
+  claim identical(@play.job, old @play.job)
 
   if not @play.job.is_ready(@play.selected) or @play.aims[@play.selected] == aim { return }
   @play.aims[@play.selected] = aim
@@ -84,7 +90,7 @@ pub fn Tries.set_aim(edit self, aim: Aim) {
 pub fn Tries.shove(edit self) -> ignorable Bool {
   claim result == old @play.job.is_ready(@play.selected)
   claim if result { identical(@steps, old @steps + [old @play]) } else { identical(self, old self) }
-  claim identical(@play.job.room, old @play.job.room) and @play.try_number == old @play.try_number
+  claim is_same_try(@play, old @play)
 
   before = @play
   if not @play.job.shove(before.selected, before.aims[before.selected]) { return false }
@@ -94,7 +100,7 @@ pub fn Tries.shove(edit self) -> ignorable Bool {
 }
 
 pub fn Tries.advance(edit self) -> ignorable List<Bump> {
-  claim identical(@steps, old @steps) and identical(@play.job.room, old @play.job.room)
+  claim identical(@steps, old @steps) and is_same_try(@play, old @play)
 
   @play.job.advance()
 }
@@ -122,7 +128,8 @@ pub fn Tries.start_over(edit self) {
   claim if left.is_as_it_began() {
     identical(@play, Play { ..left, selected: 0 }) and identical(@steps[..], earlier)
   } else {
-    identical(@play.job, Job(left.job.room)) and identical(@steps[..], earlier + [left])
+    identical(@play, new_play(left.job.room, left.try_number + 1))
+      and identical(@steps[..], earlier + [left])
   }
 
   @stop_slide()
