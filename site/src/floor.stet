@@ -56,6 +56,12 @@ pub fn Floor.new(door: Door, inside: List<Obstacle> = [], take rugs: List<Rect> 
   Floor { door, obstacles: inside + outer_walls, rugs }
 }
 
+// The obstacles that aren't the house's own outer walls.
+pub fn Floor.inside(self) -> List<Obstacle> {
+  outer_walls = Floor(@door).obstacles
+  @obstacles.filter(obstacle => not outer_walls.has(obstacle))
+}
+
 pub fn Floor.ground_at(self, point: Vector) -> Ground {
   claim (result == :gravel) == (point.x > outdoors_x)
 
