@@ -1,0 +1,94 @@
+import ./furniture { Kind }
+import ./layout { Feature, Spot, block, chalked, first_layout, placed }
+import ./rooms
+
+fn said(of: Layout) -> List<Text> { found_in(of).map(problem => problem.sentence(of)) }
+
+fn with_theos_at(x: Int, y: Int, degrees: Int = 0) -> List<Text> {
+  var moved = first_layout
+  moved.pieces[1].spot = Spot { x, y, degrees }
+  said(moved)
+}
+
+fn with_chalk_at(x: Int, y: Int, degrees: Int = 0) -> List<Text> {
+  var moved = first_layout
+  moved.chalk[0].spot = Spot { x, y, degrees }
+  said(moved)
+}
+
+test "a copy of each room has no problem" {
+  expect said(Layout.of(rooms.all[each(0..rooms.all.size)])).is_empty()
+}
+
+// Mina's sofa runs from (410, 208) to (590, 292).
+test "two pieces may touch at any quarter turn, but not overlap by a centimetre" {
+  (degrees, touching) = each((0, 334), (90, 382), (180, 334), (270, 382))
+  expect with_theos_at(520, touching, degrees: degrees).is_empty()
+  expect with_theos_at(520, touching - 1, degrees: degrees)
+    == ["Mina’s sofa and Theo’s sofa overlap."]
+}
+
+test "pieces that cross overlap, though neither has a corner in the other" {
+  expect with_theos_at(500, 250, degrees: 90) == ["Mina’s sofa and Theo’s sofa overlap."]
+}
+
+// The chalk is 224 by 128.
+test "chalk may touch each edge of the floor, but not cross it" {
+  (x, y, out_x, out_y) =
+    each((112, 330, -1, 0), (788, 330, 1, 0), (300, 64, 0, -1), (300, 536, 0, 1))
+  degrees = each(0, 180)
+  expect with_chalk_at(x, y, degrees: degrees).is_empty()
+  expect with_chalk_at(x + out_x, y + out_y, degrees: degrees)
+    == ["Chalk for the sofa isn’t wholly on the floor."]
+}
+
+test "a piece in the doorway isn't on the floor, and nor is one that's far away" {
+  expect with_theos_at(810, 400).is_empty()
+  for x in [811, 2000, -2000, Int.max_value(), Int.min_value()] {
+    expect with_theos_at(x, 400) == ["Theo’s sofa isn’t wholly on the floor."]
+  }
+}
+
+// The chalk ends at x = 312, and Mina's sofa begins at 410.
+test "a piece or chalk may lie on a rug, but may only touch any other rectangle" {
+  feature = Feature.all[each(0..Feature.all.size)]
+  var blocked = Layout { ..first_layout, blocks: [block(feature, 312, 270, 98, 20)] }
+  expect said(blocked).is_empty()
+  blocked.blocks.push(block(feature, 311, 270, 100, 20))
+  expect said(blocked)
+    == if feature == :rug {
+      []
+    } else {
+      [
+        "Mina’s sofa and {feature.label} 2 overlap.",
+        "Chalk for the sofa and {feature.label} 2 overlap.",
+      ]
+    }
+}
+
+test "a fixture that's wholly under a piece overlaps it" {
+  expect found_in(Layout { ..first_layout, blocks: [block(:wall, 490, 240, 20, 20)] })
+    == [:overlap(:piece(0), :block(0))]
+}
+
+test "chalk may overlap other chalk, and a piece" {
+  var crowded = first_layout
+  crowded.pieces.push(placed(:mina, :desk, 200, 300))
+  crowded.chalk.push(chalked(:desk, 250, 330))
+  expect said(crowded).is_empty()
+}
+
+test "chalk needs a piece of its own kind, and a room needs furniture" {
+  no_sofa = "Chalk for the sofa has no piece of its kind."
+  expect said(Layout { ..first_layout, pieces: [placed(:mina, :desk, 500, 250)] }) == [no_sofa]
+  expect said(Layout { ..first_layout, pieces: [] }) == [no_sofa, "The room has no furniture."]
+  expect said(Layout {}) == ["The room has no furniture."]
+}
+
+test "a room that's finished before any shove has a problem, until something has to go" {
+  kind = Kind.all[each(0..Kind.all.size)]
+  var done = Layout { pieces: [placed(:theo, kind, 200, 300)], chalk: [chalked(kind, 200, 300)] }
+  expect said(done) == ["The room is already finished, before any shove."]
+  done.pieces.push(placed(:mina, kind, 700, 300))
+  expect said(done).is_empty()
+}
