@@ -16,6 +16,16 @@ pub table Tilt | degrees: F64 | label: Str {
 
 pub type Fitting = wheel(Tilt) | felt | rubber
 
+// A link holds every leg's fitting at every shove, so each is written as one small number. Links
+// that have been sent rely on this order.
+const numbered: List<Fitting> =
+  [:felt, :rubber, :wheel(:straight), :wheel(:right), :wheel(:sideways), :wheel(:left)]
+
+pub Fitting is StandIn {
+  fn stand_in(self) -> Int { numbered.find(self) else panic("it has no number") }
+  fn from_stand_in(take number: Int) -> Fitting? { numbered.get(number) }
+}
+
 pub table Fitting.part(self) -> Part {
   :wheel(_) => :wheel
   :felt     => :felt
