@@ -14,11 +14,13 @@ main {
 
 .stage { display: grid; gap: 0.625rem }
 h2 { margin: 0; font: 700 1.3rem var(--font-heading) }
+hgroup h2 { white-space: pre-wrap; overflow-wrap: anywhere }
 hgroup p { margin: 0; color: var(--muted-foreground) }
 .sheet { overflow: hidden; border-radius: 6px; box-shadow: 0 6px 20px #2a170833 }
 .heading { display: flex; align-items: end; justify-content: space-between; gap: 0.5rem }
 .tools { display: flex; flex: none }
 .advice { margin: 0; font-weight: 500 }
+.bad-link { display: flex; align-items: center; justify-content: space-between; margin-bottom: 0.75rem }
 
 .bench {
   display: grid;

@@ -1,6 +1,7 @@
 import icons { Icon }
 import widgets/shortcuts
 import widgets/tooltips
+import ./address
 import ./checklist { Checklist }
 import ./controls { AimControls, Prediction, ShoveButtons }
 import ./game
@@ -52,6 +53,13 @@ fn press_key(event: KeyEvent) {
   }
 }
 
+// A link can change the room behind a dialog, and that mustn't give away the new room's hint.
+task close_sheet {
+  restart on game.current_try
+
+  @open_sheet = none
+}
+
 view Page() {
   <div class="page" on.keydown={press_key(event)}>
     <header>
@@ -72,12 +80,13 @@ view Page() {
         </button>
       </div>
     </header>
+    if address.has_bad_link { <BadLink/> }
     <main>
       <Stage/>
       <Bench/>
     </main>
     match @open_sheet {
-      some(:hint) => <Hint room={game.job.room} on.close={@open_sheet = none}/>
+      some(:hint) => <Hint room={game.job.room} puzzle={game.puzzle} on.close={@open_sheet = none}/>
       some(:help) => <Help on.close={@open_sheet = none}>
         <shortcuts.Sheet commands={commands}/>
       </Help>
@@ -87,11 +96,20 @@ view Page() {
   </div>
 }
 
+view BadLink() {
+  <div class="alert danger bad-link">
+    <span role="alert">"This link doesn't hold a room that can be done"</span>
+    <button class="ghost icon small" aria-label="Dismiss" on.click={address.dismiss()}>
+      <Icon name={icons.x}/>
+    </button>
+  </div>
+}
+
 view Stage() {
   <section class="stage">
     <div class="heading">
       <hgroup>
-        <h2>{game.job.room.title}</h2>
+        <h2>{game.title}</h2>
         <p>{game.job.room.story}</p>
       </hgroup>
       <div class="tools">

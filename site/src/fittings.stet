@@ -18,8 +18,9 @@ pub type Fitting = wheel(Tilt) | felt | rubber
 
 // A link holds every leg's fitting at every shove, so each is written as one small number. Links
 // that have been sent rely on this order.
-const numbered: List<Fitting> =
-  [:felt, :rubber, :wheel(:straight), :wheel(:right), :wheel(:sideways), :wheel(:left)]
+const numbered: List<Fitting> = [
+  :felt, :rubber, :wheel(:straight), :wheel(:right), :wheel(:sideways), :wheel(:left),
+]
 
 pub Fitting is StandIn {
   fn stand_in(self) -> Int { numbered.find(self) else panic("it has no number") }

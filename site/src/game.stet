@@ -3,15 +3,19 @@ import ./aim { Aim }
 import ./body { tick }
 import ./fittings { Part }
 import ./forecast { Forecast }
-import ./house { House }
+import ./house { House, Place }
 import ./progress
+import ./puzzle { Puzzle }
 import ./sound
 
 var house = House(progress.first_unfinished() else 0)
 
-pub live room_number = @house.room_number
+// The room that the latest good link held.
+pub var friends: Puzzle? = none
+
+pub live place = @house.place
 live play = @house.here.play
-pub live current_try = (@room_number, @play.try_number)
+pub live current_try = (@place, @house.rooms_put_in, @play.try_number)
 pub live job = @play.job
 pub live selected = @play.selected
 pub live body = @job.bodies[@selected]
@@ -22,6 +26,10 @@ pub live can_shove = @job.is_ready(@selected)
 pub live forecast = Forecast.of(@job, @selected, @aim)
 pub live can_undo = not @house.here.steps.is_empty()
 pub live has_just_started_over = @house.here.has_just_started_over
+
+// The finish that a made room's Hint shows.
+pub live puzzle = if @place == :friend { @friends } else { none }
+pub live title = @puzzle?.draft.title else @job.room.title
 
 pub fn select(piece: Int) { @house.here.select(piece) }
 
@@ -47,7 +55,17 @@ pub fn shove() {
 
 pub fn undo() { @house.here.undo() }
 
-pub fn enter(number: Int) { @house.enter(number) }
+pub fn enter(door: Place) { @house.enter(door) }
+
+// The same link again leads back to its room as it was left.
+pub fn visit_friend(sent: Puzzle) {
+  if @friends?.draft != sent.draft {
+    @friends = sent
+    @house.put_in(:friend, sent.draft.layout.room())
+  }
+
+  enter(:friend)
+}
 
 pub fn start_over() { @house.here.start_over() }
 
@@ -72,7 +90,7 @@ task slide {
 
 fn come_to_rest() {
   if @job.is_done() {
-    progress.record(@job)
+    if @place is :numbered(_) { progress.record(@job) }
     sound.finished()
   } else if @job.status(@selected) == :missed or @job.is_lost(@selected) {
     // The piece stays selected, since the next move is most likely Undo.

@@ -3,9 +3,11 @@ import widgets/dialog
 import ./aim { Aim }
 import ./artwork { FittingIcon }
 import ./body { Body }
+import ./finish { Turn }
 import ./fittings { Part }
 import ./geometry { Pose, Vector }
 import ./plan { FittedPiece, Handles, LegLetters, Shaft }
+import ./puzzle { Puzzle }
 import ./room { Move, Piece, Room }
 import ./words
 
@@ -41,24 +43,17 @@ pub view Help(children: view(), on.close) {
   </dialog.Dialog>
 }
 
-pub view Hint(room: Room, on.close) {
+// A made room has its maker's finish in `puzzle`, and no solution of its own.
+pub view Hint(room: Room, puzzle: Puzzle?, on.close) {
   var shows_numbers = false
 
   <dialog.Dialog class="guide" aria-label="Hint" on.close={on.close()}>
     <h2 tabindex="-1" autofocus>"One way to do it"</h2>
-    <p>
-      "Start over, and fit all the pieces before the first shove, since one may need another’s parts. "
-      "The arrows don’t show how hard to shove."
-    </p>
-    <ol>
-      for i, move in room.solution key i {
-        <li>
-          <Sketch piece={room.pieces[move.piece]} move={move}/>
-          <strong>"{i + 1}. {room.pieces[move.piece].name()}"</strong>
-          if @shows_numbers { <small>{numbers(move.aim)}</small> }
-        </li>
-      }
-    </ol>
+    if puzzle is some(made) {
+      <MakersWay room={room} puzzle={made} shows_numbers={@shows_numbers}/>
+    } else {
+      <Solution room={room} shows_numbers={@shows_numbers}/>
+    }
     <footer>
       <button aria-pressed={@shows_numbers} on.click={@shows_numbers = not @shows_numbers}>
         "Show the numbers"
@@ -66,6 +61,54 @@ pub view Hint(room: Room, on.close) {
       <button class="primary" on.click={on.close()}>"Back to the furniture"</button>
     </footer>
   </dialog.Dialog>
+}
+
+view Solution(room: Room, shows_numbers: Bool) {
+  <p>
+    "Start over, and fit all the pieces before the first shove, since one may need another’s parts. "
+    "The arrows don’t show how hard to shove."
+  </p>
+  <ol class="moves">
+    for i, move in room.solution key i {
+      <li>
+        <Sketch piece={room.pieces[move.piece]} move={move}/>
+        <strong>"{i + 1}. {room.pieces[move.piece].name()}"</strong>
+        if shows_numbers { <small>{numbers(move.aim)}</small> }
+      </li>
+    }
+  </ol>
+}
+
+view MakersWay(room: Room, puzzle: Puzzle, shows_numbers: Bool) {
+  <p>
+    "Start over, and go down the list. Make each refit just when it comes, since a piece may be "
+    "knocked, or may be lending a part. The arrows don’t show how hard to shove."
+  </p>
+  <ol class="turns">
+    for i, turn in puzzle.hint key i {
+      piece = Piece { ..room.pieces[turn.move.piece], start: puzzle.starts[i] }
+      <li>
+        <div>
+          if not turn.refits.is_empty() { <Refits room={room} turn={turn}/> }
+          <strong>"{i + 1}. Shove {piece.name()}"</strong>
+          if shows_numbers { <small>{numbers(turn.move.aim)}</small> }
+        </div>
+        <Sketch piece={piece} move={turn.move}/>
+      </li>
+    }
+  </ol>
+}
+
+view Refits(room: Room, turn: Turn) {
+  <ol class="refits" aria-label="Refits">
+    for i, refit in turn.refits key i {
+      name = room.pieces[refit.piece].name()
+      <li>
+        <FittingIcon fitting={refit.fitting}/>
+        "{name}, leg {words.letter(refit.leg)}: {words.fitting(refit.fitting)}"
+      </li>
+    }
+  </ol>
 }
 
 fn numbers(aim: Aim) -> Text {

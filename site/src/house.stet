@@ -1,46 +1,68 @@
 // The room that the player is in, and those that are waiting as they were left.
+import ./room { Room }
 import ./rooms
 import ./tries { Tries }
 
+// The nine rooms are numbered from 0. The other two are made rooms.
+pub type Place = numbered(Int) | friend | draft
+
 // Every move is made on `here`. Only this file can write `waiting`, so no move can reach another
-// room. A room that has never been entered isn't in it.
+// room. A numbered room that has never been entered isn't in it.
 pub type House {
-  pub readonly room_number: Int,
+  pub readonly place: Place,
   pub here: Tries,
-  pub readonly waiting: Map<Int, Tries> = Map(),
+  pub readonly waiting: Map<Place, Tries> = Map(),
+  pub readonly rooms_put_in: Int = 0,
 }
   // A room never waits with a piece moving.
   claim every _, tries in @waiting { tries.play.job.is_still() }
 
-pub fn House.new(room_number: Int) -> House {
-  House { room_number, here: Tries(rooms.all[room_number]) }
+pub fn House.new(number: Int) -> House {
+  House { place: :numbered(number), here: Tries(rooms.all[number]) }
 }
 
-pub fn House.enter(edit self, number: Int) {
-  spec from = old @room_number
+fn first_visit(place: Place) -> Tries {
+  :numbered(number) = place else panic("a made room is put in before it's entered")
+  Tries(rooms.all[number])
+}
+
+pub fn House.enter(edit self, place: Place) {
+  spec from = old @place
   spec left = old @here
-  claim @room_number == number
-  claim if number == from { identical(self, old self) }
+  claim @place == place
+  claim if place == from { identical(self, old self) }
 
   // The room that's left waits as it was, and the one that's entered is as it waited.
-  claim if number != from {
+  claim if place != from {
     @waiting.get(from) is some(kept)
       and identical(kept.play, left.play_at_rest())
       and identical(kept.steps[..], left.steps_at_rest())
   }
 
-  claim if number != from {
-    identical(@here, (old @waiting).get(number) else Tries(rooms.all[number]))
+  claim if place != from {
+    if (old @waiting).get(place) is some(waited) {
+      identical(@here, waited)
+    } else {
+      place is :numbered(number) and identical(@here, Tries(rooms.all[number]))
+    }
   }
 
   // No other room changes.
-  claim every other: Int {
-    other == from or other == number or identical(@waiting.get(other), (old @waiting).get(other))
+  claim every other: Place {
+    other == from or other == place or identical(@waiting.get(other), (old @waiting).get(other))
   }
 
-  if number == @room_number { return }
+  if place == @place { return }
   @here.leave()
-  next = @waiting.swap_remove(number) else Tries(rooms.all[number])
-  @waiting[@room_number] = replace(edit @here, next)
-  @room_number = number
+  next = @waiting.swap_remove(place) else first_visit(place)
+  @waiting[@place] = replace(edit @here, next)
+  @place = place
+}
+
+// Puts a made room behind its door, with no steps, in place of any that was there.
+pub fn House.put_in(edit self, place: Place, room: Room) {
+  require place is not :numbered(_)
+
+  @rooms_put_in += 1
+  if place == @place { @here = Tries(room) } else { @waiting[place] = Tries(room) }
 }

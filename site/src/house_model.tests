@@ -111,7 +111,7 @@ fn make(edit house: House, move: Move) {
     :wait => while not house.here.play.job.is_still() { house.here.advance() }
     :undo => house.here.undo()
     :start_over => house.here.start_over()
-    :door(choice) => house.enter(room_numbers[choice])
+    :door(choice) => house.enter(:numbered(room_numbers[choice]))
   }
 }
 
@@ -124,7 +124,7 @@ test "however the moves are mixed, each room is what its own diary says" (moves:
     make(edit house, move)
     model.make(move)
     play = house.here.play
-    expect house.room_number == model.number and play.job.room == rooms.all[model.number]
+    expect house.place == :numbered(model.number) and play.job.room == rooms.all[model.number]
     expect house.here.steps.size == model.diaries[model.number].count(is_step)
     expect house.here.has_just_started_over == model.offers_undo
     expect play.job.is_still() == not model.is_sliding

@@ -1,13 +1,14 @@
 // Steps that the page tests share.
 import test_tabs { BrowserTab, css, open_blank_tab, wait }
+import ./fittings { Part }
 import ./room { Move, Room }
 import ./words
 
 // Sound needs Chromium, so a muted game can be tested in the much quicker simulated browser.
-pub fn open_game() -> BrowserTab {
-  tab = open_blank_tab()
+pub fn open_game(address: Str = "/", browser: Str = "tab") -> BrowserTab {
+  tab = open_blank_tab(browser: browser)
   tab.store(:local, "muted", "true")
-  tab.visit("/")
+  tab.visit(address)
   tab
 }
 
@@ -108,4 +109,46 @@ pub fn play_solution(tab: BrowserTab, room: Room) {
     tab.click(room.pieces[move.piece].name())
     aim_and_shove(tab, move)
   }
+}
+
+pub fn title(tab: BrowserTab) -> Text { tab.texts(css(".stage h2")).join("") }
+
+// Every refit, shove and aim that a made room's Hint shows, in order.
+pub fn hint_lines(tab: BrowserTab) -> List<Text> {
+  for label in ["Hint", "Show the numbers"] { tab.click(label) }
+  lines = tab.texts(css(".refits li, .turns strong, .turns small"))
+  tab.click("Back to the furniture")
+  lines
+}
+
+// Does just what a made room's Hint says, going only by its words.
+pub fn follow_hint(tab: BrowserTab) {
+  for line in hint_lines(tab) {
+    if line.cut_text(", leg ") is (name, some(refit)) {
+      tab.click(name)
+      follow_refit(tab, refit[..1], refit[3..])
+    } else if line.cut_text(". Shove ") is (_, some(name)) {
+      tab.click(name)
+    } else {
+      follow_aim(tab, line)
+    }
+  }
+}
+
+fn follow_refit(tab: BrowserTab, leg: Str, wanted: Str) {
+  (name, tilt) = wanted.cut_text(", ")
+  tab.click("{(Part.from_name(name) else panic("that isn't a part")).label} on leg {leg}")
+  angle = tilt else return
+  while tab.attribute("Turn wheel {leg}", "data-tip") != "It’s {angle}. Press to turn it." {
+    tab.click("Turn wheel {leg}")
+  }
+}
+
+// The line is like "Point 1% left, direction 65°, strength 81%".
+fn follow_aim(tab: BrowserTab, line: Str) {
+  plain = line.replace("middle", "0").replace("%", "").replace("°", "").replace(",", "")
+  [point, direction, strength] =
+    plain.words().list().filter_map(word => word.to_int()) else panic("that isn't an aim")
+  set_sliders(tab, direction, strength, point: if line.contains("left") { -point } else { point })
+  shove_and_wait(tab)
 }

@@ -8,8 +8,11 @@ import ./stars { Star }
 const verdicts: List<Text> = ["", "That’ll do", "Nicely shoved", "Not a finger lifted"]
 
 pub view Result() {
-  live is_last = game.room_number + 1 == rooms.all.size
-  live next = if @is_last { progress.first_unfinished() } else { game.room_number + 1 }
+  live next = match game.place {
+    :numbered(number) if number + 1 < rooms.all.size => some(number + 1)
+    :numbered(_) => progress.first_unfinished()
+    else => none
+  }
 
   <h2>{verdicts[stars.earned(game.job)]}</h2>
   <ul>
@@ -24,14 +27,16 @@ pub view Result() {
       </li>
     }
   </ul>
-  if progress.first_unfinished() is none {
+  if game.place is :numbered(_) and progress.first_unfinished() is none {
     <p class="moved-in">
       "Mina and Theo have moved in, and you have {progress.best.sum()} of {3 * rooms.all.size} stars."
     </p>
   }
   <div class="buttons">
     if @next is some(number) {
-      <button class="primary" autofocus on.click={game.enter(number)}>"Next room"</button>
+      <button class="primary" autofocus on.click={game.enter(:numbered(number))}>
+        "Next room"
+      </button>
     }
     <button on.click={game.undo()}>
       <Icon name={icons.undo_2}/>

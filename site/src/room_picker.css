@@ -14,6 +14,8 @@ nav { display: flex; gap: 0.3125rem }
   text-align: center;
 }
 
+.door.wide { flex: none; width: auto; padding-inline: 0.875rem; font-size: 0.875rem }
+
 .door:hover { border-color: var(--primary) }
 .door[aria-current] { border-color: var(--primary); background: var(--primary); color: var(--primary-foreground) }
 

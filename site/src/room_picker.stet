@@ -1,4 +1,4 @@
-// A numbered door for each room. None of them is locked.
+// A door for each room. None of them is locked.
 import ./game
 import ./progress
 import ./rooms
@@ -6,7 +6,7 @@ import ./rooms
 pub view RoomPicker() {
   <nav aria-label="Rooms">
     for number, room in rooms.all key number {
-      is_current = number == game.room_number
+      is_current = game.place == :numbered(number)
       best = progress.best[number]
       <button
         class="plain door"
@@ -14,7 +14,7 @@ pub view RoomPicker() {
         aria-describedby="stars-{number}"
         aria-current={if is_current { "step" } else { none }}
         data-tip={room.title}
-        on.click={game.enter(number)}
+        on.click={game.enter(:numbered(number))}
       >
         "{number + 1}"
         <span
@@ -26,6 +26,16 @@ pub view RoomPicker() {
           <span class="won">{"★".repeat(best)}</span>
           <span class="to-win">{"★".repeat(3 - best)}</span>
         </span>
+      </button>
+    }
+    if game.friends is some(friends) {
+      <button
+        class="plain door wide"
+        aria-current={if game.place == :friend { "step" } else { none }}
+        data-tip={friends.draft.title}
+        on.click={game.enter(:friend)}
+      >
+        "Friend's room"
       </button>
     }
   </nav>

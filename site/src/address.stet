@@ -1,0 +1,34 @@
+// The page's address, which holds a friend's link for just as long as the player is in that room.
+// So a reload there opens it again, and pasting it from anywhere else is a change that's noticed.
+import router
+import ./game
+import ./link
+
+pub var has_bad_link = false
+
+live code = if game.place == :friend and game.friends is some(it) {
+  link.code_for(it.draft)
+} else {
+  ""
+}
+
+// What the page itself last put after the #.
+var written = ""
+
+pub fn dismiss() { @has_bad_link = false }
+
+task follow_links {
+  restart on router.fragment(), @code
+
+  fragment = router.fragment()
+  if fragment != @written and not fragment.is_empty() {
+    opened = link.open(fragment)
+    @has_bad_link = opened is none
+    if opened is some(puzzle) { game.visit_friend(puzzle) }
+  }
+
+  @written = @code
+  if fragment != @code {
+    router.replace(if @code.is_empty() { "/" } else { "/#{@code}" })
+  }
+}
