@@ -10,7 +10,7 @@ pub fn fit_all(edit tries: Tries, piece: Int, fitting: Fitting) {
 pub fn shove(edit tries: Tries, piece: Int, heading: Int, strength: Int) {
   tries.select(piece)
   tries.set_aim(Aim { heading, strength })
-  expect tries.shove()
+  if not tries.shove() { panic("it can't be shoved") }
   while not tries.play.job.is_still() { tries.advance() }
 }
 

@@ -1,0 +1,104 @@
+import ./fittings { Spares }
+import ./layout { first_layout }
+import ./puzzle { usual_finish }
+
+const first = Draft { title: "First", layout: first_layout }
+
+// The box doesn't matter to these, so long as it has four pads.
+const finishes: List<(List<Shove>, Int)> = [
+  (usual_finish(), 3),
+  (usual_finish(strength: 43), 2),
+  (usual_finish(strength: 40), 2),
+  (usual_finish()[..1], 0),
+]
+
+type Choice = Int where 0 <= it < 4
+type Edit = rename(Choice) | stock(Choice) | replace | finish(Choice) | undo
+
+const titles: List<Text> = ["First", "Mine", "Ours", ""]
+const wheels: List<Int> = [0, 1, 9, 10]
+
+fn stocked(count: Int) -> Layout {
+  Layout { ..first_layout, box: Spares { felts: 4, wheels: count } }
+}
+
+// The model keeps every state that the draft has been in. Each names one of the `versions`, which
+// has all the finishes that were made on it.
+data State { title: Text, wheels: Int, version: Int }
+
+type Model {
+  states: List<State> = [State { title: "First", wheels: 0, version: 0 }],
+  versions: List<List<Choice>> = [[]],
+}
+
+fn Model.now(self) -> State { @states[@states.size - 1] }
+
+fn Model.add_version(edit self, title: Text, count: Int) {
+  @states.push(State { title, wheels: count, version: @versions.size })
+  @versions.push([])
+}
+
+// Returns false if the edit is refused.
+fn Model.make(edit self, change: Edit) -> Bool {
+  now = copy @now()
+  match change {
+    :rename(3) | :stock(3) => return false
+    :rename(i) => if titles[i] != now.title { @states.push(State { ..now, title: titles[i] }) }
+    :stock(i) => if wheels[i] != now.wheels { @add_version(now.title, wheels[i]) }
+    :replace => @add_version("First", 0)
+    :finish(i) => if i != 3 { @versions[now.version].push(i) }
+    :undo => if @states.size > 1 { @states.truncate(@states.size - 1) }
+  }
+
+  true
+}
+
+fn Model.draft(self) -> Draft {
+  best = @versions[@now().version].map(i => finishes[i]).sorted_by(it => it.1).last()
+  Draft {
+    title: @now().title,
+    layout: stocked(@now().wheels),
+    finish: best.map(it => it.0) else [],
+  }
+}
+
+fn make(edit drafting: Drafting, change: Edit) -> Bool {
+  match change {
+    :rename(i) => drafting.rename(titles[i]) catch _ { return false }
+    :stock(i) => drafting.lay_out(stocked(wheels[i])) catch _ { return false }
+    :replace => drafting.replace_with(first.title, first.layout) catch _ { return false }
+    :finish(i) => drafting.record(finishes[i].0)
+    :undo => drafting.undo()
+  }
+
+  true
+}
+
+test "however edits, finishes and Undo are mixed, the draft has its own best finish" (
+  changes: [Edit; 20],
+) {
+  set_time_limit(120s)
+  var drafting = Drafting(first), model = Model {}
+  for change in changes {
+    (edition, version) = (drafting.edition, model.now().version)
+    expect make(edit drafting, change) == model.make(change)
+    expect drafting.draft == model.draft() and drafting.can_undo() == (model.states.size > 1)
+    expect (drafting.edition == edition) == (model.now().version == version)
+  }
+}
+
+test "no number of edits pushes out the oldest step" {
+  var drafting = Drafting(first)
+  for i in 0..1500 { drafting.lay_out(stocked(1 + i % 2)) }
+  for _ in 0..1500 { drafting.undo() }
+  expect drafting.draft == first and not drafting.can_undo()
+}
+
+test "another tab's draft ends this tab's steps, but only a new layout ends its play" {
+  var drafting = Drafting(first)
+  drafting.rename("Mine")
+  drafting.adopt(Draft { ..first, title: "Theirs" })
+  expect drafting.edition == 0 and not drafting.can_undo()
+  drafting.adopt(Draft { ..first, layout: stocked(1) })
+  expect drafting.edition == 1 and drafting.draft.layout == stocked(1)
+}
