@@ -6,7 +6,7 @@ import ./link
 
 pub var has_bad_link = false
 
-live code = if game.place == :friend and game.friends is some(it) {
+live code = if game.is_in(:friend) and game.friends is some(it) {
   link.code_for(it.draft)
 } else {
   ""

@@ -18,6 +18,7 @@ hgroup h2 { white-space: pre-wrap; overflow-wrap: anywhere }
 hgroup p { margin: 0; color: var(--muted-foreground) }
 .sheet { overflow: hidden; border-radius: 6px; box-shadow: 0 6px 20px #2a170833 }
 .heading { display: flex; align-items: end; justify-content: space-between; gap: 0.5rem }
+.toolbar { flex-wrap: wrap; align-items: center }
 .tools { display: flex; flex: none }
 .advice { margin: 0; font-weight: 500 }
 .bad-link { display: flex; align-items: center; justify-content: space-between; margin-bottom: 0.75rem }
@@ -46,7 +47,7 @@ header .tools { margin-inline-start: auto }
   .page { padding-inline: 0.5rem }
   h1 { font-size: 1.35rem }
   header { column-gap: 0.5rem }
-  header > :global(nav) { order: 1; width: 100%; justify-content: space-between }
+  header > :global(nav) { order: 1; width: 100% }
   main { display: flex; flex-direction: column; align-items: stretch; gap: 0.625rem }
   .stage { display: contents }
   .heading { align-items: start }

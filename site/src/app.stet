@@ -1,9 +1,12 @@
 import icons { Icon }
 import widgets/shortcuts
+import widgets/toasts
 import widgets/tooltips
 import ./address
-import ./checklist { Checklist }
+import ./checklist { Checklist, ThingList }
 import ./controls { AimControls, Prediction, ShoveButtons }
+import ./draft_plan { DraftPlan }
+import ./editor { DraftButtons, Inspector, Problems, TitleField }
 import ./game
 import ./guides { Help, Hint }
 import ./plan { Plan }
@@ -12,21 +15,22 @@ import ./progress
 import ./result { Result }
 import ./room_picker { RoomPicker }
 import ./sound
+import ./studio
 import ./words
 import ./workbench { Workbench }
 
-// Whatever is pressed, nothing is saved but a finished room's stars and the mute button.
+// Whatever is pressed, nothing is saved but a finished room's stars, the mute button and the draft.
 claim before progress.record(job) { job.is_done() }
-claim never uses Storage.set except [progress.record, sound.toggle]
+claim never uses Storage.set except [progress.record, sound.toggle, studio.save]
 
 type Sheet = hint | help
 
 var open_sheet: Sheet? = none
 
 // A command is listed even when it has nothing to do, since the game then ignores it.
-type Action = shove | undo | next_piece | start_over | hint | help
+type Action = shove | undo | next_piece | start_over | hint | help | undo_edit
 
-const commands: List<shortcuts.Command<Action>> = [
+const game_commands: List<shortcuts.Command<Action>> = [
   shortcuts.Command { id: Action.shove, label: "Shove", keys: "s" },
   shortcuts.Command { id: Action.undo, label: "Undo", keys: "z" },
   shortcuts.Command { id: Action.next_piece, label: "Next piece", keys: "n" },
@@ -35,6 +39,13 @@ const commands: List<shortcuts.Command<Action>> = [
   shortcuts.Command { id: Action.help, label: "How to play", keys: "?" },
 ]
 
+const editor_commands: List<shortcuts.Command<Action>> = [
+  shortcuts.Command { id: Action.undo_edit, label: "Undo", keys: "z" },
+  shortcuts.Command { id: Action.help, label: "How to play", keys: "?" },
+]
+
+live commands = if game.is_editing { editor_commands } else { game_commands }
+
 var listener = shortcuts.Listener()
 
 fn press_key(event: KeyEvent) {
@@ -42,7 +53,7 @@ fn press_key(event: KeyEvent) {
 
   // A held key would otherwise shove the next piece as soon as this one had stopped.
   if event.repeat { return }
-  command = @listener.press(event, commands) else return
+  command = @listener.press(event, @commands) else return
   match command {
     :shove => game.shove()
     :undo => game.undo()
@@ -50,6 +61,7 @@ fn press_key(event: KeyEvent) {
     :start_over => game.start_over()
     :hint => @open_sheet = :hint
     :help => @open_sheet = :help
+    :undo_edit => studio.undo()
   }
 }
 
@@ -82,17 +94,22 @@ view Page() {
     </header>
     if address.has_bad_link { <BadLink/> }
     <main>
-      <Stage/>
-      <Bench/>
+      if game.is_editing {
+        <Editor/>
+      } else {
+        <Stage/>
+        <Bench/>
+      }
     </main>
     match @open_sheet {
       some(:hint) => <Hint room={game.job.room} puzzle={game.puzzle} on.close={@open_sheet = none}/>
       some(:help) => <Help on.close={@open_sheet = none}>
-        <shortcuts.Sheet commands={commands}/>
+        <shortcuts.Sheet commands={@commands}/>
       </Help>
       none => {}
     }
     <tooltips.Tooltips/>
+    <toasts.ToastList/>
   </div>
 }
 
@@ -140,5 +157,18 @@ view Bench() {
       <Prediction/>
       <ShoveButtons/>
     }
+  </section>
+}
+
+view Editor() {
+  <section class="stage">
+    <div class="heading toolbar"><TitleField/></div>
+    <div class="sheet"><DraftPlan/></div>
+    <Problems/>
+    <ThingList/>
+  </section>
+  <section class="bench">
+    <Inspector/>
+    <DraftButtons/>
   </section>
 }

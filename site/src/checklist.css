@@ -21,6 +21,8 @@ ul {
 }
 
 .tag :global(svg) { grid-row: span 2; width: 1.25rem; height: 1.25rem; color: var(--tone) }
+.tag.short { height: 100%; font-size: 0.875rem; line-height: 1.2 }
+.tag.short :global(svg) { grid-row: auto; width: 1rem }
 .tag small { font-size: 0.75rem; color: var(--tone) }
 .tag { --tone: var(--muted-foreground) }
 .tag[aria-pressed="true"] { border-color: var(--primary) }

@@ -2,6 +2,8 @@
 import icons { Icon }
 import ./game
 import ./job { Status }
+import ./studio
+import ./things
 import ./words
 
 pub view Checklist() {
@@ -19,6 +21,28 @@ pub view Checklist() {
           <StatusIcon status={status}/>
           <strong>{piece.name()}</strong>
           <small id="progress-{i}">{words.progress_of(game.job, i)}</small>
+        </button>
+      </li>
+    }
+  </ul>
+}
+
+// The editor has one for everything in the draft.
+pub view ThingList() {
+  live culprits = studio.faults.flat_map(problem => problem.culprits())
+
+  <ul aria-label="Things in the room">
+    for thing in things.all_in(studio.shown) key thing {
+      is_at_fault = @culprits.has(thing)
+      <li>
+        <button
+          class="plain tag short"
+          class.missed={is_at_fault}
+          aria-pressed={thing == studio.selected}
+          on.click={studio.select(thing)}
+        >
+          <Icon name={if is_at_fault { icons.triangle_alert } else { icons.move }}/>
+          <strong>{thing.name(studio.shown)}</strong>
         </button>
       </li>
     }

@@ -13,6 +13,9 @@ var house = House(progress.first_unfinished() else 0)
 // The room that the latest good link held.
 pub var friends: Puzzle? = none
 
+// While the editor is open, the room that it was opened from waits in `house.here`.
+pub var is_editing = false
+
 pub live place = @house.place
 live play = @house.here.play
 pub live current_try = (@place, @house.rooms_put_in, @play.try_number)
@@ -55,7 +58,17 @@ pub fn shove() {
 
 pub fn undo() { @house.here.undo() }
 
-pub fn enter(door: Place) { @house.enter(door) }
+pub fn is_in(door: Place) -> Bool { not @is_editing and @place == door }
+
+pub fn enter(door: Place) {
+  @house.enter(door)
+  @is_editing = false
+}
+
+pub fn open_editor() {
+  @house.here.leave()
+  @is_editing = true
+}
 
 // The same link again leads back to its room as it was left.
 pub fn visit_friend(sent: Puzzle) {

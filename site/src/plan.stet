@@ -5,6 +5,7 @@ import ./artwork { FittingMark, Furniture }
 import ./body { Body }
 import ./fittings { Fitting }
 import ./game
+import ./geometry { Vector }
 import ./goal { Outline }
 import ./job { Job }
 import ./marks { Chalk, Ghost, Scuff, StrayCorners, Tracks }
@@ -53,11 +54,16 @@ view PlacedPiece(job: Job, piece: Int) {
 
   <g id="piece-{piece}" class="piece {status.name}">
     <FittedPiece body={body} fittings={job.kit.fitted[piece]}/>
-    <text class="owner" transform={svg.translation(body.pose.position)} y="6">
-      if status == :gone { "FREE" } else { "{job.room.pieces[piece].owner.label}’s" }
-    </text>
+    <NameTag
+      at={body.pose.position}
+      text={if status == :gone { "FREE" } else { "{job.room.pieces[piece].owner.label}’s" }}
+    />
     if status == :missed { <StrayCorners corners={job.stray_corners(piece)}/> }
   </g>
+}
+
+pub view NameTag(at: Vector, text: Str) {
+  <text class="owner" transform={svg.translation(at)} y="6">{text}</text>
 }
 
 pub view FittedPiece(body: Body, fittings: [Fitting]) {

@@ -1,4 +1,5 @@
-nav { display: flex; gap: 0.3125rem }
+nav { display: flex; flex-wrap: wrap; gap: 0.3125rem }
+.numbered { display: flex; flex: 1 1 auto; justify-content: space-between; gap: inherit; min-width: 0 }
 
 .door {
   display: grid;
@@ -14,7 +15,7 @@ nav { display: flex; gap: 0.3125rem }
   text-align: center;
 }
 
-.door.wide { flex: none; width: auto; padding-inline: 0.875rem; font-size: 0.875rem }
+.door.wide { flex: 1 1 auto; width: auto; height: auto; min-height: 2.125rem; padding-inline: 0.875rem; font-size: 0.875rem }
 
 .door:hover { border-color: var(--primary) }
 .door[aria-current] { border-color: var(--primary); background: var(--primary); color: var(--primary-foreground) }

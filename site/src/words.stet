@@ -3,6 +3,7 @@ import ./fittings { Fitting }
 import ./floor
 import ./forecast { Forecast }
 import ./job { Job }
+import ./layout { Limit }
 import ./room { Piece }
 
 // A few words on one piece, for the checklist.
@@ -79,6 +80,19 @@ fn first_piece(job: Job, is_wanted: fn(Int) -> Bool) -> Piece? {
   }
 
   none
+}
+
+// Why the editor won't take an entry.
+pub table reason(limit: Limit) -> Text {
+  :title_length           => "A title has 1 to {layout.longest_title} characters."
+  :door_in_wall           => "The door has to be within the front wall, from 0 to {layout.floor_depth}."
+  :door_width             => "The door has to be at least {layout.narrowest_door} cm wide."
+  :block_count            => "A room has up to {layout.most_blocks} walls, counters, stairs, cartons and rugs in all."
+  :block_size             => "That has to be at least {layout.thinnest_block} cm each way."
+  :block_on_floor         => "That has to stay on the floor, which is {layout.floor_width} by {layout.floor_depth}."
+  :one_piece(owner, kind) => "{owner.label} can have only one {kind.name}."
+  :one_chalk(kind)        => "There can be only one chalk outline for the {kind.name}."
+  :box_count              => "The box holds 0 to {layout.most_spares} of each part."
 }
 
 pub fn fitting(fitted: Fitting) -> Text {

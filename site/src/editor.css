@@ -1,0 +1,17 @@
+h2 { margin: 0; font: 700 1.3rem var(--font-heading) }
+
+.title { display: flex; flex: 1 1 16rem; align-items: center; gap: 0.5rem; margin: 0 }
+.title input { flex: 1; min-width: 0; font: 700 1.15rem var(--font-heading) }
+
+/* There's always room for two, so that the controls below seldom move. */
+.problems { grid-column: 1 / -1; min-height: 2lh; font-weight: 500 }
+.problems p { margin: 0 }
+.problem { display: flex; gap: 0.375rem; color: light-dark(#b02a18, #ff9585) }
+.problem :global(svg) { flex: none; height: 1lh }
+
+.numbers { display: grid; grid-auto-flow: column; grid-auto-columns: minmax(0, 1fr); gap: 0.3125rem }
+.numbers label { gap: 0.125rem; margin: 0 }
+.numbers input { width: 100%; padding-inline: 0.375rem }
+
+.buttons { display: grid; grid-template-columns: 1fr auto; gap: 0.5rem }
+.buttons button { min-height: 2.875rem }
