@@ -6,7 +6,7 @@ import ./address
 import ./checklist { Checklist, ThingList }
 import ./controls { AimControls, Prediction, ShoveButtons }
 import ./draft_plan { DraftPlan }
-import ./editor { DraftButtons, Inspector, Problems, TitleField }
+import ./editor { BoxFields, DraftButtons, DraftMenus, Inspector, Problems, TitleField }
 import ./game
 import ./guides { Help, Hint }
 import ./plan { Plan }
@@ -162,13 +162,14 @@ view Bench() {
 
 view Editor() {
   <section class="stage">
-    <div class="heading toolbar"><TitleField/></div>
+    <div class="heading toolbar"><TitleField/><DraftMenus/></div>
     <div class="sheet"><DraftPlan/></div>
     <Problems/>
     <ThingList/>
   </section>
   <section class="bench">
     <Inspector/>
+    <BoxFields/>
     <DraftButtons/>
   </section>
 }

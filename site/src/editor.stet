@@ -1,13 +1,75 @@
 // The editor's fields and buttons.
 import icons { Icon }
+import widgets/menus
+import ./fittings { Part }
+import ./furniture { Kind }
+import ./game
+import ./layout { Feature, Layout, Placed }
 import ./measures
+import ./room { Owner }
+import ./rooms
 import ./studio
+import ./workbench { Leg }
 
 pub view TitleField() {
   <label class="title">
     "Title"
     <input autocomplete="off" value={studio.title} on.change={studio.rename(value)}/>
   </label>
+}
+
+// Nothing here is disabled, so that a choice that breaks a limit can be told why.
+pub view DraftMenus() {
+  <div class="menus">
+    <AddMenu what="furniture">
+      for kind in Kind.all {
+        for owner in Owner.all {
+          <menus.MenuItem on.click={studio.add_piece(owner, kind)}>
+            "{owner.label}’s {kind.name}"
+          </menus.MenuItem>
+        }
+      }
+    </AddMenu>
+    <AddMenu what="chalk">
+      for kind in Kind.all {
+        <menus.MenuItem on.click={studio.add_chalk(kind)}>"For the {kind.name}"</menus.MenuItem>
+      }
+    </AddMenu>
+    <AddMenu what="fixture">
+      for feature in Feature.all {
+        <menus.MenuItem on.click={studio.add_block(feature)}>{feature.label}</menus.MenuItem>
+      }
+    </AddMenu>
+    <ReplaceMenu/>
+  </div>
+}
+
+view AddMenu(what: Str, children: view()) {
+  <menus.Menu class="ghost" aria-label="Add {what}">
+    view label() {
+      <Icon name={icons.plus}/><span class="what">{what}</span>
+    }
+    children()
+  </menus.Menu>
+}
+
+view ReplaceMenu() {
+  <menus.Menu class="ghost" aria-label="Replace the draft">
+    view label() { <Icon name={icons.replace}/>"Replace" }
+    <menus.MenuItem on.click={studio.replace_with("A room of my own", Layout {})}>
+      "An empty floor"
+    </menus.MenuItem>
+    for number, room in rooms.all key number {
+      <menus.MenuItem on.click={studio.replace_with(room.title, Layout.of(room))}>
+        "A copy of room {number + 1}: {room.title}"
+      </menus.MenuItem>
+    }
+    if game.friends is some(friends) {
+      <menus.MenuItem on.click={studio.replace_with(friends.draft.title, friends.draft.layout)}>
+        "A copy of Friend's room"
+      </menus.MenuItem>
+    }
+  </menus.Menu>
 }
 
 pub view Problems() {
@@ -23,7 +85,15 @@ pub view Problems() {
 pub view Inspector() {
   thing = studio.selected
 
-  <h2>{thing.name(studio.shown)}</h2>
+  <div class="name" tabindex="-1">
+    <h2>{thing.name(studio.shown)}</h2>
+    if thing != :door {
+      <button class="ghost small" on.click={studio.remove(thing)}>
+        <Icon name={icons.trash}/>
+        "Remove"
+      </button>
+    }
+  </div>
   <div class="numbers measures" key={thing}>
     for (measure, number) in measures.of(thing, studio.shown) key measure {
       <NumberField
@@ -33,6 +103,38 @@ pub view Inspector() {
       />
     }
   </div>
+  if thing is :piece(i) { <Legs number={i} piece={studio.shown.pieces[i]}/> }
+}
+
+// These are the fittings that the piece arrives on, so they don't come out of the box.
+view Legs(number: Int, piece: Placed) {
+  <fieldset aria-label="Fittings">
+    for leg, fitting in piece.fittings key leg {
+      <Leg
+        leg={leg}
+        fitting={fitting}
+        degrees={F64(piece.spot.degrees)}
+        choices={Part.all}
+        on.fit={if fitting.part() != value { studio.fit(number, leg, value.fitting()) }}
+        on.turn={studio.fit(number, leg, fitting.turned())}
+      />
+    }
+  </fieldset>
+}
+
+pub view BoxFields() {
+  <fieldset class="box" aria-label="Box">
+    <span class="stamp">"Box"</span>
+    <div class="numbers">
+      for part in Part.all {
+        <NumberField
+          label={part.label}
+          number={studio.shown.box.count(part)}
+          on.enter={studio.stock(part, value)}
+        />
+      }
+    </div>
+  </fieldset>
 }
 
 view NumberField(label: Str, number: Int, on.enter: Int) {

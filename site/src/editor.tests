@@ -1,6 +1,11 @@
 import test_tabs { css, wait }
-import ./maker { enter, inspect, inspected, inventory, notice, open_editor, problems_named, put }
+import ./address { address_of }
+import ./maker {
+  add_chalk, add_piece, choose, copy_room, enter, inspected, inventory, notice, open_editor,
+  problems_named, put, stocks,
+}
 import ./player { checklist, open_game, position, set_sliders, shove_and_wait }
+import ./puzzle { borrowed_felt }
 
 with test_tabs
 
@@ -12,6 +17,7 @@ const first_draft: List<Text> = [
 test "the draft is at first a copy of room 1, and looking at it saves nothing" {
   tab = open_editor()
   expect tab.value("Title") == "One sofa too many" and inventory(tab) == first_draft
+  expect stocks(tab) == ["0", "4", "0"]
   expect tab.count(css("#plan .felt")) == 4 and tab.count(css("#plan .rubber")) == 4
   expect tab.attribute(css(".chalk polygon"), "points") == "88,266 312,266 312,394 88,394"
   expect tab.is_disabled("Undo") and tab.stored_keys(:local) == ["muted"]
@@ -62,6 +68,8 @@ test "an entry beyond the limits is refused with the reason, and isn't a step" {
     ("Cartons 2", "Left", "831", "That has to stay on the floor, which is 900 by 600."),
     ("Mina’s sofa", "X", "500.5", "That has to be a whole number."),
     ("Mina’s sofa", "Y", "", "That has to be a whole number."),
+    ("Mina’s sofa", "Wheel", "10", "The box holds 0 to 9 of each part."),
+    ("Mina’s sofa", "Felt", "-1", "The box holds 0 to 9 of each part."),
     ("Mina’s sofa", "Title", "", "A title has 1 to 40 characters."),
     ("Mina’s sofa", "Title", "a".repeat(41), "A title has 1 to 40 characters."),
   )
@@ -139,4 +147,95 @@ test "editing goes on when the browser won't save" {
   expect inspected(tab) == "Mina’s sofa 510 240 0"
   tab.click("Undo")
   expect inspected(tab) == "Mina’s sofa 510 250 0"
+}
+
+test "things are added in the middle of the floor, and removed, a step at a time" {
+  tab = open_editor()
+  choose(tab, "Add furniture", "Theo’s piano")
+  expect inspected(tab) == "Theo’s piano 450 300 0" and tab.count(css("#piece-2 .felt")) == 3
+  choose(tab, "Add chalk", "For the piano")
+  expect inspected(tab) == "Chalk for the piano 450 300 0"
+  choose(tab, "Add fixture", "Rug")
+  expect inspected(tab) == "Rug 1 330 220 240 160" and tab.count(css(".rug")) == 1
+  for name in ["Mina’s sofa", "Chalk for the sofa", "Cartons 1"] {
+    tab.click(name)
+    tab.click("Remove")
+  }
+
+  expect inventory(tab) == [
+    "Theo’s sofa 520 420 0", "Theo’s piano 450 300 0", "Chalk for the piano 450 300 0",
+    "Cartons 1 830 0 70 140", "Rug 1 330 220 240 160", "Front door 280 520",
+  ]
+
+  expect not tab.is_visible("Remove")
+  tab.click("Rug 1")
+  for _ in 0..6 { tab.click("Undo") }
+  expect inventory(tab) == first_draft and tab.is_disabled("Undo")
+}
+
+test "a second sofa for Mina, a second sofa outline and a thirteenth rectangle are refused" {
+  tab = open_editor()
+  choose(tab, "Add furniture", "Mina’s sofa")
+  expect notice(tab) == "Mina can have only one sofa."
+  choose(tab, "Add chalk", "For the sofa")
+  expect notice(tab) == "There can be only one chalk outline for the sofa."
+  expect tab.is_disabled("Undo")
+  for _ in 0..2 {
+    for feature in ["Rug", "Counter", "Stairs", "Cartons", "Wall"] {
+      choose(tab, "Add fixture", feature)
+    }
+  }
+
+  choose(tab, "Add fixture", "Rug")
+  expect notice(tab) == "A room has up to 12 walls, counters, stairs, cartons and rugs in all."
+  enter(tab, "Height", "19")
+  expect notice(tab) == "That has to be at least 20 cm each way."
+  expect inspected(tab) == "Wall 2 350 290 200 20" and tab.count(css(".tag")) == 16
+}
+
+test "with both sofas removed, the chalk is named as having no piece" {
+  tab = open_editor()
+  for name in ["Mina’s sofa", "Theo’s sofa"] {
+    tab.click(name)
+    tab.click("Remove")
+  }
+
+  expect problems_named(tab)
+    == ["Chalk for the sofa has no piece of its kind.", "The room has no furniture."]
+  expect tab.count(css(".fault")) == 1
+}
+
+test "any leg takes any fitting, whatever is in the box, and choosing its own isn't a step" {
+  tab = open_editor()
+  for label in ["Felt on leg A", "Wheel on leg B", "Turn wheel B", "Wheel on leg B"] {
+    tab.click(label)
+  }
+
+  expect tab.attribute(css("#piece-0 .wheel g"), "transform") == "rotate(45)"
+  enter(tab, "Rubber", "9")
+  expect stocks(tab) == ["0", "4", "9"]
+  for _ in 0..3 { tab.click("Undo") }
+  expect tab.count(css("#piece-0 .felt")) == 4 and tab.is_disabled("Undo")
+}
+
+test "the draft is replaced in one step, by an empty floor or a copy of any room" {
+  tab = open_game(address: address_of(borrowed_felt()))
+  tab.click("Make a room")
+  choose(tab, "Replace the draft", "An empty floor")
+  expect inventory(tab) == ["Front door 200 400"] and stocks(tab) == ["0", "0", "0"]
+  expect problems_named(tab) == ["The room has no furniture."]
+  copy_room(tab, 3)
+  expect tab.value("Title") == "Round the bend" and stocks(tab) == ["2", "0", "0"]
+  choose(tab, "Replace the draft", "A copy of Friend's room")
+  expect tab.value("Title") == "Borrowed felt" and inspected(tab) == "Theo’s desk 200 300 0"
+  for _ in 0..3 { tab.click("Undo") }
+  expect tab.value("Title") == "One sofa too many" and inventory(tab) == first_draft
+}
+
+test "a counter that's too narrow for a hob has none" {
+  tab = open_editor()
+  choose(tab, "Add fixture", "Counter")
+  expect tab.count(css(".hob")) == 1
+  enter(tab, "Height", "20")
+  expect tab.count(css(".hob")) == 0
 }

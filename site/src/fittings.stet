@@ -57,7 +57,7 @@ pub table Spares.count(self, part: Part) -> Size {
   _ | :rubber => @rubbers
 }
 
-fn Spares.add(edit self, part: Part, change: Int) {
+pub fn Spares.add(edit self, part: Part, change: Int) {
   match part {
     :wheel => @wheels += change
     :felt => @felts += change

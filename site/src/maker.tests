@@ -1,6 +1,7 @@
 // Steps that the editor's page tests share.
-import test_tabs { BrowserTab, css }
+import test_tabs { BrowserTab, css, role }
 import ./player { open_game }
+import ./rooms
 
 pub fn open_editor() -> BrowserTab {
   tab = open_game()
@@ -41,4 +42,28 @@ pub fn notice(tab: BrowserTab) -> Text {
   said = tab.texts(css(".toast")).join("")
   tab.click(css(".toast button"))
   said.replace(" ×", "")
+}
+
+pub fn choose(tab: BrowserTab, menu: Str, item: Str) {
+  tab.click(menu)
+  tab.click(role(:menuitem, item))
+}
+
+pub fn copy_room(tab: BrowserTab, number: Int) {
+  choose(tab, "Replace the draft", "A copy of room {number}: {rooms.all[number - 1].title}")
+}
+
+pub fn add_piece(tab: BrowserTab, name: Str, x: Int, y: Int, on: Str = "Felt") {
+  choose(tab, "Add furniture", name)
+  put(tab, name, x, y)
+  for leg in tab.texts(css(".bench .letter")) { tab.click("{on} on leg {leg}") }
+}
+
+pub fn add_chalk(tab: BrowserTab, kind: Str, x: Int, y: Int) {
+  choose(tab, "Add chalk", "For the {kind}")
+  put(tab, "Chalk for the {kind}", x, y)
+}
+
+pub fn stocks(tab: BrowserTab) -> List<Text> {
+  ["Wheel", "Felt", "Rubber"].map(label => tab.value(label))
 }

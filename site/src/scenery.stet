@@ -67,7 +67,7 @@ view Fixture(obstacle: Obstacle) {
   <Area class={obstacle.fixture.name} area={area}/>
   match obstacle.fixture {
     :wall => {}
-    :counter => <Kitchen area={area}/>
+    :counter => if min(area.width(), area.height()) >= 60.0 { <Kitchen area={area}/> }
     :stairs => <Steps area={area}/>
     :cartons => <Cartons area={area}/>
   }

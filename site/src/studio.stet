@@ -3,10 +3,13 @@ import json
 import storage
 import widgets/toasts
 import ./drafting { Drafting }
-import ./layout { Layout, Limit }
+import ./fittings { Fitting, Part }
+import ./furniture { Kind }
+import ./layout { Block, Chalked, Feature, Layout, Limit, Placed, Spot }
 import ./measures { Measure }
 import ./problems
 import ./puzzle { Draft }
+import ./room { Owner }
 import ./rooms
 import ./things { Thing }
 import ./words
@@ -63,6 +66,61 @@ pub fn rename(new_title: Text) { make(it => it.rename(new_title)) }
 
 pub fn set_measure(thing: Thing, measure: Measure, number: Int) {
   rearrange(it => measures.set(edit it, thing, measure, number))
+}
+
+pub fn fit(piece: Int, leg: Int, fitting: Fitting) {
+  rearrange(it => it.pieces[piece].fittings[leg] = fitting)
+}
+
+pub fn stock(part: Part, count: Int) {
+  wanted = Size.of(count) else return refuse(words.reason(:box_count))
+  rearrange(it => it.box.add(part, wanted - it.box.count(part)))
+}
+
+// A new thing arrives in the middle of the floor, and is selected.
+const middle = Spot { x: layout.floor_width / 2, y: layout.floor_depth / 2 }
+
+pub fn add_piece(owner: Owner, kind: Kind) {
+  fittings = List.filled(kind.legs().size, Fitting.felt)
+  if rearrange(it => it.pieces.push(Placed { owner, kind, spot: middle, fittings })) {
+    select(:piece(@shown.pieces.size - 1))
+  }
+}
+
+pub fn add_chalk(kind: Kind) {
+  if rearrange(it => it.chalk.push(Chalked { kind, spot: middle })) {
+    select(:chalk(@shown.chalk.size - 1))
+  }
+}
+
+table first_size(feature: Feature) -> (Int, Int) {
+  :wall    => (200, 20)
+  :counter => (200, 90)
+  :stairs  => (200, 100)
+  :cartons => (140, 70)
+  :rug     => (240, 160)
+}
+
+pub fn add_block(feature: Feature) {
+  (width, height) = first_size(feature)
+  block = Block { feature, left: middle.x - width / 2, top: middle.y - height / 2, width, height }
+  if rearrange(it => it.blocks.push(block)) { select(:block(@shown.blocks.size - 1)) }
+}
+
+pub fn remove(thing: Thing) {
+  rearrange(it => match thing {
+    :door => panic("every room has a door")
+    :block(i) => _ = it.blocks.remove(i)
+    :piece(i) => _ = it.pieces.remove(i)
+    :chalk(i) => _ = it.chalk.remove(i)
+  })
+
+  select(:door)
+}
+
+pub fn replace_with(new_title: Text, new_layout: Layout) {
+  make(it => it.replace_with(new_title, new_layout))
+  select(:piece(0))
 }
 
 pub fn undo() {

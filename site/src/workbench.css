@@ -2,23 +2,7 @@ fieldset { display: grid; gap: 0.25rem }
 
 .box, .leg { display: grid; grid-template-columns: 1.75rem repeat(3, minmax(0, 1fr)); gap: 0.3125rem; padding-inline: 0.375rem }
 
-.box {
-  margin-bottom: 0.25rem;
-  padding-block: 0.375rem;
-  border-radius: 0.25rem;
-  background: #d9ae6e;
-  box-shadow: inset 0 -3px #b98c4c;
-  color: #3d2a10;
-}
-
-.stamp {
-  place-self: center;
-  writing-mode: vertical-rl;
-  rotate: 180deg;
-  font-weight: 800;
-  letter-spacing: 0.2em;
-  text-transform: uppercase;
-}
+.box { margin-bottom: 0.25rem; padding-block: 0.375rem }
 
 .tray {
   display: grid;

@@ -11,7 +11,16 @@ pub view Workbench() {
       <span class="stamp">"Box"</span>
       for part in Part.all { <Tray part={part}/> }
     </div>
-    for leg, fitting in game.fittings key leg { <Leg leg={leg} fitting={fitting}/> }
+    for leg, fitting in game.fittings key leg {
+      <Leg
+        leg={leg}
+        fitting={fitting}
+        degrees={game.body.pose.angle.to_degrees()}
+        choices={Part.all.filter(part => game.job.kit.can_fit(game.selected, leg, part))}
+        on.fit={game.fit(leg, value)}
+        on.turn={game.turn_wheel(leg)}
+      />
+    }
   </fieldset>
 }
 
@@ -36,7 +45,8 @@ view Tray(part: Part) {
   </button>
 }
 
-view Leg(leg: Int, fitting: Fitting) {
+// `degrees` is the angle of the piece.
+pub view Leg(leg: Int, fitting: Fitting, degrees: F64, choices: [Part], on.fit: Part, on.turn) {
   live name = words.letter(leg)
 
   <div class="leg" role="group" aria-label="Leg {@name}">
@@ -47,13 +57,10 @@ view Leg(leg: Int, fitting: Fitting) {
         class="plain choice"
         aria-label="{part.label} on leg {@name}"
         aria-pressed={is_fitted}
-        disabled={not game.job.kit.can_fit(game.selected, leg, part)}
-        on.click={game.fit(leg, part)}
+        disabled={not choices.has(part)}
+        on.click={on.fit(part)}
       >
-        <FittingIcon
-          fitting={if is_fitted { fitting } else { part.fitting() }}
-          degrees={game.body.pose.angle.to_degrees()}
-        />
+        <FittingIcon fitting={if is_fitted { fitting } else { part.fitting() }} degrees={degrees}/>
       </button>
     }
     if fitting is :wheel(tilt) {
@@ -61,7 +68,7 @@ view Leg(leg: Int, fitting: Fitting) {
         class="icon small turn"
         aria-label="Turn wheel {@name}"
         data-tip="It’s {tilt.label}. Press to turn it."
-        on.click={game.turn_wheel(leg)}
+        on.click={on.turn()}
       >
         <Icon name={icons.rotate_cw}/>
       </button>
