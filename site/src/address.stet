@@ -1,10 +1,14 @@
 // The page's address, which holds a friend's link for just as long as the player is in that room.
 // So a reload there opens it again, and pasting it from anywhere else is a change that's noticed.
+import browser
 import router
 import ./game
 import ./link
+import ./puzzle { Puzzle }
 
 pub var has_bad_link = false
+
+var origin = window.origin
 
 live code = if game.is_in(:friend) and game.friends is some(it) {
   link.code_for(it.draft)
@@ -14,6 +18,8 @@ live code = if game.is_in(:friend) and game.friends is some(it) {
 
 // What the page itself last put after the #.
 var written = ""
+
+pub fn link_to(puzzle: Puzzle) -> Text { "{@origin}/#{link.code_for(puzzle.draft)}" }
 
 pub fn dismiss() { @has_bad_link = false }
 

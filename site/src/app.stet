@@ -6,7 +6,7 @@ import ./address
 import ./checklist { Checklist, ThingList }
 import ./controls { AimControls, Prediction, ShoveButtons }
 import ./draft_plan { DraftPlan }
-import ./editor { BoxFields, DraftButtons, DraftMenus, Inspector, Problems, TitleField }
+import ./editor { BoxFields, DraftButtons, DraftMenus, Inspector, Problems, Sharing, TitleField }
 import ./game
 import ./guides { Help, Hint }
 import ./plan { Plan }
@@ -59,7 +59,7 @@ fn press_key(event: KeyEvent) {
     :undo => game.undo()
     :next_piece => game.select((game.selected + 1) % game.job.bodies.size)
     :start_over => game.start_over()
-    :hint => @open_sheet = :hint
+    :hint => if game.has_hint { @open_sheet = :hint }
     :help => @open_sheet = :help
     :undo_edit => studio.undo()
   }
@@ -67,7 +67,7 @@ fn press_key(event: KeyEvent) {
 
 // A link can change the room behind a dialog, and that mustn't give away the new room's hint.
 task close_sheet {
-  restart on game.current_try
+  restart on game.current_try, game.is_editing
 
   @open_sheet = none
 }
@@ -130,7 +130,7 @@ view Stage() {
         <p>{game.job.room.story}</p>
       </hgroup>
       <div class="tools">
-        <button class="ghost" on.click={@open_sheet = :hint}>
+        <button class="ghost" disabled={not game.has_hint} on.click={@open_sheet = :hint}>
           <Icon name={icons.lightbulb}/>
           <span class="word">"Hint"</span>
         </button>
@@ -171,5 +171,6 @@ view Editor() {
     <Inspector/>
     <BoxFields/>
     <DraftButtons/>
+    <Sharing/>
   </section>
 }

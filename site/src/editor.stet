@@ -1,6 +1,8 @@
 // The editor's fields and buttons.
 import icons { Icon }
 import widgets/menus
+import widgets/toasts
+import ./address
 import ./fittings { Part }
 import ./furniture { Kind }
 import ./game
@@ -151,9 +153,41 @@ view NumberField(label: Str, number: Int, on.enter: Int) {
 
 pub view DraftButtons() {
   <div class="buttons">
+    <button class="primary try" disabled={not studio.can_try} on.click={game.try_draft()}>
+      "Try it"
+    </button>
     <button disabled={not studio.can_undo} on.click={studio.undo()}>
       <Icon name={icons.undo_2}/>
       "Undo"
     </button>
+  </div>
+}
+
+action copy_link(link: Text) {
+  skip if running
+
+  if await Clipboard.write(link) {
+    toasts.show("The link is copied.", kind: :success)
+  } else {
+    toasts.show("This browser wouldn’t copy the link, so copy it by hand.", kind: :error)
+  }
+}
+
+pub view Sharing() {
+  live link = studio.puzzle.map(puzzle => address.link_to(puzzle))
+
+  <div class="sharing">
+    <input readonly aria-label="Link" placeholder="No link yet" value={@link else ""}/>
+    <button disabled={@link is none} on.click={if @link is some(text) { copy_link(text) }}>
+      <Icon name={icons.link}/>
+      "Copy link"
+    </button>
+    <small>
+      if studio.puzzle is some(puzzle) {
+        "Its Hint is your finish with {puzzle.stars.with_noun("star", "stars")}."
+      } else {
+        "Finish the room yourself, and you can send it."
+      }
+    </small>
   </div>
 }

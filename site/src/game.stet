@@ -1,17 +1,22 @@
 // The state of the game, and the things that a player can do to it.
 import ./aim { Aim }
 import ./body { tick }
+import ./finish
 import ./fittings { Part }
 import ./forecast { Forecast }
 import ./house { House, Place }
 import ./progress
 import ./puzzle { Puzzle }
 import ./sound
+import ./studio
 
 var house = House(progress.first_unfinished() else 0)
 
 // The room that the latest good link held.
 pub var friends: Puzzle? = none
+
+// Which of the draft's editions is in the house, once one is.
+var tried_edition = -1
 
 // While the editor is open, the room that it was opened from waits in `house.here`.
 pub var is_editing = false
@@ -31,8 +36,14 @@ pub live can_undo = not @house.here.steps.is_empty()
 pub live has_just_started_over = @house.here.has_just_started_over
 
 // The finish that a made room's Hint shows.
-pub live puzzle = if @place == :friend { @friends } else { none }
-pub live title = @puzzle?.draft.title else @job.room.title
+pub live puzzle = match @place {
+  :numbered(_) => none
+  :friend => @friends
+  :draft => studio.puzzle
+}
+
+pub live has_hint = @place is :numbered(_) or @puzzle is not none
+pub live title = if @place == :draft { studio.title } else { @puzzle?.draft.title else @job.room.title }
 
 pub fn select(piece: Int) { @house.here.select(piece) }
 
@@ -70,6 +81,23 @@ pub fn open_editor() {
   @is_editing = true
 }
 
+pub fn try_draft() {
+  if not studio.can_try { return }
+  if @tried_edition != studio.edition {
+    @tried_edition = studio.edition
+    @house.put_in(:draft, studio.current.room())
+  }
+
+  enter(:draft)
+}
+
+// Another tab may edit the draft while it's being played here, and may leave it with a problem.
+task follow_draft {
+  restart on studio.edition
+
+  if is_in(:draft) and @tried_edition != studio.edition { open_editor() }
+}
+
 // The same link again leads back to its room as it was left.
 pub fn visit_friend(sent: Puzzle) {
   if @friends?.draft != sent.draft {
@@ -103,7 +131,12 @@ task slide {
 
 fn come_to_rest() {
   if @job.is_done() {
-    if @place is :numbered(_) { progress.record(@job) }
+    match @place {
+      :numbered(_) => progress.record(@job)
+      :draft => studio.record(@tried_edition, finish.shoves_in(@house.here))
+      :friend => {}
+    }
+
     sound.finished()
   } else if @job.status(@selected) == :missed or @job.is_lost(@selected) {
     // The piece stays selected, since the next move is most likely Undo.

@@ -1,6 +1,6 @@
 // Steps that the editor's page tests share.
 import test_tabs { BrowserTab, css, role }
-import ./player { open_game }
+import ./player { open_game, set_sliders, shove_and_wait }
 import ./rooms
 
 pub fn open_editor() -> BrowserTab {
@@ -66,4 +66,23 @@ pub fn add_chalk(tab: BrowserTab, kind: Str, x: Int, y: Int) {
 
 pub fn stocks(tab: BrowserTab) -> List<Text> {
   ["Wheel", "Felt", "Rubber"].map(label => tab.value(label))
+}
+
+// With the usual strength this earns three stars, and with 43 it earns two.
+pub fn finish_the_usual_way(tab: BrowserTab, strength: Int = 42) {
+  set_sliders(tab, 165, strength)
+  shove_and_wait(tab)
+  tab.click("Felt on every leg")
+  set_sliders(tab, 0, 85)
+  shove_and_wait(tab)
+}
+
+// Copies the link, and opens it in another browser.
+pub fn send(tab: BrowserTab) -> BrowserTab {
+  for label in ["Make a room", "Copy link"] { tab.click(label) }
+  copied = tab.copied() else panic("nothing was copied")
+  expect notice(tab) == "The link is copied." and tab.value("Link") == copied
+  (page, code) = copied.cut('#')
+  expect copied.size < 2000 and page.starts_with("http") and page.ends_with("/")
+  open_game(address: "/#{code else ""}", browser: "friend")
 }

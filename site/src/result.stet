@@ -37,6 +37,8 @@ pub view Result() {
       <button class="primary" autofocus on.click={game.enter(:numbered(number))}>
         "Next room"
       </button>
+    } else if game.place == :draft {
+      <button class="primary" autofocus on.click={game.open_editor()}>"Back to the editor"</button>
     }
     <button on.click={game.undo()}>
       <Icon name={icons.undo_2}/>

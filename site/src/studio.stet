@@ -3,12 +3,13 @@ import json
 import storage
 import widgets/toasts
 import ./drafting { Drafting }
+import ./finish { Shove }
 import ./fittings { Fitting, Part }
 import ./furniture { Kind }
 import ./layout { Block, Chalked, Feature, Layout, Limit, Placed, Spot }
 import ./measures { Measure }
 import ./problems
-import ./puzzle { Draft }
+import ./puzzle { Draft, Puzzle }
 import ./room { Owner }
 import ./rooms
 import ./things { Thing }
@@ -28,9 +29,15 @@ var drafting = Drafting(@saved.value)
 var chosen = Thing.piece(0)
 
 pub live title = @drafting.draft.title
-pub live shown = @drafting.draft.layout
+pub live current = @drafting.draft.layout
+pub live shown = @current
+pub live edition = @drafting.edition
+pub live can_try = problems.found_in(@current).is_empty()
 pub live can_undo = @drafting.can_undo()
 pub live faults = problems.found_in(@shown)
+
+// This is none until the draft has been finished as it now stands.
+pub live puzzle = Puzzle.of(@drafting.draft)
 
 // Undo may have taken away the thing that was chosen, but there's always a door.
 pub live selected = if things.all_in(@shown).has(@chosen) { @chosen } else { Thing.door }
@@ -55,7 +62,7 @@ fn make(change: fn(edit Drafting) fails Limit) -> ignorable Bool {
 }
 
 fn rearrange(change: fn(edit Layout)) -> ignorable Bool {
-  var changed = copy @drafting.draft.layout
+  var changed = copy @current
   change(edit changed)
   make(it => it.lay_out(changed))
 }
@@ -125,5 +132,13 @@ pub fn replace_with(new_title: Text, new_layout: Layout) {
 
 pub fn undo() {
   @drafting.undo()
+  save()
+}
+
+// Playing never changes the draft, so a finish is dropped if another tab has edited it meanwhile.
+pub fn record(played_edition: Int, finish: List<Shove>) {
+  @saved.read_again()
+  if played_edition != @edition { return }
+  @drafting.record(finish)
   save()
 }
