@@ -6,6 +6,7 @@ import ./address
 import ./checklist { Checklist, ThingList }
 import ./controls { AimControls, Prediction, ShoveButtons }
 import ./draft_plan { DraftPlan }
+import ./draft_pointer
 import ./editor { BoxFields, DraftButtons, DraftMenus, Inspector, Problems, Sharing, TitleField }
 import ./game
 import ./guides { Help, Hint }
@@ -48,8 +49,20 @@ live commands = if game.is_editing { editor_commands } else { game_commands }
 
 var listener = shortcuts.Listener()
 
+fn let_go() {
+  pointer.cancel()
+  draft_pointer.cancel()
+}
+
+// A plan that's taken away in the middle of a drag never hears the pointer lift.
+task end_drags {
+  restart on game.is_editing
+
+  let_go()
+}
+
 fn press_key(event: KeyEvent) {
-  if event.key == "Escape" { return pointer.cancel() }
+  if event.key == "Escape" { return let_go() }
 
   // A held key would otherwise shove the next piece as soon as this one had stopped.
   if event.repeat { return }

@@ -1,5 +1,7 @@
 // The editor's floor plan, which marks what's selected and what has a problem.
 import ./body { Body }
+import ./draft_pointer
+import ./grips { Handle }
 import ./layout { Placed }
 import ./marks { Chalk }
 import ./plan { FittedPiece, LegLetters, NameTag }
@@ -17,6 +19,10 @@ pub view DraftPlan() {
     viewBox="{frame.left} {frame.top} {frame.width()} {frame.height()}"
     role="img"
     aria-label="Floor plan"
+    on.pointerdown={draft_pointer.down(event)}
+    on.pointermove={draft_pointer.move(event)}
+    on.pointerup={draft_pointer.up(event)}
+    on.pointercancel={draft_pointer.interrupt(event)}
   >
     <Scenery floor={@layout.floor()}/>
     for i, chalk in @layout.chalk key i { <Chalk outline={chalk.outline()} is_filled={false}/> }
@@ -33,7 +39,23 @@ pub view DraftPlan() {
     }
     <polygon class="selection" points={svg.points(studio.selected.corners(@layout))}/>
     if studio.selected is :piece(i) { <LegLetters body={body_of(@layout.pieces[i])}/> }
+    for i, handle in grips.handles(studio.selected, @layout) key i { <Knob handle={handle}/> }
   </svg>
+}
+
+view Knob(handle: Handle) {
+  <g class="knob" transform={svg.translation(handle.at)}>
+    <circle r={grips.handle_radius}/>
+    match handle.grip {
+      :turn => <path d="M 8 3 A 8.5 8.5 0 1 1 7 -5 M 8 -11 v 7 h -7"/>
+      :corner(across, down) => <Stretch degrees={if across == down { -45 } else { 45 }}/>
+      else => <Stretch degrees={0}/>
+    }
+  </g>
+}
+
+view Stretch(degrees: Int) {
+  <path transform="rotate({degrees})" d="M 0 -10 V 10 M -5 -5 l 5 -5 l 5 5 M -5 5 l 5 5 l 5 -5"/>
 }
 
 fn body_of(piece: Placed) -> Body { Body { kind: piece.kind, pose: piece.spot.pose() } }

@@ -8,8 +8,8 @@ import ./house { Place }
 import ./scenery { frame }
 
 // These are in screen pixels, so that a small plan is no harder to use than a large one.
-const near_miss = 20.0
-const least_drag = 5.0
+pub const near_miss = 20.0
+pub const least_drag = 5.0
 
 // These are in centimetres. A handle's rim takes in the line that's drawn round it.
 const leg_radius = 17.0
@@ -33,9 +33,9 @@ fn Press.is_current(self) -> Bool { @in_try == game.current_try and @piece == ga
 
 var press: Press? = none
 
-fn centimetres_a_pixel(event: PointerEvent) -> F64 { frame.width() / event.width }
+pub fn centimetres_a_pixel(event: PointerEvent) -> F64 { frame.width() / event.width }
 
-fn place_of(event: PointerEvent) -> Vector {
+pub fn place_of(event: PointerEvent) -> Vector {
   vec2(frame.left, frame.top) + vec2(event.x, event.y) * centimetres_a_pixel(event)
 }
 

@@ -28,10 +28,13 @@ live saved =
 var drafting = Drafting(@saved.value)
 var chosen = Thing.piece(0)
 
+// What a drag has made of an edition so far. It isn't an edit until it's let go.
+var dragged: (Int, Layout)? = none
+
 pub live title = @drafting.draft.title
 pub live current = @drafting.draft.layout
-pub live shown = @current
 pub live edition = @drafting.edition
+pub live shown = if @dragged is some((of, so_far)) and of == @edition { so_far } else { @current }
 pub live can_try = problems.found_in(@current).is_empty()
 pub live can_undo = @drafting.can_undo()
 pub live faults = problems.found_in(@shown)
@@ -73,6 +76,15 @@ pub fn rename(new_title: Text) { make(it => it.rename(new_title)) }
 
 pub fn set_measure(thing: Thing, measure: Measure, number: Int) {
   rearrange(it => measures.set(edit it, thing, measure, number))
+}
+
+pub fn preview(so_far: Layout) { @dragged = (@edition, so_far) }
+
+pub fn drop_preview() { @dragged = none }
+
+pub fn keep_preview() {
+  so_far = copy @shown
+  make(it => it.lay_out(so_far))
 }
 
 pub fn fit(piece: Int, leg: Int, fitting: Fitting) {

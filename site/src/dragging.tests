@@ -1,0 +1,127 @@
+// Dragging things on the editor's plan.
+import test_tabs { BrowserTab, css, open_blank_tab }
+import ./maker { inspect, inspected, open_editor, problems_named }
+
+with test_tabs
+
+const plan = css("#plan")
+
+fn press_at(tab: BrowserTab, x: F64, y: F64) {
+  tab.point_at(plan, x, y)
+  tab.pointer_down()
+}
+
+fn drag(tab: BrowserTab, from: (F64, F64), to: (F64, F64)) -> Text {
+  press_at(tab, from.0, from.1)
+  tab.point_at(plan, to.0, to.1)
+  tab.pointer_up()
+  inspected(tab)
+}
+
+fn open_on_a_phone() -> BrowserTab {
+  tab = open_blank_tab()
+  tab.add_touch_screen()
+  tab.resize(390, 800)
+  tab.visit("/")
+  tab.tap("Make a room")
+  tab
+}
+
+test "a whole drag is one step, and shows its problems on the way" {
+  tab = open_editor()
+  press_at(tab, 530.0, 430.0)
+  tab.point_at(plan, 530.0, 330.0)
+  expect inspected(tab) == "Theo’s sofa 520 320 0" and problems_named(tab).size == 1
+  expect tab.stored(:local, "draft") is none
+  tab.point_at(plan, 700.0, 500.0)
+  tab.pointer_up()
+  expect inspected(tab) == "Theo’s sofa 690 490 0" and problems_named(tab).is_empty()
+  tab.click("Undo")
+  expect inspected(tab) == "Theo’s sofa 520 420 0" and tab.is_disabled("Undo")
+}
+
+test "a click only selects, and a drag that comes back or is escaped isn't a step" {
+  tab = open_editor()
+  expect drag(tab, (200.0, 330.0), (202.0, 331.0)) == "Chalk for the sofa 200 330 0"
+  for is_escaped in [false, true] {
+    press_at(tab, 200.0, 330.0)
+    tab.point_at(plan, 300.0, 330.0)
+    if is_escaped { tab.press("escape") }
+    tab.point_at(plan, if is_escaped { 350.0 } else { 200.0 }, 330.0)
+    tab.pointer_up()
+    expect inspected(tab) == "Chalk for the sofa 200 330 0" and tab.is_disabled("Undo")
+  }
+}
+
+test "the handles turn a piece and its chalk, and resize a rectangle and the door, up to the limits" {
+  tab = open_editor()
+  expect drag(tab, (500.0, 172.0), (700.0, 250.0)) == "Mina’s sofa 500 250 90"
+  tab.click("Chalk for the sofa")
+  expect drag(tab, (200.0, 230.0), (100.0, 230.0)) == "Chalk for the sofa 200 330 315"
+
+  expect drag(tab, (70.0, 560.0), (170.0, 610.0)) == "Cartons 1 100 530 140 70"
+  expect drag(tab, (250.0, 520.0), (300.0, 480.0)) == "Cartons 1 100 490 190 110"
+  expect drag(tab, (90.0, 610.0), (600.0, 560.0)) == "Cartons 1 270 490 20 60"
+
+  expect drag(tab, (910.0, 400.0), (950.0, 600.0)) == "Front door 360 600"
+  expect drag(tab, (910.0, 350.0), (910.0, 590.0)) == "Front door 500 600"
+}
+
+test "Undo in the middle of a drag ends that drag" {
+  tab = open_editor()
+  maker.choose(tab, "Add furniture", "Mina’s desk")
+  press_at(tab, 450.0, 310.0)
+  tab.point_at(plan, 300.0, 100.0)
+  tab.press("z")
+  tab.point_at(plan, 200.0, 100.0)
+  tab.pointer_up()
+  expect tab.count(css("#piece-2")) == 0 and tab.is_disabled("Undo")
+}
+
+test "a drag on either plan ends when that plan is left" {
+  tab = open_editor()
+  for (away, back) in [("Room 1", "Make a room"), ("Make a room", "Room 1")] {
+    tab.click(back)
+    before = tab.screen()
+    press_at(tab, 500.0, 250.0)
+    tab.point_at(plan, 300.0, 100.0)
+    tab.press_in(away, "enter")
+    tab.hover(css("h1"))
+    tab.pointer_up()
+    tab.click(back)
+    tab.point_at(plan, 600.0, 100.0)
+    expect tab.screen() == before
+  }
+}
+
+test "on a phone, a finger drags, a second finger doesn't disturb it, and a call puts it back" {
+  tab = open_on_a_phone()
+  tab.finger_down(plan, 520.0, 420.0)
+  tab.finger_down(plan, 200.0, 330.0, finger: 2)
+  tab.finger_move(plan, 200.0, 100.0, finger: 2)
+  tab.finger_up(finger: 2)
+  tab.finger_move(plan, 720.0, 420.0)
+  tab.finger_up()
+  expect inspected(tab) == "Theo’s sofa 720 420 0"
+  tab.finger_down(plan, 720.0, 420.0)
+  tab.finger_move(plan, 600.0, 500.0)
+  tab.cancel_touch()
+  expect inspected(tab) == "Theo’s sofa 720 420 0"
+  expect inspect(tab, "Chalk for the sofa") == "Chalk for the sofa 200 330 0"
+}
+
+test "a number that's been typed is entered for its own piece when another is pressed" {
+  is_finger = each(false, true)
+  tab = open_on_a_phone()
+  tab.type("X", "450")
+  if is_finger {
+    tab.finger_down(plan, 520.0, 420.0)
+    tab.finger_up()
+  } else {
+    press_at(tab, 520.0, 420.0)
+    tab.pointer_up()
+  }
+
+  expect inspected(tab) == "Theo’s sofa 520 420 0"
+  expect inspect(tab, "Mina’s sofa") == "Mina’s sofa 450 250 0"
+}

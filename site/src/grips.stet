@@ -1,0 +1,129 @@
+// What a press on the editor's plan takes hold of, and the layout that dragging it gives.
+import vectors { vec2 }
+import ./aim { heading_of }
+import ./geometry { Vector, beyond_edge }
+import ./layout {
+  Block, Doorway, Layout, Spot, floor_depth, floor_width, narrowest_door, thinnest_block, whole,
+}
+import ./scenery { frame }
+import ./things { Thing }
+
+pub const handle_radius = 17.0
+
+// An end is the left or the top of something, or else its right or its bottom.
+pub type End = near | far
+
+pub type Grip = whole | turn | corner(across: End, down: End) | jamb(End)
+
+pub data Handle { grip: Grip, at: Vector }
+
+// These stand just outside the thing, so that a small one can still be taken by its middle.
+pub fn handles(thing: Thing, layout: Layout) -> List<Handle> {
+  corners = thing.corners(layout)
+  match thing {
+    :door => [
+      Handle { grip: :jamb(:near), at: corners[0] + vec2(10.0, -10.0) },
+      Handle { grip: :jamb(:far), at: corners[3] + vec2(10.0, 10.0) },
+    ]
+    :block(_) => [
+      Handle { grip: :corner(:near, :near), at: corners[0] + vec2(-10.0, -10.0) },
+      Handle { grip: :corner(:far, :near), at: corners[1] + vec2(10.0, -10.0) },
+      Handle { grip: :corner(:far, :far), at: corners[2] + vec2(10.0, 10.0) },
+      Handle { grip: :corner(:near, :far), at: corners[3] + vec2(-10.0, 10.0) },
+    ]
+    :piece(_) | :chalk(_) => [turning_handle(corners)]
+  }
+}
+
+// It's behind the middle of the first edge, unless that would take it off the plan.
+fn turning_handle(corners: [Vector]) -> Handle {
+  behind = corners[0].mix(corners[1], 0.5) + geometry.outward(corners, 0) * 36.0
+  seen = frame.inset(handle_radius)
+  at = vec2(behind.x.clamp(seen.left, seen.right), behind.y.clamp(seen.top, seen.bottom))
+  Handle { grip: :turn, at }
+}
+
+pub data Hold { thing: Thing, grip: Grip }
+
+// Whatever is drawn on top comes first, and then the nearest thing that was missed by under
+// `reach`. A rug comes last, so that a finger can take a thin wall that crosses it.
+pub fn hold_at(point: Vector, reach: F64, selected: Thing, layout: Layout) -> Hold? {
+  var gaps = handles(selected, layout).map(
+    handle => (
+      Hold { thing: selected, grip: handle.grip },
+      (handle.at - point).length() - handle_radius,
+    )
+  )
+
+  for thing in from_the_top(layout) {
+    corners = thing.corners(layout)
+    if not corners.any(corner => frame.has(corner)) { continue }
+    gap = List.filled_by(corners.size, edge => beyond_edge(corners, edge, point)).max()
+      else continue
+    is_rug = thing is :block(i) and layout.blocks[i].feature == :rug
+    gaps.push((Hold { thing, grip: :whole }, if is_rug { max(gap, reach) } else { gap }))
+  }
+
+  (hold, gap) = try gaps.min_by(it => max(it.1, 0.0))
+  if gap <= reach { hold } else { none }
+}
+
+fn from_the_top(layout: Layout) -> List<Thing> {
+  things.all_in(layout).sorted_by(thing => match thing {
+    :piece(i) => (0, -i)
+    :chalk(i) => (1, -i)
+    :block(i) => (2, -i)
+    :door => (3, 0)
+  })
+}
+
+// A drag stops at a limit, and never takes a centre off the plan.
+pub fn Hold.dragged(self, before: Layout, from: Vector, to: Vector) -> Layout {
+  var after = before
+  (across, down) = (whole(to.x - from.x), whole(to.y - from.y))
+  match @thing {
+    :door => drag_door(edit after.door, @grip, down)
+    :block(i) => drag_block(edit after.blocks[i], @grip, across, down)
+    :piece(i) => drag_spot(edit after.pieces[i].spot, @grip, from, to)
+    :chalk(i) => drag_spot(edit after.chalk[i].spot, @grip, from, to)
+  }
+
+  after
+}
+
+// Moves one end of a stretch of the floor, or all of it, and gives its new start and length.
+fn stretched(start: Int, length: Int, end: End?, by: Int, least: Int, within: Int) -> (Int, Int) {
+  match end {
+    none => (start + by.clamp(-start, within - start - length), length)
+    some(:far) => (start, length + by.clamp(least - length, within - start - length))
+    some(:near) => {
+      moved = by.clamp(-start, length - least)
+      (start + moved, length - moved)
+    }
+  }
+}
+
+fn drag_door(edit door: Doorway, grip: Grip, down: Int) {
+  end = if grip is :jamb(held) { some(held) } else { none }
+  (top, width) = stretched(door.top, door.bottom - door.top, end, down, narrowest_door, floor_depth)
+  door = Doorway { top, bottom: top + width }
+}
+
+fn drag_block(edit block: Block, grip: Grip, across: Int, down: Int) {
+  (side, end) = if grip is :corner(x, y) { (some(x), some(y)) } else { (none, none) }
+  (left, width) = stretched(block.left, block.width, side, across, thinnest_block, floor_width)
+  (top, height) = stretched(block.top, block.height, end, down, thinnest_block, floor_depth)
+  block = Block { ..block, left, top, width, height }
+}
+
+fn drag_spot(edit spot: Spot, grip: Grip, from: Vector, to: Vector) {
+  start = spot.pose()
+  if grip == :turn {
+    (a, b) = (from - start.position, to - start.position)
+    spot.degrees = heading_of(start.angle + a.cross(b).atan2(a.dot(b)))
+  } else {
+    moved = start.position + to - from
+    spot.x = whole(moved.x.clamp(frame.left, frame.right))
+    spot.y = whole(moved.y.clamp(frame.top, frame.bottom))
+  }
+}
