@@ -141,3 +141,9 @@ test "a bad link doesn't cut a slide short" {
   wait(5s)
   expect is_refused(tab) and checklist(tab)[0] == "Kept, 3 cm off centre"
 }
+
+test "the widest title fits a phone" {
+  tab = open_game(address: address_of(Draft { ..knock_on(), title: each("W", "🛋").repeat(40) }))
+  tab.resize(320, 568)
+  expect not tab.overflows_horizontally(css("html"))
+}

@@ -33,6 +33,11 @@ hgroup p { margin: 0; color: var(--muted-foreground) }
 }
 header .tools { margin-inline-start: auto }
 
+/* When the doors need a row of their own, the tools stay beside the name. */
+@media (max-width: 70rem) {
+  header > :global(nav) { order: 1 }
+}
+
 /* In a low window the controls scroll, and the plan stays in view. */
 @media (max-height: 36rem) and (orientation: landscape) {
   main { grid-template-columns: minmax(0, (100dvh - 1rem) * 1.8125) 18rem }
@@ -47,7 +52,7 @@ header .tools { margin-inline-start: auto }
   .page { padding-inline: 0.5rem }
   h1 { font-size: 1.35rem }
   header { column-gap: 0.5rem }
-  header > :global(nav) { order: 1; width: 100% }
+  header > :global(nav) { width: 100% }
   main { display: flex; flex-direction: column; align-items: stretch; gap: 0.625rem }
   .stage { display: contents }
   .heading { align-items: start }
@@ -55,6 +60,9 @@ header .tools { margin-inline-start: auto }
   /* The plan takes at most half the window, and the focus scrolls into the part that's below it. */
   .sheet { position: sticky; top: 0; z-index: 1; align-self: center; width: min(100%, 50svh * 1.8125) }
   :global(html) { scroll-padding-top: calc(min(100vw / 1.8125, 50svh) + 0.25rem) }
+
+  /* The browser doesn't scroll to a control that's just at the window's edge. */
+  :global(html) { scroll-padding-bottom: 5svh }
 
   .word { position: absolute; width: 1px; height: 1px; overflow: hidden; clip-path: inset(50%) }
 }

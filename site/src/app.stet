@@ -29,7 +29,7 @@ type Sheet = hint | help
 var open_sheet: Sheet? = none
 
 // A command is listed even when it has nothing to do, since the game then ignores it.
-type Action = shove | undo | next_piece | start_over | hint | help | undo_edit
+type Action = shove | undo | next_piece | start_over | hint | help | undo_edit | next_thing
 
 const game_commands: List<shortcuts.Command<Action>> = [
   shortcuts.Command { id: Action.shove, label: "Shove", keys: "s" },
@@ -42,6 +42,7 @@ const game_commands: List<shortcuts.Command<Action>> = [
 
 const editor_commands: List<shortcuts.Command<Action>> = [
   shortcuts.Command { id: Action.undo_edit, label: "Undo", keys: "z" },
+  shortcuts.Command { id: Action.next_thing, label: "Next thing", keys: "n" },
   shortcuts.Command { id: Action.help, label: "How to play", keys: "?" },
 ]
 
@@ -75,6 +76,7 @@ fn press_key(event: KeyEvent) {
     :hint => if game.has_hint { @open_sheet = :hint }
     :help => @open_sheet = :help
     :undo_edit => studio.undo()
+    :next_thing => studio.select_next()
   }
 }
 

@@ -21,15 +21,21 @@ ul {
 }
 
 .tag :global(svg) { grid-row: span 2; width: 1.25rem; height: 1.25rem; color: var(--tone) }
-.tag.short { height: 100%; font-size: 0.875rem; line-height: 1.2 }
-.tag.short :global(svg) { grid-row: auto; width: 1rem }
 .tag small { font-size: 0.75rem; color: var(--tone) }
 .tag { --tone: var(--muted-foreground) }
 .tag[aria-pressed="true"] { border-color: var(--primary) }
 .kept, .gone { --tone: light-dark(#1d7040, #6fd596) }
 .missed { --tone: light-dark(#b02a18, #ff9585) }
 
+.things { display: flex; flex-wrap: wrap }
+.things li { flex: none; margin: 0 }
+.things .tag :global(svg) { grid-row: auto; width: 1rem }
+
 /* On a phone the labels keep to one row, which scrolls. */
 @media (max-width: 36rem) {
   ul { grid-template-columns: none; grid-auto-flow: column; grid-auto-columns: 10.25rem; overflow-x: auto }
+}
+
+@media (max-width: 36rem), (max-height: 36rem) {
+  .things { flex-wrap: nowrap; overflow-x: auto }
 }

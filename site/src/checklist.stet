@@ -31,12 +31,12 @@ pub view Checklist() {
 pub view ThingList() {
   live culprits = studio.faults.flat_map(problem => problem.culprits())
 
-  <ul aria-label="Things in the room">
+  <ul class="things" aria-label="Things in the room">
     for thing in things.all_in(studio.shown) key thing {
       is_at_fault = @culprits.has(thing)
       <li>
         <button
-          class="plain tag short"
+          class="plain tag"
           class.missed={is_at_fault}
           aria-pressed={thing == studio.selected}
           on.click={studio.select(thing)}

@@ -1,11 +1,13 @@
 // Turns presses and drags on the editor's plan into edits.
 import browser
+import vectors { vec2 }
 import ./geometry { Vector }
 import ./grips { Hold }
 import ./pointer { centimetres_a_pixel, least_drag, near_miss, place_of }
 import ./studio
 
-data Press { edition: Int, hold: Hold, from: Vector, is_drag: Bool = false }
+// Selecting can move the plan, by changing the page's height, so a drag is measured in the window.
+data Press { edition: Int, hold: Hold, from: Vector, in_window: Vector, is_drag: Bool = false }
 
 // The pointer that's down, and what it has taken hold of.
 var pointer_id: Int? = none
@@ -29,7 +31,14 @@ pub action down(event: PointerEvent) {
   reach = near_miss * centimetres_a_pixel(event)
   hold = grips.hold_at(from, reach, studio.selected, studio.current) else return
   studio.select(hold.thing)
-  if @pointer_id == event.id { @press = Press { edition: studio.edition, hold, from } }
+  if @pointer_id == event.id {
+    @press = Press {
+      edition: studio.edition,
+      hold,
+      from,
+      in_window: vec2(event.client_x, event.client_y),
+    }
+  }
 }
 
 pub fn move(event: PointerEvent) {
@@ -37,9 +46,9 @@ pub fn move(event: PointerEvent) {
 
   // A key, another finger or another tab may have changed the draft since the press began.
   if @pointer_id != event.id or held.edition != studio.edition { return }
-  to = place_of(event)
-  is_slight = (to - held.from).length() < least_drag * centimetres_a_pixel(event)
-  if is_slight and not held.is_drag { return }
+  pixels = vec2(event.client_x, event.client_y) - held.in_window
+  if not held.is_drag and pixels.length() < least_drag { return }
+  to = held.from + pixels * centimetres_a_pixel(event)
   @press = Press { ..held, is_drag: true }
   studio.preview(held.hold.dragged(studio.current, held.from, to))
 }

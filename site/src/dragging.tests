@@ -125,3 +125,17 @@ test "a number that's been typed is entered for its own piece when another is pr
   expect inspected(tab) == "Theo’s sofa 520 420 0"
   expect inspect(tab, "Mina’s sofa") == "Mina’s sofa 450 250 0"
 }
+
+// Selecting does this on a phone that's scrolled down. A test's pointer scrolls the page back
+// first, so here it's a message that moves the plan.
+test "when the plan moves under a press, that isn't taken for a drag" {
+  tab = open_editor()
+  press_at(tab, 910.0, 400.0)
+  top = tab.bounding_box(plan).y
+  tab.visit("/#nonsense")
+  moved = tab.bounding_box(plan)
+  expect moved.y > top + 20.0
+  tab.point_at(plan, 912.0, 400.0 - (moved.y - top) * 1160.0 / moved.width)
+  tab.pointer_up()
+  expect inspected(tab) == "Front door 280 520"
+}

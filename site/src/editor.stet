@@ -79,7 +79,11 @@ pub view Problems() {
     for i, problem in studio.faults key i {
       <p class="problem"><Icon name={icons.triangle_alert}/>{problem.sentence(studio.shown)}</p>
     }
-    if studio.faults.is_empty() { <p>"No problems."</p> }
+    if studio.faults.is_empty() {
+      <p>
+        "No problems. Drag things about, or type centimetres from the top left and degrees clockwise."
+      </p>
+    }
   </div>
 }
 

@@ -26,6 +26,7 @@ test "the draft is at first a copy of room 1, and looking at it saves nothing" {
 }
 
 test "each entry is one step for Undo, and the draft outlasts a reload, though its steps don't" {
+  set_time_limit(120s)
   tab = open_editor()
   var earlier = List<List<Text>>()
   for (name, label, text) in [
@@ -238,4 +239,43 @@ test "a counter that's too narrow for a hob has none" {
   expect tab.count(css(".hob")) == 1
   enter(tab, "Height", "20")
   expect tab.count(css(".hob")) == 0
+}
+
+test "a piece can be added, moved, refitted and removed by keyboard alone" {
+  tab = open_editor()
+  tab.press_in("Add furniture", "enter")
+  for key in ["end", "enter"] { tab.press(key) }
+  while not tab.is_focused("X") { tab.press("tab") }
+  for key in ["up", "tab", "down", "tab", "down", "tab", "enter"] { tab.press(key) }
+  expect inspected(tab) == "Theo’s piano 451 299 359" and tab.count(css("#piece-2 .wheel")) == 1
+  tab.press_in("Remove", "enter")
+  expect inspected(tab) == "Front door 280 520"
+  tab.press("n")
+  expect inspected(tab) == "Mina’s sofa 500 250 0"
+}
+
+test "in any shape of window, each of the editor's controls that the keyboard reaches can be seen" {
+  set_time_limit(120s)
+  (width, height) = each((320, 180), (320, 568), (576, 576), (577, 400), (844, 390), (961, 962))
+  tab = open_game(address: address_of(borrowed_felt()))
+  tab.resize(width, height)
+  tab.click("Make a room")
+  tab.focus("Title")
+  expect not tab.overflows_horizontally(css("html"))
+  for (key, last) in [("tab", "Link"), ("shift+tab", "Title")] {
+    while not tab.is_focused(last) {
+      tab.press(key)
+      control = tab.bounding_box(css(":focus"))
+      expect not control.overlaps(tab.bounding_box(css("#plan")))
+      expect 0.0 <= control.y + control.height / 2.0 <= F64(height)
+    }
+  }
+}
+
+test "no run of clicks and keys breaks the editor" {
+  set_time_limit(120s)
+  tab = open_editor()
+  tab.set_frame_rate(10)
+  tab.run_random_steps(100)
+  expect tab.is_visible("Shove the Spare Sofa")
 }

@@ -43,7 +43,12 @@ pub live puzzle = match @place {
 }
 
 pub live has_hint = @place is :numbered(_) or @puzzle is not none
-pub live title = if @place == :draft { studio.title } else { @puzzle?.draft.title else @job.room.title }
+
+pub live title = if @place == :draft {
+  studio.title
+} else {
+  @puzzle?.draft.title else @job.room.title
+}
 
 pub fn select(piece: Int) { @house.here.select(piece) }
 

@@ -11,7 +11,7 @@ li { display: grid; align-content: start; gap: 0.125rem; margin: 0 }
 .moves li { justify-self: center; width: 100%; max-width: 16rem }
 .sketch { width: 100%; border-radius: 0.5rem; background: #b07f4f }
 
-.turns > li { grid-template-columns: 1fr min(11rem, 38%); align-items: end; gap: 0.75rem; padding-top: 0.75rem; border-top: 1px solid var(--border) }
+.turns > li { grid-template-columns: 1fr min(11rem, 38%); align-items: center; gap: 0 0.75rem; padding-top: 0.75rem; border-top: 1px solid var(--border) }
 .turns > li > div { display: grid; gap: 0.125rem }
-.refits { --icon-size: 1.25rem; gap: 0.125rem; margin: 0 0 0.375rem }
+.refits { --icon-size: 1.25rem; grid-column: 1 / -1; gap: 0.125rem; margin: 0 0 0.375rem }
 .refits li { display: flex; align-items: center; gap: 0.375rem }

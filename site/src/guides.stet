@@ -88,8 +88,8 @@ view MakersWay(room: Room, puzzle: Puzzle, shows_numbers: Bool) {
     for i, turn in puzzle.hint key i {
       piece = Piece { ..room.pieces[turn.move.piece], start: puzzle.starts[i] }
       <li>
+        if not turn.refits.is_empty() { <Refits room={room} turn={turn}/> }
         <div>
-          if not turn.refits.is_empty() { <Refits room={room} turn={turn}/> }
           <strong>"{i + 1}. Shove {piece.name()}"</strong>
           if shows_numbers { <small>{numbers(turn.move.aim)}</small> }
         </div>

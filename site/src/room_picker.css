@@ -24,3 +24,7 @@ nav { display: flex; flex-wrap: wrap; gap: 0.3125rem }
 .won { color: light-dark(#c98400, #ffc526) }
 .door[aria-current] .won { color: inherit }
 .to-win { opacity: 0.18 }
+
+@media (max-width: 22rem) {
+  .stars { font-size: 0.5625rem }
+}

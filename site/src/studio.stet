@@ -72,6 +72,11 @@ fn rearrange(change: fn(edit Layout)) -> ignorable Bool {
 
 pub fn select(thing: Thing) { @chosen = thing }
 
+pub fn select_next() {
+  all = things.all_in(@shown)
+  select(all[((all.find(@selected) else panic("it isn't there")) + 1) % all.size])
+}
+
 pub fn rename(new_title: Text) { make(it => it.rename(new_title)) }
 
 pub fn set_measure(thing: Thing, measure: Measure, number: Int) {
