@@ -1,5 +1,6 @@
 .guide { width: 38rem }
 h2 { font: 700 1.5rem var(--font-heading); outline: none }
+h3 { margin: 0; font: 700 1.15rem var(--font-heading) }
 
 ol, .parts { display: grid; gap: 0.75rem; padding: 0; list-style: none }
 li { display: grid; align-content: start; gap: 0.125rem; margin: 0 }

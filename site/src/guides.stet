@@ -38,6 +38,21 @@ pub view Help(children: view(), on.close) {
       "room waits as you left it, with its own steps for Undo, until you reload. Leaving or starting "
       "over during a slide first takes that shove back."
     </p>
+    <h3>"Make a room, and send it"</h3>
+    <p>
+      "Make a room opens your one draft, which is saved in this browser. Add things from the menus, "
+      "and drag them about, turn or resize them by their handles, or type their numbers. Replace "
+      "starts from an empty floor or a copy of any room. The editor has its own Undo, until you reload."
+    </p>
+    <p>
+      "Once it has no problems, press Try it. Finish the room yourself, and Copy link gives you a "
+      "link to send, with your best finish as its Hint. After any edit but renaming you have to "
+      "finish it again, unless you undo that edit."
+    </p>
+    <p>
+      "A link that you’re sent opens behind a door of its own, Friend's room, and never changes your "
+      "draft. Another link takes its place. A made room shows its stars, but doesn’t save them."
+    </p>
     children()
     <footer><button class="primary" on.click={on.close()}>"Back to the furniture"</button></footer>
   </dialog.Dialog>

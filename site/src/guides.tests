@@ -49,6 +49,17 @@ test "the help says what Undo and the doors do" {
   expect tab.has_text(role(:dialog), "each room waits as you left it")
 }
 
+test "the help covers making and sending a room, and lists the editor's keys while that's open" {
+  tab = open_game()
+  tab.click("Make a room")
+  tab.press("?")
+  for words in ["Try it", "Copy link", "Friend's room", "Next thing"] {
+    expect tab.has_text(role(:dialog), words)
+  }
+
+  expect not tab.is_visible("Next piece")
+}
+
 test "holding S down gives one shove" {
   tab = open_game()
   tab.type("Direction", "165")
