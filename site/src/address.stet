@@ -5,6 +5,7 @@ import router
 import ./game
 import ./link
 import ./puzzle { Puzzle }
+import ./studio
 
 pub var has_bad_link = false
 
@@ -23,15 +24,24 @@ pub fn link_to(puzzle: Puzzle) -> Text { "{@origin}/#{link.code_for(puzzle.draft
 
 pub fn dismiss() { @has_bad_link = false }
 
+fn follow(fragment: Str) {
+  // No link edits the draft or saves anything, and only a good one leads anywhere.
+  claim never uses Storage.set
+  claim never uses studio.make
+  claim never uses studio.undo
+  claim never uses studio.record
+  claim before game.visit_friend(puzzle) { puzzle.can_be_done() }
+
+  opened = link.open(fragment)
+  @has_bad_link = opened is none
+  if opened is some(puzzle) { game.visit_friend(puzzle) }
+}
+
 task follow_links {
   restart on router.fragment(), @code
 
   fragment = router.fragment()
-  if fragment != @written and not fragment.is_empty() {
-    opened = link.open(fragment)
-    @has_bad_link = opened is none
-    if opened is some(puzzle) { game.visit_friend(puzzle) }
-  }
+  if fragment != @written and not fragment.is_empty() { follow(fragment) }
 
   @written = @code
   if fragment != @code {

@@ -20,8 +20,9 @@ import ./studio
 import ./words
 import ./workbench { Workbench }
 
-// Whatever is pressed, nothing is saved but a finished room's stars, the mute button and the draft.
-claim before progress.record(job) { job.is_done() }
+// Whatever is pressed, nothing is saved but the mute button, the draft, and the stars for
+// finishing one of the nine rooms.
+claim before progress.record(place, job) { place is :numbered(_) and job.is_done() }
 claim never uses Storage.set except [progress.record, sound.toggle, studio.save]
 
 type Sheet = hint | help

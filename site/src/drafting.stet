@@ -13,6 +13,14 @@ pub type Drafting {
   steps: List<Step> = [],
   pub readonly edition: Int = 0,
 }
+  // The draft keeps the limits, and so does any that Undo can bring back.
+  claim @draft.broken_limit() is none
+  claim every step in @steps {
+    match step {
+      :renamed(title) => is_title(title)
+      :changed(before) => before.broken_limit() is none
+    }
+  }
 
 pub fn Drafting.new(draft: Draft) -> Drafting {
   require draft.broken_limit() is none
@@ -23,17 +31,44 @@ pub fn Drafting.new(draft: Draft) -> Drafting {
 pub fn Drafting.can_undo(self) -> Bool { not @steps.is_empty() }
 
 pub fn Drafting.rename(edit self, title: Text) {
+  claim succeeds == is_title(title)
+  claim if fails { identical(self, old self) }
+
+  // The finish stays, and the play goes on.
+  claim if succeeds {
+    identical(@draft, Draft { ..old @draft, title }) and @edition == old @edition
+  }
+
   if not is_title(title) { fail Limit.title_length }
   if title == @draft.title { return }
   @steps.push(:renamed(replace(edit @draft.title, title)))
 }
 
+// An edit is one step, which holds the whole draft and its finish, and it begins the play afresh.
+spec fn Drafting.follows_from(self, before: Drafting) -> Bool {
+  identical(@steps[..], before.steps + [Step.changed(before.draft)]) and @edition > before.edition
+}
+
 // An entry that changes nothing isn't an edit.
 pub fn Drafting.lay_out(edit self, layout: Layout) {
+  claim succeeds == (layout.broken_limit() is none)
+  claim if fails or layout == old @draft.layout {
+    identical(self, old self)
+  } else {
+    @follows_from(old self) and identical(@draft, Draft { title: old @draft.title, layout })
+  }
+
   if layout != @draft.layout { @replace_with(copy @draft.title, layout) }
 }
 
 pub fn Drafting.replace_with(edit self, title: Text, layout: Layout) {
+  claim succeeds == (is_title(title) and layout.broken_limit() is none)
+  claim if fails {
+    identical(self, old self)
+  } else {
+    @follows_from(old self) and identical(@draft, Draft { title, layout, finish: [] })
+  }
+
   unfinished = Draft { title, layout }
   if unfinished.broken_limit() is some(limit) { fail limit }
   @steps.push(:changed(replace(edit @draft, unfinished)))
@@ -41,6 +76,14 @@ pub fn Drafting.replace_with(edit self, title: Text, layout: Layout) {
 }
 
 pub fn Drafting.undo(edit self) {
+  claim identical(@steps[..], (old @steps)[..max(0, old @steps.size - 1)])
+  claim match (old @steps).last() {
+    none => identical(self, old self)
+    some(:renamed(title)) =>
+      identical(@draft, Draft { ..old @draft, title }) and @edition == old @edition
+    some(:changed(before)) => identical(@draft, before) and @edition > old @edition
+  }
+
   match @steps.pop() else return {
     :renamed(title) => @draft.title = title
     :changed(before) => {
@@ -54,6 +97,14 @@ fn stars_of(draft: Draft) -> Int { Puzzle.of(draft)?.stars else 0 }
 
 // Keeps the finish with the most stars, and the latest among equals.
 pub fn Drafting.record(edit self, finish: List<Shove>) {
+  // Playing never changes the draft, or its steps.
+  claim @draft.title == old @draft.title and identical(@draft.layout, old @draft.layout)
+  claim identical(@steps, old @steps) and @edition == old @edition
+
+  spec earned = stars_of(Draft { ..old @draft, finish })
+  spec is_best = earned > 0 and earned >= stars_of(old @draft)
+  claim identical(@draft.finish, if is_best { finish } else { old @draft.finish })
+
   finished = Draft { ..@draft, finish }
   if stars_of(finished) >= max(1, stars_of(@draft)) { @draft = finished }
 }

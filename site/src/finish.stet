@@ -26,6 +26,8 @@ pub data Turn { refits: List<Refit>, move: Move }
 
 // The shoves may come from a link. This only proposes the turns, and `follow` judges them.
 pub fn turns_for(room: Room, shoves: [Shove]) -> List<Turn>? {
+  claim if result is some(found) { found.size == shoves.size }
+
   if shoves.size > room.pieces.size { return none }
   var kit = Job(room).kit, turns = List<Turn>()
   for shove in shoves {
@@ -75,8 +77,25 @@ pub data Outcome { job: Job, starts: List<Pose> }
 
 // Makes the turns as a player would. It's none if the rules refuse a refit or a shove.
 pub fn follow(room: Room, turns: [Turn]) -> Outcome? {
+  // It ends in the same room, so the parts are those of its own box, as in any Job.
+  claim if result is some(outcome) { identical(outcome.job.room, room) }
+
+  claim if turns.is_empty() { identical(result?.job, some(Job(room))) }
+
+  // No piece is shoved twice.
+  claim if result is not none {
+    every later, turn in turns {
+      every earlier in 0..later { turns[earlier].move.piece != turn.move.piece }
+    }
+  }
+
   var job = Job(room), starts = List<Pose>()
-  for turn in turns {
+  for at, turn in turns {
+    invariant every done in 0..at { job.is_shoved.get(turns[done].move.piece) == true }
+    invariant every later in 0..at {
+      every earlier in 0..later { turns[earlier].move.piece != turns[later].move.piece }
+    }
+
     for refit in turn.refits {
       if not job.fit(refit.piece, refit.leg, refit.fitting) { return none }
     }

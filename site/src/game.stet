@@ -137,7 +137,7 @@ task slide {
 fn come_to_rest() {
   if @job.is_done() {
     match @place {
-      :numbered(_) => progress.record(@job)
+      :numbered(_) => progress.record(@place, @job)
       :draft => studio.record(@tried_edition, finish.shoves_in(@house.here))
       :friend => {}
     }

@@ -61,7 +61,19 @@ pub fn House.enter(edit self, place: Place) {
 
 // Puts a made room behind its door, with no steps, in place of any that was there.
 pub fn House.put_in(edit self, place: Place, room: Room) {
-  require place is not :numbered(_)
+  proved require place is not :numbered(_)
+
+  claim @place == old @place
+  claim if place == @place {
+    identical(@here, Tries(room))
+  } else {
+    identical(@here, old @here) and identical(@waiting.get(place), some(Tries(room)))
+  }
+
+  // No other room changes, so none of the nine does.
+  claim every other: Place {
+    other == place or identical(@waiting.get(other), (old @waiting).get(other))
+  }
 
   @rooms_put_in += 1
   if place == @place { @here = Tries(room) } else { @waiting[place] = Tries(room) }

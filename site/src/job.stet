@@ -221,5 +221,7 @@ pub fn Job.advance(edit self) -> ignorable List<Bump> {
 }
 
 pub fn Job.settle(edit self) {
+  claim identical(@room, old @room) and identical(@is_shoved, old @is_shoved)
+
   while not @is_still() { @advance() }
 }

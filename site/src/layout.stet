@@ -125,6 +125,30 @@ pub fn is_title(text: Str) -> Bool { 1 <= text.char_count() <= longest_title }
 
 // The numbers may come from a link, so none is added to another until it's known to be small.
 pub fn Layout.broken_limit(self) -> Limit? {
+  spec door_fits = 0 <= @door.top and @door.top + 100 <= @door.bottom <= 600
+  spec blocks_fit = @blocks.size <= 12 and every it in @blocks {
+    0 <= it.left
+      and 20 <= it.width
+      and it.left + it.width <= 900
+      and 0 <= it.top
+      and 20 <= it.height
+      and it.top + it.height <= 600
+  }
+
+  spec one_piece_each = every i, piece in @pieces {
+    every j in 0..i {
+      @pieces[j].owner != piece.owner or @pieces[j].kind != piece.kind
+    }
+  }
+
+  spec one_chalk_each = every i, chalk in @chalk {
+    every j in 0..i { @chalk[j].kind != chalk.kind }
+  }
+
+  spec box_fits = @box.wheels <= 9 and @box.felts <= 9 and @box.rubbers <= 9
+  claim (result is none)
+    == (door_fits and blocks_fit and one_piece_each and one_chalk_each and box_fits)
+
   if @door.top < 0 or @door.bottom > floor_depth { return :door_in_wall }
   if @door.top > @door.bottom or @door.bottom - @door.top < narrowest_door { return :door_width }
   if @blocks.size > most_blocks { return :block_count }

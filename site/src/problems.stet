@@ -20,6 +20,10 @@ pub type Problem =
   | already_finished
 
 pub fn found_in(layout: Layout) -> List<Problem> {
+  claim if result.is_empty() {
+    not layout.pieces.is_empty() and not Job(layout.room()).is_done()
+  }
+
   all = things.all_in(layout)
   var found = List<Problem>()
   for i, thing in all {
