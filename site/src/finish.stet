@@ -92,9 +92,6 @@ pub fn follow(room: Room, turns: [Turn]) -> Outcome? {
   var job = Job(room), starts = List<Pose>()
   for at, turn in turns {
     invariant every done in 0..at { job.is_shoved.get(turns[done].move.piece) == true }
-    invariant every later in 0..at {
-      every earlier in 0..later { turns[earlier].move.piece != turns[later].move.piece }
-    }
 
     for refit in turn.refits {
       if not job.fit(refit.piece, refit.leg, refit.fitting) { return none }

@@ -10,10 +10,9 @@ live saved = storage.slot("stars", Scores())
 // The best score for each room, in order.
 pub live best = rooms.all.map(room => @saved.value.of(room.title))
 
-// Stars go by title, and a made room may have the title of one of the nine. So this takes the place
-// too, for the claim in app.stet.
 pub fn record(place: Place, job: Job) {
-  (title, earned) = (job.room.title, stars.earned(job))
+  :numbered(number) = place else panic("a made room's stars aren't saved")
+  (title, earned) = (rooms.all[number].title, stars.earned(job))
   @saved.change(scores => scores.record(title, earned))
 }
 
