@@ -1,8 +1,12 @@
 import ./aim { Aim }
 import ./finish { fit_all, shove, shoves_in, usual_way }
 import ./fittings { Fitting, Spares }
-import ./layout { chalked, first_layout, placed }
+import ./furniture { Kind }
+import ./job { Job }
+import ./layout { Doorway, Spot, block, chalked, first_layout, placed }
 import ./tries { Tries }
+import ./rooms
+import ./room
 
 pub fn usual_finish(strength: Int = 42) -> List<Shove> {
   var tries = Tries(first_layout.room())
@@ -41,6 +45,19 @@ pub fn borrowed_felt() -> Draft {
   Draft { title: "Borrowed felt", layout, finish }
 }
 
+// Mina's four pieces only need a nudge, and Theo's four are lined up for the door.
+pub fn fullest_layout() -> Layout {
+  rows = [(Kind.sofa, 70), (Kind.desk, 195), (Kind.armchair, 325), (Kind.piano, 480)]
+  Layout {
+    door: Doorway { top: 0, bottom: 600 },
+    blocks: List.filled_by(12, i => block(:cartons, 400, 50 * i, 30, 30)),
+    pieces: rows.map(((kind, y)) => placed(:mina, kind, 250, y, on: :rubber))
+      + rows.map(((kind, y)) => placed(:theo, kind, 780, y, on: :wheel(:straight))),
+    chalk: rows.map(((kind, y)) => chalked(kind, 250, y)),
+    box: Spares { wheels: 9, felts: 9, rubbers: 9 },
+  }
+}
+
 // Each is `knock_on` with one thing wrong.
 pub fn spoiled() -> List<Draft> {
   good = knock_on()
@@ -62,7 +79,7 @@ pub fn spoiled() -> List<Draft> {
   all[12].finish[1].fitted[0][0] = :rubber
 
   // The moves still work, but the chalk has a corner under a wall.
-  all[13].layout.blocks.push(layout.block(:wall, 250, 220, 20, 20))
+  all[13].layout.blocks.push(block(:wall, 250, 220, 20, 20))
   all
 }
 
@@ -80,3 +97,47 @@ test "a draft isn't a puzzle if it breaks a limit, has a problem or isn't finish
   expect Puzzle.of(Draft { title: "Unplayed", layout: first_layout }) is none
   expect Puzzle.of(Draft { title: "Empty", layout: Layout {} }) is none
 }
+
+type Gap = Int where 0 <= it <= 30
+
+// Opening a link waits for each slide, so no room may keep one going, however tightly it's packed.
+test "a slide is soon over, even for pieces that are wedged between walls and each other" (
+  kinds: [Kind; 2],
+  degrees: [aim.Heading; 2],
+  gap: Gap,
+  attempts: [rooms.Try; 2],
+) {
+  set_time_limit(120s)
+  var wedged = Layout { box: Spares { wheels: 9, rubbers: 9 } }
+  var (left, top, bottom) = (100, 300, 300)
+  for i, owner in room.Owner.all {
+    corners = Spot { x: 0, y: 0, degrees: degrees[i] }.pose().place(kinds[i].corners())
+    x = left + reach(corners.map(it => -it.x))
+    wedged.pieces.push(placed(owner, kinds[i], x, 300))
+    wedged.pieces[i].spot.degrees = degrees[i]
+    left = x + reach(corners.map(it => it.x))
+    top = min(top, 300 - reach(corners.map(it => -it.y)))
+    bottom = max(bottom, 300 + reach(corners.map(it => it.y)) + gap)
+  }
+
+  wedged.blocks = [
+    block(:wall, 80, 0, 20, 600), block(:wall, left + gap, 0, 20, 600),
+    block(:wall, 0, top - 20, 900, 20), block(:wall, 0, bottom, 900, 20),
+  ]
+
+  expect problems.found_in(wedged).is_empty()
+  var job = Job(wedged.room())
+  for attempt in attempts {
+    job.shove(attempt.refit(edit job), attempt.aim)
+
+    // This is ten seconds.
+    for _ in 0..1200 {
+      if not job.is_still() { job.advance() }
+    }
+
+    pen = geometry.rect(100.0, F64(top), F64(left + gap), F64(bottom))
+    expect job.is_still() and job.bodies.all(body => pen.has(body.pose.position))
+  }
+}
+
+fn reach(distances: [F64]) -> Int { ((distances.max() else 0.0) - 1e-9).ceil().to_int_clamped() }

@@ -1,4 +1,5 @@
 // Trying the draft, and sending it.
+import json
 import test_tabs { BrowserTab, css, role, wait }
 import ./address { address_of }
 import ./maker {
@@ -9,7 +10,7 @@ import ./player {
   checklist, follow_hint, hint_lines, open_game, play_solution, position, set_sliders,
   shove_and_wait, snapshot, title,
 }
-import ./puzzle { knock_on }
+import ./puzzle { Draft, fullest_layout, knock_on }
 import ./rooms
 
 with test_tabs
@@ -223,6 +224,32 @@ test "a copy of room 9 is finished by room 9's own Hint, and then by a friend" {
   follow_hint(friend)
   tab.click("Try it")
   expect stars_shown(friend) == 3 and checklist(friend) == checklist(tab)
+}
+
+test "the fullest room has a short enough link, after any amount of refitting and undoing" {
+  set_time_limit(120s)
+  tab = open_editor()
+  tab.set_frame_rate(10)
+  tab.store(:local, "draft", json.encode(Draft { title: "Full", layout: fullest_layout() }))
+  enter(tab, "Title", "🛋".repeat(40))
+  tab.click("Try it")
+  for i, name in tab.texts(css(".tag strong")) {
+    for label in [name, "Rubber on every leg", "Shove!", "Undo", "Felt on every leg"] {
+      if tab.is_enabled(label) { tab.click(label) }
+    }
+
+    tab.click(if i < 4 { "Wheel on leg A" } else { "Wheel on every leg" })
+    if i < 4 { tab.click("Turn wheel A") }
+    set_sliders(tab, 0, if i < 4 { 1 } else { 100 })
+    shove_and_wait(tab)
+  }
+
+  friend = send(tab)
+  friend.set_frame_rate(10)
+  expect title(friend) == "🛋".repeat(40)
+  expect hint_lines(friend).count(line => line.contains("Shove")) == 8
+  follow_hint(friend)
+  expect stars_shown(friend) > 0
 }
 
 test "another tab's edit ends the play here, and a finish never undoes that edit" {
