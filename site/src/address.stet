@@ -34,7 +34,11 @@ fn follow(fragment: Str) {
 
   opened = link.open(fragment)
   @has_bad_link = opened is none
-  if opened is some(puzzle) { game.visit_friend(puzzle) }
+  if opened is some(puzzle) {
+    game.visit_friend(puzzle)
+  } else {
+    Window.scroll_into_view("bad-link")
+  }
 }
 
 task follow_links {

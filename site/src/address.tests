@@ -147,3 +147,13 @@ test "the widest title fits a phone" {
   tab.resize(320, 568)
   expect not tab.overflows_horizontally(css("html"))
 }
+
+test "on a phone that's scrolled down, the message is brought into view" {
+  tab = open_game()
+  tab.resize(360, 600)
+  tab.focus("Shove!")
+  tab.visit("/#nonsense")
+  wait(1s)
+  message = tab.bounding_box(css("#bad-link"))
+  expect message.y >= 0.0 and not message.overlaps(tab.bounding_box(css("#plan")))
+}

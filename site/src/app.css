@@ -21,7 +21,7 @@ hgroup p { margin: 0; color: var(--muted-foreground) }
 .toolbar { flex-wrap: wrap; align-items: center }
 .tools { display: flex; flex: none }
 .advice { margin: 0; font-weight: 500 }
-.bad-link { display: flex; align-items: center; justify-content: space-between; margin-bottom: 0.75rem }
+#bad-link { display: flex; align-items: center; justify-content: space-between; margin-bottom: 0.75rem }
 
 .bench {
   display: grid;

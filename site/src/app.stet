@@ -130,7 +130,7 @@ view Page() {
 }
 
 view BadLink() {
-  <div class="alert danger bad-link">
+  <div id="bad-link" class="alert danger">
     <span role="alert">"This link doesn't hold a room that can be done"</span>
     <button class="ghost icon small" aria-label="Dismiss" on.click={address.dismiss()}>
       <Icon name={icons.x}/>
