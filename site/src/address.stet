@@ -34,11 +34,16 @@ fn follow(fragment: Str) {
 
   opened = link.open(fragment)
   @has_bad_link = opened is none
-  if opened is some(puzzle) {
-    game.visit_friend(puzzle)
-  } else {
-    Window.scroll_into_view("bad-link")
-  }
+  if opened is some(puzzle) { game.visit_friend(puzzle) } else { show_message() }
+}
+
+// This waits for the router to put the address back, since a scroll that's asked for sooner is
+// lost.
+action show_message() {
+  restart if running
+
+  _ = await Window.next_frame()
+  Window.scroll_into_view("bad-link")
 }
 
 task follow_links {
