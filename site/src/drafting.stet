@@ -1,6 +1,6 @@
 // The one draft, and the steps that the editor's Undo can take back.
 import ./finish { Shove }
-import ./layout { Layout, Limit, is_title }
+import ./layout { Chalked, Layout, Limit, is_title }
 import ./puzzle { Draft, Puzzle }
 
 // Each holds what was there before. A renaming holds only the title, so that undoing it doesn't
@@ -73,6 +73,35 @@ pub fn Drafting.replace_with(edit self, title: Text, layout: Layout) {
   if unfinished.broken_limit() is some(limit) { fail limit }
   @steps.push(:changed(replace(edit @draft, unfinished)))
   @edition += 1
+}
+
+// This is the one change to the layout that the play goes on through. It returns false if the
+// outline is there already.
+pub fn Drafting.chalk(edit self, mark: Chalked) -> ignorable Bool {
+  spec before = old @draft.layout.chalk
+  claim result == not before.has(mark)
+  claim if not result { identical(self, old self) }
+  claim @edition == old @edition
+
+  // It's one step, it drops the finish, and all else but the chalk is as it was.
+  claim if result {
+    identical(@steps[..], old @steps + [Step.changed(old @draft)])
+      and @draft.finish.is_empty()
+      and @draft.title == old @draft.title
+      and identical(@draft.layout, Layout { ..old @draft.layout, chalk: @draft.layout.chalk })
+  }
+
+  // That kind has just this outline, and no other kind's is moved, added or rubbed out.
+  claim @draft.layout.chalk.has(mark)
+  claim every it in @draft.layout.chalk { it.kind != mark.kind or it == mark }
+  claim every i, it in before { it.kind == mark.kind or @draft.layout.chalk.get(i) == it }
+  claim every it in @draft.layout.chalk { it == mark or before.has(it) }
+
+  if @draft.layout.chalk.has(mark) { return false }
+  var unfinished = Draft { title: @draft.title, layout: @draft.layout }
+  unfinished.layout.draw(mark)
+  @steps.push(:changed(replace(edit @draft, unfinished)))
+  true
 }
 
 pub fn Drafting.undo(edit self) {

@@ -20,7 +20,7 @@ pub fn whole(centimetres: F64) -> Int { centimetres.round().to_int_clamped() }
 // Where the centre of a piece or its chalk is, and how far it has turned.
 pub data Spot { x: Int, y: Int, degrees: Heading = 0 }
 
-fn Spot.of(at: Pose) -> Spot {
+pub fn Spot.of(at: Pose) -> Spot {
   Spot { x: whole(at.position.x), y: whole(at.position.y), degrees: heading_of(at.angle) }
 }
 
@@ -107,6 +107,22 @@ pub fn Layout.room(self) -> Room {
     pieces: @pieces.map(it => it.piece()),
     outlines: @chalk.map(it => it.outline()),
     spares: @box,
+  }
+}
+
+// Moves the outline for a kind, or adds one if it has none.
+pub fn Layout.draw(edit self, mark: Chalked) {
+  claim identical(self, Layout { ..old self, chalk: @chalk })
+  claim if (old @chalk).find_where(it => it.kind == mark.kind) is some(i) {
+    identical(@chalk[..], (old @chalk).with_item_at(i, mark))
+  } else {
+    identical(@chalk, old @chalk + [mark])
+  }
+
+  if @chalk.find_where(it => it.kind == mark.kind) is some(i) {
+    @chalk[i] = mark
+  } else {
+    @chalk.push(mark)
   }
 }
 

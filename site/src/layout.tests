@@ -82,3 +82,16 @@ test "the box has nine of each part at most" {
     expect Layout { box }.broken_limit() == :box_count
   }
 }
+
+test "a spot is the nearest centimetre, and the nearest degree from 0 to 359" {
+  expect Spot.of(pose(205.5, 198.49, degrees: -46.6)) == Spot { x: 206, y: 198, degrees: 313 }
+  for degrees in [-720.0, -0.4, 0.4, 359.6] {
+    expect Spot.of(pose(1.0, 2.0, degrees: degrees)) == Spot { x: 1, y: 2, degrees: 0 }
+  }
+}
+
+test "drawing adds an outline for a new kind, and moves any other where it is in the list" {
+  var drawn = first_layout
+  for mark in [chalked(:desk, 1, 2), chalked(:sofa, 3, 4)] { drawn.draw(mark) }
+  expect drawn == Layout { ..first_layout, chalk: [chalked(:sofa, 3, 4), chalked(:desk, 1, 2)] }
+}
