@@ -10,9 +10,12 @@ import ./tries { Tries }
 // holding a part. It's the same size however many refits led up to it.
 pub data Shove { piece: Int, aim: Aim, fitted: List<List<Fitting>> }
 
-// The shoves of the try that's under way, less any that were undone.
+// The shoves of the try that's under way, less any that were undone. With chalk that was drawn
+// since, the room may have been finished before the last of them, and then it would take no more.
 pub fn shoves_in(tries: Tries) -> List<Shove> {
-  tries.steps.filter(step => step.try_number == tries.play.try_number).map(step => Shove {
+  steps = tries.steps.filter(step => step.try_number == tries.play.try_number)
+  needed = steps.find_where(step => step.job.is_done()) else steps.size
+  steps[..needed].map(step => Shove {
     piece: step.selected,
     aim: step.aims[step.selected],
     fitted: step.job.kit.fitted,

@@ -69,6 +69,16 @@ test "a turn starts from where a knock left its piece" {
     and follow(room, hint_for(tries))?.starts == [room.pieces[0].start, knocked]
 }
 
+test "a finish ends with the first shove that finishes the room as it's now chalked" {
+  var tries = Tries(first_layout.room())
+  fit_all(edit tries, 1, :felt)
+  shove(edit tries, 1, 0, 85)
+  shove(edit tries, 0, 180, 1)
+  tries.rechalk([chalked(:sofa, 493, 250).outline()])
+  expect tries.play.job.is_done() and hint_for(tries).map(turn => turn.move.piece) == [1]
+  expect follow(tries.play.job.room, hint_for(tries)) is some(end) and end.job.is_done()
+}
+
 type Few = Int where 0 <= it <= 1
 data Fiddle { piece: u8, leg: u8, fitting: Fitting }
 data Go { fiddles: [Fiddle; 25], attempt: Try, is_undone: Bool }
@@ -98,4 +108,45 @@ test "whatever is refitted, shoved and undone, following the hint leads to the v
   }
 
   expect follow(room, hint_for(tries))?.job == expected
+}
+
+type Nudge = Int where 1 <= it <= 8
+type Third = Int where 0 <= it < 3
+type Doing = nudge(Third, aim.Heading, Nudge) | chalk(Third) | undo | start_over
+
+// Gentle shoves keep the pieces near chalk that was drawn at other moments, and they often collide.
+test "however shoves, chalk, Undo and Start over are mixed, a finished try has a hint that works" (
+  doings: [Doing; 30],
+) {
+  set_time_limit(120s)
+  var drawn = Layout {
+    pieces: [
+      placed(:mina, :sofa, 300, 300),
+      placed(:mina, :desk, 300, 390),
+      placed(:theo, :armchair, 450, 300),
+    ],
+    chalk: [chalked(:sofa, 300, 300), chalked(:desk, 300, 390)],
+  }
+
+  var tries = Tries(drawn.room())
+  for doing in doings {
+    match doing {
+      :nudge(piece, heading, strength) => if tries.play.job.is_ready(piece) {
+        shove(edit tries, piece, heading, strength)
+      }
+      :chalk(piece) => {
+        body = copy tries.play.job.bodies[piece]
+        drawn.draw(layout.Chalked { kind: body.kind, spot: layout.Spot.of(body.pose) })
+        tries.rechalk(drawn.room().outlines)
+        expect tries.play.job.status(piece) == :kept
+      }
+      :undo => tries.undo()
+      :start_over => tries.start_over()
+    }
+
+    expect tries.play.job.room == drawn.room()
+    if tries.play.job.is_done() {
+      expect follow(drawn.room(), hint_for(tries)) is some(end) and end.job.is_done()
+    }
+  }
 }

@@ -4,7 +4,7 @@ import ./body { Body }
 import ./fittings { Fitting, Kit, Part }
 import ./floor { outdoors_x }
 import ./geometry { Vector }
-import ./goal
+import ./goal { Outline }
 import ./physics { Bump }
 import ./room { Room }
 import ./trail { Trail }
@@ -193,6 +193,22 @@ pub fn Job.shove(edit self, piece: Int, aim: Aim) -> ignorable Bool {
   @is_shoved[piece] = true
   aim.launch(edit @bodies[piece])
   true
+}
+
+pub fn Job.rechalk(edit self, outlines: List<Outline>) {
+  claim @is_rechalked(old self, outlines)
+
+  @room.outlines = outlines
+}
+
+// The chalk is new, and every piece, fitting, used shove, track and scuff is as it was.
+pub spec fn Job.is_rechalked(self, before: Job, outlines: List<Outline>) -> Bool {
+  identical(@room, Room { ..before.room, outlines })
+    and identical(@bodies, before.bodies)
+    and identical(@kit, before.kit)
+    and identical(@is_shoved, before.is_shoved)
+    and identical(@trails, before.trails)
+    and identical(@scuffs, before.scuffs)
 }
 
 // Moves the furniture on by one tick.

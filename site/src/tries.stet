@@ -1,6 +1,7 @@
 // All that's been done in one room: how it stands now, and the steps that Undo can take back.
 import ./aim { Aim, heading_of }
 import ./fittings { Fitting }
+import ./goal { Outline }
 import ./job { Job }
 import ./physics { Bump }
 import ./room { Room }
@@ -114,6 +115,20 @@ pub fn Tries.undo(edit self) {
 
   @play = @steps.pop() else return
   @has_just_started_over = false
+}
+
+spec fn Play.is_rechalked(self, before: Play, outlines: List<Outline>) -> Bool {
+  @job.is_rechalked(before.job, outlines) and identical(self, Play { ..before, job: @job })
+}
+
+// This isn't a step. Every step gets the new chalk too, so that Undo leaves it in place.
+pub fn Tries.rechalk(edit self, outlines: List<Outline>) {
+  claim @play.is_rechalked(old @play, outlines)
+  claim @steps.size == old @steps.size
+  claim every i, step in old @steps { @steps[i].is_rechalked(step, outlines) }
+
+  @play.job.rechalk(outlines)
+  for edit step in @steps { step.job.rechalk(outlines) }
 }
 
 // Nothing is kept with a piece moving, so a shove that's cut short is taken back.

@@ -1,4 +1,5 @@
 import test_tabs { BrowserTab, css, wait }
+import ./finish
 import ./player {
   advice, box, checklist, line_up_desk, open_game, position, prediction, readings, set_sliders,
   shove_and_wait, snapshot,
@@ -152,4 +153,19 @@ test "no number of fresh starts pushes out the oldest step" {
 
   for _ in 0..1500 { tries.undo() }
   expect tries.play == first and tries.steps.is_empty()
+}
+
+test "new chalk changes nothing else, in the try or in any step" {
+  (moved, before) = (Room { ..rooms.all[0], outlines: rooms.all[6].outlines }, rooms.all[0])
+  var both = [Tries(before), Tries(moved)]
+  for edit tries in both {
+    finish.shove(edit tries, 0, 270, 100)
+    tries.start_over()
+    finish.fit_all(edit tries, 1, :felt)
+    finish.shove(edit tries, 1, 180, 100)
+  }
+
+  expect both[0] != both[1]
+  both[0].rechalk(moved.outlines)
+  expect both[0] == both[1]
 }
