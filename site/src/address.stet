@@ -30,6 +30,7 @@ fn follow(fragment: Str) {
   claim never uses studio.make
   claim never uses studio.undo
   claim never uses studio.record
+  claim never uses studio.chalk
   claim before game.visit_friend(puzzle) { puzzle.can_be_done() }
 
   opened = link.open(fragment)

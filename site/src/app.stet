@@ -7,7 +7,9 @@ import ./checklist { Checklist, ThingList }
 import ./controls { AimControls, Prediction, ShoveButtons }
 import ./draft_plan { DraftPlan }
 import ./draft_pointer
-import ./editor { BoxFields, DraftButtons, DraftMenus, Inspector, Problems, Sharing, TitleField }
+import ./editor {
+  BoxFields, Chalking, DraftButtons, DraftMenus, Inspector, Problems, Sharing, TitleField,
+}
 import ./game
 import ./guides { Help, Hint }
 import ./plan { Plan }
@@ -30,13 +32,14 @@ type Sheet = hint | help
 var open_sheet: Sheet? = none
 
 // A command is listed even when it has nothing to do, since the game then ignores it.
-type Action = shove | undo | next_piece | start_over | hint | help | undo_edit | next_thing
+type Action = shove | undo | next_piece | start_over | chalk | hint | help | undo_edit | next_thing
 
 const game_commands: List<shortcuts.Command<Action>> = [
   shortcuts.Command { id: Action.shove, label: "Shove", keys: "s" },
   shortcuts.Command { id: Action.undo, label: "Undo", keys: "z" },
   shortcuts.Command { id: Action.next_piece, label: "Next piece", keys: "n" },
   shortcuts.Command { id: Action.start_over, label: "Start over", keys: "shift+r" },
+  shortcuts.Command { id: Action.chalk, label: "Chalk it here, in your draft", keys: "c" },
   shortcuts.Command { id: Action.hint, label: "Hint", keys: "h" },
   shortcuts.Command { id: Action.help, label: "How to play", keys: "?" },
 ]
@@ -74,6 +77,7 @@ fn press_key(event: KeyEvent) {
     :undo => game.undo()
     :next_piece => game.select((game.selected + 1) % game.job.bodies.size)
     :start_over => game.start_over()
+    :chalk => game.chalk()
     :hint => if game.has_hint { @open_sheet = :hint }
     :help => @open_sheet = :help
     :undo_edit => studio.undo()
@@ -173,6 +177,7 @@ view Bench() {
       <Prediction/>
       <ShoveButtons/>
     }
+    if game.place == :draft { <Chalking/> }
   </section>
 }
 

@@ -167,6 +167,16 @@ pub view DraftButtons() {
   </div>
 }
 
+// This is the one edit that's made while the draft is being tried.
+pub view Chalking() {
+  <div class="chalking">
+    <button disabled={not game.can_chalk} on.click={game.chalk()}>
+      <Icon name={icons.square_dashed}/>
+      "Chalk it here"
+    </button>
+  </div>
+}
+
 action copy_link(link: Text) {
   skip if running
 

@@ -5,6 +5,7 @@ import ./finish
 import ./fittings { Part }
 import ./forecast { Forecast }
 import ./house { House, Place }
+import ./layout { Chalked, Spot }
 import ./progress
 import ./puzzle { Puzzle }
 import ./sound
@@ -31,6 +32,7 @@ pub live fittings = @job.kit.fitted[@selected]
 pub live aim = @play.aims[@play.selected]
 pub live is_sliding = not @job.is_still()
 pub live can_shove = @job.is_ready(@selected)
+pub live can_chalk = is_in(:draft) and not @is_sliding and not @body.is_gone()
 pub live forecast = Forecast.of(@job, @selected, @aim)
 pub live can_undo = not @house.here.steps.is_empty()
 pub live has_just_started_over = @house.here.has_just_started_over
@@ -73,6 +75,16 @@ pub fn shove() {
 }
 
 pub fn undo() { @house.here.undo() }
+
+pub fn chalk() {
+  if not @can_chalk { return }
+  if not studio.chalk(@tried_edition, Chalked { kind: @body.kind, spot: Spot.of(@body.pose) }) {
+    return
+  }
+
+  @house.rechalk(studio.current.room().outlines)
+  if @job.is_done() { finish_room() } else { sound.placed() }
+}
 
 pub fn is_in(door: Place) -> Bool { not @is_editing and @place == door }
 
@@ -134,15 +146,19 @@ task slide {
   }
 }
 
+fn finish_room() {
+  match @place {
+    :numbered(_) => progress.record(@place, @job)
+    :draft => studio.record(@tried_edition, finish.shoves_in(@house.here))
+    :friend => {}
+  }
+
+  sound.finished()
+}
+
 fn come_to_rest() {
   if @job.is_done() {
-    match @place {
-      :numbered(_) => progress.record(@place, @job)
-      :draft => studio.record(@tried_edition, finish.shoves_in(@house.here))
-      :friend => {}
-    }
-
-    sound.finished()
+    finish_room()
   } else if @job.status(@selected) == :missed or @job.is_lost(@selected) {
     // The piece stays selected, since the next move is most likely Undo.
     sound.missed()

@@ -1,4 +1,5 @@
 // The room that the player is in, and those that are waiting as they were left.
+import ./goal { Outline }
 import ./room { Room }
 import ./rooms
 import ./tries { Tries }
@@ -77,4 +78,13 @@ pub fn House.put_in(edit self, place: Place, room: Room) {
 
   @rooms_put_in += 1
   if place == @place { @here = Tries(room) } else { @waiting[place] = Tries(room) }
+}
+
+// Only the draft's play can be given new chalk, and no other room changes.
+pub fn House.rechalk(edit self, outlines: List<Outline>) {
+  proved require @place == :draft
+
+  claim identical(self, House { ..old self, here: @here })
+
+  @here.rechalk(outlines)
 }

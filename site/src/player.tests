@@ -40,6 +40,7 @@ pub fn is_near(found: (F64, F64), x: F64, y: F64, within: F64 = 3.0) -> Bool {
 }
 
 pub fn box(tab: BrowserTab) -> List<Text> { tab.texts(css(".tray small")) }
+pub fn stars_shown(tab: BrowserTab) -> Int { tab.count(css(".earned")) }
 pub fn prediction(tab: BrowserTab) -> Text { tab.texts(css(".prediction")).join("") }
 
 // All that Undo has to bring back. Selecting each piece in turn shows its aim, and ends up where it

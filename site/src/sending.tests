@@ -8,7 +8,7 @@ import ./maker {
 }
 import ./player {
   checklist, follow_hint, hint_lines, open_game, play_solution, position, set_sliders,
-  shove_and_wait, snapshot, title,
+  shove_and_wait, snapshot, stars_shown, title,
 }
 import ./puzzle { Draft, fullest_layout, knock_on }
 import ./rooms
@@ -22,8 +22,6 @@ fn finished_draft() -> BrowserTab {
   tab.click("Back to the editor")
   tab
 }
-
-fn stars_shown(tab: BrowserTab) -> Int { tab.count(css(".earned")) }
 
 test "a friend can keep the other sofa, and room 1 has no stars in either browser" {
   tab = open_editor()

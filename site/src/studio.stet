@@ -152,10 +152,21 @@ pub fn undo() {
   save()
 }
 
-// Playing never changes the draft, so a finish is dropped if another tab has edited it meanwhile.
-pub fn record(played_edition: Int, finish: List<Shove>) {
+// Another tab may have edited the draft since its play began here, and nothing may undo that edit.
+fn is_latest(played_edition: Int) -> Bool {
   @saved.read_again()
-  if played_edition != @edition { return }
+  played_edition == @edition
+}
+
+pub fn record(played_edition: Int, finish: List<Shove>) {
+  if not is_latest(played_edition) { return }
   @drafting.record(finish)
   save()
+}
+
+// Returns false if nothing changes.
+pub fn chalk(played_edition: Int, mark: Chalked) -> Bool {
+  if not is_latest(played_edition) or not @drafting.chalk(mark) { return false }
+  save()
+  true
 }
