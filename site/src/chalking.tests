@@ -210,6 +210,29 @@ test "a finish that a last nudge wasn't needed for is sent without it" {
   expect stars_of_a_friend(tab) == 2
 }
 
+test "an earlier try that the new chalk finishes is a finish, once Undo brings it back" {
+  set_time_limit(120s)
+  tab = try_first_draft()
+  theos_goes_out(tab)
+  shove(tab, "Mina’s sofa", -170, 40)
+  tab.click("Start over")
+  shove(tab, "Mina’s sofa", -170, 40)
+  for label in [chalk_it, "Undo"] { tab.click(label) }
+  expect tab.is_disabled("Hint")
+  tab.click("Undo")
+  expect stars_shown(tab) == 3 and stars_of_a_friend(tab) == 3
+}
+
+test "an earlier finish that Undo brings back doesn't replace a later one that's as good" {
+  tab = try_first_draft()
+  finish_the_usual_way(tab, strength: 40)
+  tab.click("Start over")
+  finish_the_usual_way(tab, strength: 43)
+  for _ in 0..3 { tab.click("Undo") }
+  expect checklist(tab)[0] == "Kept, 12 cm off centre" and stars_shown(tab) == 2
+  expect hint_lines(tab).has("Point middle, direction 165°, strength 43%")
+}
+
 test "chalking never undoes another tab's edit, and ends the play there" {
   tab = open_editor()
   enter(tab, "Wheel", "1")

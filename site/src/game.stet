@@ -9,6 +9,7 @@ import ./layout { Chalked, Spot }
 import ./progress
 import ./puzzle { Puzzle }
 import ./sound
+import ./stars
 import ./studio
 
 var house = House(progress.first_unfinished() else 0)
@@ -74,7 +75,12 @@ pub fn shove() {
   if @house.here.shove() { sound.shove() }
 }
 
-pub fn undo() { @house.here.undo() }
+pub fn undo() {
+  @house.here.undo()
+
+  // New chalk may have finished an earlier try. That isn't the latest finish, so a tie won't do.
+  if @place == :draft and stars.earned(@job) > (studio.puzzle?.stars else 0) { finish_room() }
+}
 
 pub fn chalk() {
   if not @can_chalk { return }
