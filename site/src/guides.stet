@@ -50,6 +50,11 @@ pub view Help(children: view(), on.close) {
       "finish it again, unless you undo that edit."
     </p>
     <p>
+      "While you’re trying your draft, Chalk it here, or the key c, moves the outline to where the "
+      "selected piece stands, or adds one if its kind has none. Your try carries on, and may be "
+      "finished there and then. Only the editor’s Undo puts the chalk back."
+    </p>
+    <p>
       "A link that you’re sent opens behind a door of its own, Friend's room, and never changes your "
       "draft. Another link takes its place. A made room shows its stars, but doesn’t save them."
     </p>

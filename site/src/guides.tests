@@ -60,6 +60,13 @@ test "the help covers making and sending a room, and lists the editor's keys whi
   expect not tab.is_visible("Next piece")
 }
 
+test "the help and its list of keys mention Chalk it here" {
+  tab = open_game()
+  for label in ["Make a room", "Try it", "How to play"] { tab.click(label) }
+  expect tab.has_text(role(:dialog), "Chalk it here, or the key c, moves the outline")
+  expect tab.has_text(css("dialog dl"), "Chalk it here")
+}
+
 test "holding S down gives one shove" {
   tab = open_game()
   tab.type("Direction", "165")
