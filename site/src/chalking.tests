@@ -2,7 +2,8 @@
 import test_tabs { BrowserTab, css, wait }
 import ./address { address_of }
 import ./maker {
-  add_piece, enter, finish_the_usual_way, inspect, inventory, open_editor, send, stocks,
+  add_piece, choose, enter, finish_the_usual_way, inspect, inventory, open_editor, problems_named,
+  send, stocks,
 }
 import ./player {
   checklist, follow_hint, hint_lines, open_game, position, prediction, readings, set_sliders,
@@ -233,6 +234,37 @@ test "an earlier finish that Undo brings back doesn't replace a later one that's
   expect hint_lines(tab).has("Point middle, direction 165°, strength 43%")
 }
 
+test "chalk that runs off the floor is named as a problem, and has no link until it's put right" {
+  tab = try_first_draft()
+  theos_goes_out(tab)
+  shove(tab, "Mina’s sofa", -90, 27)
+  expect problems_named(tab).is_empty()
+  tab.click(chalk_it)
+  expect problems_named(tab) == ["Chalk for the sofa isn’t wholly on the floor."]
+  expect tab.is_visible("You can play on, but there’s no link until that’s put right.")
+  expect stars_shown(tab) == 3 and tab.is_disabled("Hint")
+  tab.click("Back to the editor")
+  expect tab.is_disabled("Copy link") and tab.is_disabled("Try it")
+
+  for label in ["Undo", "Try it"] { tab.click(label) }
+  theos_goes_out(tab)
+  shove(tab, "Mina’s sofa", -90, 27)
+  for label in [chalk_it, "Undo"] { tab.click(label) }
+  shove(tab, "Mina’s sofa", -90, 20)
+  tab.click(chalk_it)
+  expect problems_named(tab).is_empty() and tab.is_enabled("Hint")
+}
+
+test "chalking the only piece before any shove is named as a problem" {
+  set_time_limit(120s)
+  tab = open_editor()
+  choose(tab, "Replace the draft", "An empty floor")
+  add_piece(tab, "Theo’s piano", 200, 300)
+  for label in ["Try it", chalk_it] { tab.click(label) }
+  expect problems_named(tab) == ["The room is already finished, before any shove."]
+  expect tab.is_disabled("Undo") and tab.is_disabled("Hint")
+}
+
 test "chalking never undoes another tab's edit, and ends the play there" {
   tab = open_editor()
   enter(tab, "Wheel", "1")
@@ -258,4 +290,27 @@ test "a draft can be chalked and finished when the browser won't save" {
   tab.click("Back to the editor")
   expect inspect(tab, "Chalk for the sofa") == "Chalk for the sofa 211 197 313"
   expect tab.is_enabled("Copy link")
+}
+
+test "on a phone the button can be tapped with the plan in view, finished or not" {
+  set_time_limit(120s)
+  (width, height) = each((320, 568), (844, 390))
+  tab = test_tabs.open_blank_tab()
+  tab.add_touch_screen()
+  tab.store(:local, "muted", "true")
+  tab.visit("/")
+  tab.resize(width, height)
+  tab.set_frame_rate(10)
+  for label in ["Make a room", "Try it"] { tab.click(label) }
+  theos_goes_out(tab)
+  shove(tab, "Mina’s sofa", -170, 40)
+  for _ in 0..2 {
+    tab.focus(chalk_it)
+    (plan, button) = (tab.bounding_box(css("#plan")), tab.bounding_box(chalk_it))
+    expect plan.y >= 0.0 and plan.y + plan.height <= F64(height) and not plan.overlaps(button)
+    expect button.height >= 44.0 and 0.0 <= button.y + button.height / 2.0 <= F64(height)
+    expect not tab.overflows_horizontally(css("html"))
+    tab.tap(chalk_it)
+    expect stars_shown(tab) == 3
+  }
 }

@@ -28,6 +28,7 @@ fieldset { display: grid; gap: 0.25rem }
 .try { font: 700 1.25rem var(--font-heading) }
 
 .chalking button { width: 100%; min-height: 2.875rem }
+.chalking p { margin: 0 0 0.5rem }
 
 .sharing { display: grid; grid-template-columns: minmax(0, 1fr) auto; gap: 0.25rem 0.5rem }
 .sharing small { grid-column: 1 / -1; color: var(--muted-foreground) }

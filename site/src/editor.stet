@@ -74,11 +74,15 @@ view ReplaceMenu() {
   </menus.Menu>
 }
 
+view ProblemLines() {
+  for i, problem in studio.faults key i {
+    <p class="problem"><Icon name={icons.triangle_alert}/>{problem.sentence(studio.shown)}</p>
+  }
+}
+
 pub view Problems() {
   <div class="problems" role="status">
-    for i, problem in studio.faults key i {
-      <p class="problem"><Icon name={icons.triangle_alert}/>{problem.sentence(studio.shown)}</p>
-    }
+    <ProblemLines/>
     if studio.faults.is_empty() {
       <p>
         "No problems. Drag things about, or type centimetres from the top left and degrees clockwise."
@@ -167,9 +171,16 @@ pub view DraftButtons() {
   </div>
 }
 
-// This is the one edit that's made while the draft is being tried.
+// This is the one edit that's made while the draft is being tried. Like any other, it may give
+// the draft a problem. That goes above the button, since the window may end just below it.
 pub view Chalking() {
   <div class="chalking">
+    <div role="status">
+      <ProblemLines/>
+      if not studio.faults.is_empty() {
+        <p>"You can play on, but there’s no link until that’s put right."</p>
+      }
+    </div>
     <button disabled={not game.can_chalk} on.click={game.chalk()}>
       <Icon name={icons.square_dashed}/>
       "Chalk it here"

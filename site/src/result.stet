@@ -40,7 +40,7 @@ pub view Result() {
     } else if game.place == :draft {
       <button class="primary" autofocus on.click={game.open_editor()}>"Back to the editor"</button>
     }
-    <button on.click={game.undo()}>
+    <button disabled={not game.can_undo} on.click={game.undo()}>
       <Icon name={icons.undo_2}/>
       "Undo"
     </button>
