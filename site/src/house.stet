@@ -82,7 +82,7 @@ pub fn House.put_in(edit self, place: Place, room: Room) {
 
 // Only the draft's play can be given new chalk, and no other room changes.
 pub fn House.rechalk(edit self, outlines: List<Outline>) {
-  proved require @place == :draft
+  require @place == :draft
 
   claim identical(self, House { ..old self, here: @here })
 
