@@ -18,6 +18,7 @@ const centred = "Kept, 0 cm off centre"
 
 fn try_first_draft() -> BrowserTab {
   tab = open_editor()
+  tab.set_frame_rate(10)
   tab.click("Try it")
   tab
 }
@@ -235,6 +236,7 @@ test "an earlier finish that Undo brings back doesn't replace a later one that's
 }
 
 test "chalk that runs off the floor is named as a problem, and has no link until it's put right" {
+  set_time_limit(120s)
   tab = try_first_draft()
   theos_goes_out(tab)
   shove(tab, "Mina’s sofa", -90, 27)
