@@ -1,6 +1,6 @@
 // Dragging things on the editor's plan.
 import test_tabs { BrowserTab, css, open_blank_tab }
-import ./maker { inspect, inspected, open_editor, problems_named }
+import ./maker { choose, enter, inspect, inspected, inventory, open_editor, problems_named }
 
 with test_tabs
 
@@ -18,10 +18,23 @@ fn drag(tab: BrowserTab, from: (F64, F64), to: (F64, F64)) -> Text {
   inspected(tab)
 }
 
+fn swipe(tab: BrowserTab, from: (F64, F64), to: (F64, F64)) -> Text {
+  tab.finger_down(plan, from.0, from.1)
+  tab.finger_move(plan, to.0, to.1)
+  tab.finger_up()
+  inspected(tab)
+}
+
+fn open_with_a_mouse() -> BrowserTab {
+  tab = open_editor()
+  tab.resize(1280, 800)
+  tab
+}
+
 fn open_on_a_phone() -> BrowserTab {
   tab = open_blank_tab()
   tab.add_touch_screen()
-  tab.resize(390, 800)
+  tab.resize(390, 844)
   tab.visit("/")
   tab.tap("Make a room")
   tab
@@ -69,7 +82,7 @@ test "the handles turn a piece and its chalk, and resize a rectangle and the doo
 
 test "Undo in the middle of a drag ends that drag" {
   tab = open_editor()
-  maker.choose(tab, "Add furniture", "Mina’s desk")
+  choose(tab, "Add furniture", "Mina’s desk")
   press_at(tab, 450.0, 310.0)
   tab.point_at(plan, 300.0, 100.0)
   tab.press("z")
@@ -138,4 +151,49 @@ test "when the plan moves under a press, that isn't taken for a drag" {
   tab.point_at(plan, 912.0, 400.0 - (moved.y - top) * 1160.0 / moved.width)
   tab.pointer_up()
   expect inspected(tab) == "Front door 280 520"
+}
+
+test "a drag on bare rug moves it, selected or not, and leaves the sofas beside it" {
+  is_finger = each(true, false)
+  tab = if is_finger { open_on_a_phone() } else { open_with_a_mouse() }
+  before = inventory(tab)
+  choose(tab, "Add fixture", "Rug")
+  expect inspected(tab) == "Rug 1 330 220 240 160"
+  for _ in 0..2 {
+    moved = if is_finger {
+      swipe(tab, (450.0, 330.0), (450.0, 130.0))
+    } else {
+      drag(tab, (450.0, 300.0), (450.0, 100.0))
+    }
+
+    expect moved == "Rug 1 330 20 240 160"
+    expect inventory(tab).filter(it => it != moved) == before
+    for label in ["Undo", "Mina’s sofa"] { tab.click(label) }
+  }
+}
+
+test "a small rug is moved by its middle, and resized by its handle" {
+  tab = open_with_a_mouse()
+  choose(tab, "Replace the draft", "An empty floor")
+  choose(tab, "Add fixture", "Rug")
+  for (label, number) in [("Width", 40), ("Height", 40), ("Left", 400), ("Top", 200)] {
+    enter(tab, label, "{number}")
+  }
+
+  expect drag(tab, (420.0, 220.0), (220.0, 120.0)) == "Rug 1 200 100 40 40"
+  tab.click("Undo")
+  expect drag(tab, (450.0, 250.0), (550.0, 300.0)) == "Rug 1 400 200 140 90"
+}
+
+test "just missing a thin wall across a rug takes the wall, if it's a finger and the rug isn't selected" {
+  (is_finger, selected, wall_top, rug_top) =
+    each((true, "Front door", 90, 220), (true, "Rug 1", 290, 20), (false, "Front door", 290, 20))
+  tab = if is_finger { open_on_a_phone() } else { open_with_a_mouse() }
+  choose(tab, "Replace the draft", "An empty floor")
+  for feature in ["Rug", "Wall"] { choose(tab, "Add fixture", feature) }
+  tab.click(selected)
+  from = (450.0, 320.0)
+  to = (450.0, 120.0)
+  _ = if is_finger { swipe(tab, from, to) } else { drag(tab, from, to) }
+  expect inventory(tab)[..2] == ["Rug 1 330 {rug_top} 240 160", "Wall 1 350 {wall_top} 200 20"]
 }
