@@ -44,3 +44,53 @@ test "no drag of anything breaks a limit, and one that goes nowhere changes noth
   after = hold.dragged(before, handle.at, handle.at + vec2(F64(across), F64(down)))
   expect after.broken_limit() is none and hold.dragged(before, handle.at, handle.at) == before
 }
+
+type Length = Int where 20 <= it <= 200
+type Reach = Int where 10 <= it <= 80
+
+// Rectangles, heaped up round the first draft's sofas.
+data Heap { blocks: [(layout.Feature, u8, u8, Length, Length); 3], rugs: [(u8, u8, Length); 2] }
+
+fn Heap.layout(self) -> Layout {
+  rugs = @rugs.map(((x, y, side)) => block(:rug, 250 + Int(x), 140 + Int(y), side, side))
+  others = @blocks.map(((feature, x, y, w, h)) => block(feature, 250 + Int(x), 140 + Int(y), w, h))
+  Layout { ..layout.first_layout, blocks: rugs[..1] + others + rugs[1..] }
+}
+
+// Paints the plan as the editor does, from the floor up, and gives what shows at one point.
+fn drawn_at(point: Vector, selected: Thing, plan: Layout) -> Hold? {
+  blocks = List.filled_by(plan.blocks.size, i => (Thing.block(i), plan.blocks[i].feature == :rug))
+  coats = blocks.filter(it => it.1).map(it => it.0)
+    + blocks.filter(it => not it.1).map(it => it.0)
+    + List.filled_by(plan.chalk.size, i => Thing.chalk(i))
+    + List.filled_by(plan.pieces.size, i => Thing.piece(i))
+
+  var seen: Hold? = none
+  for thing in coats {
+    if geometry.encloses(thing.corners(plan), point) { seen = Hold { thing, grip: :whole } }
+  }
+
+  // A handle is 17 cm in radius, and has a line 2.5 cm thick round it.
+  for handle in handles(selected, plan) {
+    if (handle.at - point).length() <= 18.25 { seen = Hold { thing: selected, grip: handle.grip } }
+  }
+
+  seen
+}
+
+test "wherever something is drawn, a press takes that, and nothing that's only near" (
+  heap: Heap,
+  pick: u8,
+  reach: Reach,
+) {
+  plan = heap.layout()
+  all = things.all_in(plan)
+  selected = all[Int(pick) % all.size]
+  for x in 230..730 by 23 {
+    for y in 120..600 by 23 {
+      point = vec2(F64(x) + 0.5, F64(y) + 0.5)
+      seen = drawn_at(point, selected, plan) else continue
+      expect hold_at(point, F64(reach), selected, plan) == seen
+    }
+  }
+}
