@@ -1,6 +1,7 @@
 // What a press on the editor's plan takes hold of, and the layout that dragging it gives.
 import vectors { vec2 }
 import ./aim { heading_of }
+import ./contact
 import ./geometry { Vector, beyond_edge }
 import ./layout {
   Block, Doorway, Layout, Spot, floor_depth, floor_width, narrowest_door, thinnest_block, whole,
@@ -8,7 +9,10 @@ import ./layout {
 import ./scenery { frame }
 import ./things { Thing }
 
+// These are in centimetres. A handle's rim takes in the line that's drawn round it.
 pub const handle_radius = 17.0
+const handle_rim: F64 = handle_radius + 1.25
+const thin_wall = 40
 
 // An end is the left or the top of something, or else its right or its bottom.
 pub type End = near | far
@@ -45,13 +49,31 @@ fn turning_handle(corners: [Vector]) -> Handle {
 
 pub data Hold { thing: Thing, grip: Grip }
 
-// Whatever is drawn on top comes first, and then the nearest thing that was missed by under
-// `reach`. A rug comes last, so that a finger can take a thin wall that crosses it.
-pub fn hold_at(point: Vector, reach: F64, selected: Thing, layout: Layout) -> Hold? {
+// A press takes whatever is drawn on top there. Where nothing is, it takes the nearest thing that
+// it missed by under `reach`, and a rug only if there's nothing else.
+pub fn hold_at(
+  point: Vector,
+  reach: F64,
+  selected: Thing,
+  layout: Layout,
+  is_finger: Bool = false,
+) -> Hold? {
+  near = gaps_from(point, selected, layout).filter(it => it.1 <= reach)
+  (hit, _) = near.first_where(it => it.1 <= 0.0)
+    else return near.min_by(it => (is_rug(it.0.thing, layout), it.1))?.0
+
+  // A thin wall is too fine for a finger, and the rug under it can still be dragged once selected.
+  if not is_finger or hit.thing == selected { return hit }
+  walls = near.filter(it => it.0.grip == :whole and is_thin_wall_on(it.0.thing, hit.thing, layout))
+  walls.min_by(it => it.1)?.0 else hit
+}
+
+// How far a point is outside each handle and thing, from the top down.
+fn gaps_from(point: Vector, selected: Thing, layout: Layout) -> List<(Hold, F64)> {
   var gaps = handles(selected, layout).map(
     handle => (
       Hold { thing: selected, grip: handle.grip },
-      (handle.at - point).length() - handle_radius,
+      (handle.at - point).length() - handle_rim,
     )
   )
 
@@ -60,21 +82,31 @@ pub fn hold_at(point: Vector, reach: F64, selected: Thing, layout: Layout) -> Ho
     if not corners.any(corner => frame.has(corner)) { continue }
     gap = List.filled_by(corners.size, edge => beyond_edge(corners, edge, point)).max()
       else continue
-    is_rug = thing is :block(i) and layout.blocks[i].feature == :rug
-    gaps.push((Hold { thing, grip: :whole }, if is_rug { max(gap, reach) } else { gap }))
+    gaps.push((Hold { thing, grip: :whole }, gap))
   }
 
-  (hold, gap) = try gaps.min_by(it => max(it.1, 0.0))
-  if gap <= reach { hold } else { none }
+  gaps
 }
 
 fn from_the_top(layout: Layout) -> List<Thing> {
   things.all_in(layout).sorted_by(thing => match thing {
     :piece(i) => (0, -i)
     :chalk(i) => (1, -i)
-    :block(i) => (2, -i)
-    :door => (3, 0)
+    :block(i) => (if is_rug(thing, layout) { 3 } else { 2 }, -i)
+    :door => (4, 0)
   })
+}
+
+fn is_rug(thing: Thing, layout: Layout) -> Bool {
+  thing is :block(i) and layout.blocks[i].feature == :rug
+}
+
+fn is_thin_wall_on(thing: Thing, under: Thing, layout: Layout) -> Bool {
+  thing is :block(i)
+    and layout.blocks[i].feature == :wall
+    and min(layout.blocks[i].width, layout.blocks[i].height) <= thin_wall
+    and is_rug(under, layout)
+    and contact.between(thing.corners(layout), under.corners(layout)) is not none
 }
 
 // A drag stops at a limit, and never takes a centre off the plan.

@@ -2,10 +2,10 @@ import ./layout { block, chalked, placed }
 import ./rooms
 
 fn held(layout: Layout, x: F64, y: F64, reach: F64 = 25.0) -> Thing? {
-  hold_at(vec2(x, y), reach, :door, layout)?.thing
+  hold_at(vec2(x, y), reach, :door, layout, is_finger: true)?.thing
 }
 
-test "a press takes what's on top, then what it nearly hit, and only then a rug" {
+test "a finger takes what's on top, or else what it nearly hit" {
   heaped = Layout {
     blocks: [block(:wall, 500, 0, 20, 600), block(:rug, 0, 0, 600, 600)],
     pieces: [placed(:mina, :desk, 200, 300), placed(:theo, :desk, 200, 330)],
@@ -16,6 +16,25 @@ test "a press takes what's on top, then what it nearly hit, and only then a rug"
   expect held(heaped, 200.0, 260.0) == :chalk(0)
   expect held(heaped, 480.0, 300.0) == :block(0) and held(heaped, 470.0, 300.0) == :block(1)
   expect held(heaped, 700.0, 300.0) is none and held(heaped, 890.0, 300.0) == :door
+}
+
+// The finger is on the rug, 10 cm below the other rectangle.
+test "the only near miss that beats bare rug is on a thin wall that crosses it" {
+  rug = block(:rug, 300, 300, 300, 200)
+  for (other, y, taken) in [
+    (block(:wall, 350, 320, 200, 40), 370.0, 1),
+    (block(:wall, 350, 319, 200, 41), 370.0, 0),
+    (block(:counter, 350, 340, 200, 20), 370.0, 0),
+    (block(:wall, 350, 281, 200, 20), 311.0, 1),
+    (block(:wall, 350, 280, 200, 20), 310.0, 0),
+  ] {
+    expect held(Layout { blocks: [rug, other] }, 450.0, y) == :block(taken)
+  }
+}
+
+test "on bare floor, a near miss takes a rug only if there's nothing else in reach" {
+  apart = Layout { blocks: [block(:rug, 100, 100, 100, 100), block(:cartons, 230, 100, 50, 50)] }
+  expect held(apart, 210.0, 120.0) == :block(1) and held(apart, 202.0, 120.0) == :block(0)
 }
 
 test "the smallest rectangle can be taken by its middle, even with a finger's reach" {
@@ -78,6 +97,10 @@ fn drawn_at(point: Vector, selected: Thing, plan: Layout) -> Hold? {
   seen
 }
 
+fn is_a(feature: layout.Feature, hold: Hold?, plan: Layout) -> Bool {
+  hold?.thing is some(:block(i)) and plan.blocks[i].feature == feature
+}
+
 test "wherever something is drawn, a press takes that, and nothing that's only near" (
   heap: Heap,
   pick: u8,
@@ -91,6 +114,11 @@ test "wherever something is drawn, a press takes that, and nothing that's only n
       point = vec2(F64(x) + 0.5, F64(y) + 0.5)
       seen = drawn_at(point, selected, plan) else continue
       expect hold_at(point, F64(reach), selected, plan) == seen
+
+      // A finger may take a wall in place of a rug that isn't selected.
+      touched = hold_at(point, F64(reach), selected, plan, is_finger: true)
+      expect touched == seen
+        or (seen.thing != selected and is_a(:rug, seen, plan) and is_a(:wall, touched, plan))
     }
   }
 }
