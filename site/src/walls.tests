@@ -1,7 +1,14 @@
 // Bouncing off walls that are made of several rectangles, and off several things at once.
 import test_tabs { BrowserTab, css }
+import ./aim { Aim, Heading, Offset }
+import ./body { Body }
+import ./fittings { Fitting }
+import ./furniture { Kind }
+import ./job { Job }
+import ./layout { Block, Doorway, Layout, Placed, Spot, block }
 import ./maker { choose, enter, open_editor }
 import ./player { is_near, position, set_sliders, shove_and_wait }
+import ./rooms
 
 fn open_with_one_sofa() -> BrowserTab {
   tab = open_editor()
@@ -58,4 +65,117 @@ test "a sofa that meets both door jambs comes back as it does off the wall" with
   shove_and_wait(tab)
   expect_sofa_at(tab, 837.0, 300.0, 90.0)
   expect tab.count(css(".scuff")) == scuffs
+}
+
+fn lone(kind: Kind, spot: Spot, fittings: [Fitting; 4] = [Fitting.felt; 4]) -> Layout {
+  Layout { pieces: [Placed { owner: :mina, kind, spot, fittings: fittings[..kind.legs().size] }] }
+}
+
+fn slid(plan: Layout, shove: Aim, piece: Int = 0) -> Job {
+  var job = Job(plan.room())
+  job.shove(piece, shove)
+  job.settle()
+  job
+}
+
+fn is_at(body: Body, x: F64, y: F64, degrees: F64, within: F64) -> Bool {
+  is_near((body.pose.position.x, body.pose.position.y), x, y, within: within)
+    and body.pose.angle.to_degrees().is_near(degrees, within)
+}
+
+type Small = Int where 0 <= it <= 60
+
+// A stretch of wall. It may run on under the next one, and may be thicker at the back.
+data Stretch { length: Small, overlap: Small, thicker: Small, turn_to_be_added: u8 }
+
+// Its face is at y = 120 all the way across, and its joins are where the pieces hit it.
+fn wall_of(stretches: [Stretch; 4]) -> List<Block> {
+  var built = List<(u8, Block)>(), left = 0, right = 330
+  for i, it in stretches {
+    right = if i == 3 { 900 } else { right + 20 + it.length }
+    width = min(right + it.overlap, 900) - left
+    built.push((it.turn_to_be_added, block(:wall, left, 100 - it.thicker, width, 20 + it.thicker)))
+    left = right
+  }
+
+  built.sorted_by(it => it.0).map(it => it.1)
+}
+
+test "a flat wall bounces a piece the same way, whatever rectangles it's made of" (
+  stretches: [Stretch; 4],
+  kind: Kind,
+  fittings: [Fitting; 4],
+  degrees: Heading,
+  slant: Small,
+  offset: Offset,
+) {
+  set_time_limit(120s)
+  (turned, point) = each((0, 0), (degrees, offset))
+  start = lone(kind, Spot { x: 450, y: 250, degrees: turned }, fittings: fittings)
+  shove = Aim { heading: 240 + slant, offset: point, strength: 100 }
+  plain = slid(Layout { ..start, blocks: [block(:wall, 0, 100, 900, 20)] }, shove)
+  joined = slid(Layout { ..start, blocks: wall_of(stretches) }, shove)
+  end = plain.bodies[0].pose
+  expect is_at(joined.bodies[0], end.position.x, end.position.y, end.angle.to_degrees(), 0.01)
+  expect joined.scuffs.size == plain.scuffs.size
+}
+
+fn halves(whole: Block, is_across: Bool) -> List<Block> {
+  (width, height) = (whole.width / 2, whole.height / 2)
+  if is_across {
+    [
+      Block { ..whole, height },
+      Block { ..whole, top: whole.top + height, height: whole.height - height },
+    ]
+  } else {
+    [
+      Block { ..whole, width },
+      Block { ..whole, left: whole.left + width, width: whole.width - width },
+    ]
+  }
+}
+
+test "no slide in any room changes if its fixtures are cut in two, and added in the other order" (
+  number: u8,
+  pick: u8,
+  heading: Heading,
+  offset: Offset,
+  is_across: Bool,
+) {
+  set_time_limit(120s)
+  plan = Layout.of(rooms.all[Int(number) % rooms.all.size])
+  cut = Layout { ..plan, blocks: plan.blocks.flat_map(it => halves(it, is_across)).reversed() }
+  (piece, shove) = (Int(pick) % plan.pieces.size, Aim { heading, offset, strength: 100 })
+  expect slid(cut, shove, piece: piece).bodies == slid(plan, shove, piece: piece).bodies
+}
+
+// Each piece is the same on both sides of its path, and the door is anything from a centimetre too
+// narrow on each side. The run-up decides how far it has sunk in by the tick that it's caught.
+test "a piece that meets both door jambs alike comes straight back" (run_up: Small, harder: Small) {
+  set_time_limit(120s)
+  (kind, degrees, widest) = each((Kind.sofa, 90, 89), (Kind.desk, 90, 69), (Kind.armchair, 45, 58))
+  half = each(50, widest - 4, widest - 2, widest - 1, widest)
+  start = lone(kind, Spot { x: 750 + run_up, y: 300, degrees })
+  door = Doorway { top: 300 - half, bottom: 300 + half }
+  end = slid(Layout { ..start, door }, Aim { strength: 40 + harder }).bodies[0]
+  expect end.pose.position.x < 900.0 and is_at(end, end.pose.position.x, 300.0, F64(degrees), 0.1)
+}
+
+// A link that has been sent is replayed when it's opened, so these ends mustn't drift.
+test "a slide that touches one thing at a time ends where it always has" {
+  for (number, piece, heading, offset, x, y, degrees) in [
+    (0, 0, 200, 0, 120.01, 56.61, 0.0),
+    (0, 0, 250, 40, 345.3, 99.78, 39.37),
+    (0, 0, 340, -30, 694.92, 325.52, 136.26),
+    (1, 0, 100, 20, 278.26, 290.84, 0.55),
+    (2, 0, 20, -60, 787.72, 330.49, 142.55),
+    (4, 0, 350, 50, 550.06, 127.57, -193.55),
+    (4, 1, 300, 0, 683.41, 222.26, -267.3),
+    (7, 2, 330, -20, 558.05, 169.31, -0.94),
+    (8, 1, 300, 70, 812.95, 162.67, 123.54),
+    (8, 2, 100, -45, 101.75, 509.41, -33.2),
+  ] {
+    job = slid(Layout.of(rooms.all[number]), Aim { heading, offset, strength: 100 }, piece: piece)
+    expect not job.scuffs.is_empty() and is_at(job.bodies[piece], x, y, degrees, 0.01)
+  }
 }
