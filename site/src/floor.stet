@@ -1,5 +1,5 @@
 // The parts of a floor plan that never move.
-import ./geometry { Rect, Vector, rect }
+import ./geometry { Rect, Vector, largest_within, rect }
 
 // The inside of the house runs from (0, 0) to (width, depth), and the front is on the right.
 pub const width = 900.0
@@ -20,9 +20,12 @@ pub data Obstacle { fixture: Fixture, area: Rect }
 // The front door is the gap in the front wall from `top` to `bottom`.
 pub data Door { top: F64, bottom: F64 }
 
+// The obstacles are what's drawn, and the solids are what furniture hits. They fill the same space,
+// but each flat face is all on one solid, so there are no joins to catch on.
 pub type Floor {
   pub readonly door: Door,
   pub readonly obstacles: List<Obstacle>,
+  pub readonly solids: List<Rect>,
   pub readonly rugs: List<Rect>,
 }
 
@@ -53,7 +56,8 @@ pub fn Floor.new(door: Door, inside: List<Obstacle> = [], take rugs: List<Rect> 
     wall(width, door.bottom, outdoors_x, depth + terrace),
   ]
 
-  Floor { door, obstacles: inside + outer_walls, rugs }
+  obstacles = inside + outer_walls
+  Floor { door, obstacles, solids: largest_within(obstacles.map(it => it.area)), rugs }
 }
 
 // The obstacles that aren't the house's own outer walls.

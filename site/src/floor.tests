@@ -1,7 +1,7 @@
 import vectors { vec2 }
 
 // The same floor, with nothing to bump into.
-pub fn cleared(floor: Floor) -> Floor { Floor { ..floor, obstacles: [] } }
+pub fn cleared(floor: Floor) -> Floor { Floor { ..floor, obstacles: [], solids: [] } }
 
 test "the gravel begins beyond the sill, and each rug covers just its own patch" {
   rugs: List<Rect> = [rect(100.0, 200.0, 300.0, 250.0), rect(500.0, 0.0, 600.0, 50.0)]

@@ -46,6 +46,45 @@ pub fn Rect.distance_to(self, point: Vector) -> F64 {
   (point - vec2(point.x.clamp(@left, @right), point.y.clamp(@top, @bottom))).length()
 }
 
+fn Rect.covers(self, other: Rect) -> Bool {
+  @left <= other.left and @top <= other.top and other.right <= @right and other.bottom <= @bottom
+}
+
+// The smallest rectangle that covers both.
+pub fn Rect.around(self, other: Rect) -> Rect {
+  rect(
+    min(@left, other.left),
+    min(@top, other.top),
+    max(@right, other.right),
+    max(@bottom, other.bottom),
+  )
+}
+
+// The strips that run right through two rectangles that meet, across the plan and down it.
+fn Rect.strips_through(self, other: Rect) -> List<Rect> {
+  (left, right) = (max(@left, other.left), min(@right, other.right))
+  (top, bottom) = (max(@top, other.top), min(@bottom, other.bottom))
+  if left > right or top > bottom { return [] }
+  both = @around(other)
+  [Rect { ..both, top, bottom }, Rect { ..both, left, right }].filter(
+    strip => strip.width() > 0.0 and strip.height() > 0.0
+  )
+}
+
+// Every rectangle that fits in the shape that these make together, and couldn't be any larger. The
+// answer goes only by that shape, and not by how it was cut up or listed.
+pub fn largest_within(areas: List<Rect>) -> List<Rect> {
+  var found = List<Rect>(), waiting = areas
+  while waiting.pop() is some(next) {
+    if found.any(it => it.covers(next)) { continue }
+    found.retain(it => not next.covers(it))
+    for other in found { waiting.extend(next.strips_through(other)) }
+    found.push(next)
+  }
+
+  found.sorted_by(it => (it.left, it.top, it.right, it.bottom))
+}
+
 // A polygon is a list of corners. Each one here is convex, and is listed clockwise.
 
 // The unit vector that points out of the edge which begins at the given corner.

@@ -38,3 +38,23 @@ test "a rectangle's distance is measured to its nearest point" {
   expect box.distance_to(vec2(5.0, 5.0)) == 0.0
   expect box.distance_to(vec2(13.0, 24.0)) == 5.0
 }
+
+type Cell = Int where 0 <= it < 6
+
+test "the largest rectangles within a shape fill just that shape, and none lies inside another" (
+  drawn: [[Cell; 4]; 5],
+) {
+  areas = drawn.map(([x, y, w, h]) => rect(F64(x), F64(y), F64(x + w + 1), F64(y + h + 1)))
+  largest = largest_within(areas)
+  var cells = List<Rect>()
+  for x in 0..11 {
+    for y in 0..11 {
+      cell = rect(F64(x), F64(y), F64(x + 1), F64(y + 1))
+      if areas.any(it => it.covers(cell)) { cells.push(cell) }
+      expect largest.any(it => it.covers(cell)) == cells.has(cell)
+    }
+  }
+
+  expect largest.all(one => largest.count(it => it.covers(one)) == 1)
+  expect largest_within(cells) == largest
+}

@@ -65,7 +65,7 @@ pub data Chalked { kind: Kind, spot: Spot }
 
 pub fn Chalked.outline(self) -> Outline { Outline { kind: @kind, pose: @spot.pose() } }
 
-// The physics takes things in the order that they're listed, so that's part of the room.
+// The physics takes the pieces in the order that they're listed, so that's part of the room.
 pub data Layout {
   door: Doorway = Doorway { top: 200, bottom: 400 },
   blocks: List<Block> = [],

@@ -1,16 +1,19 @@
 // Moves all the furniture in a room on by one tick.
-import ./body { Body }
+import ./body { Body, tick }
 import ./contact { Contact }
 import ./fittings { Fitting }
 import ./floor { Floor }
 import ./friction
-import ./geometry { Vector }
+import ./geometry { Rect, Vector }
 
 // The share of its speed that a piece keeps when it rebounds.
 const bounce = 0.25
 
 // Parting one pair can push a piece into something else, so a tick may take several passes.
 const most_passes = 8
+
+// Faces that a piece meets at once take this many turns to agree how hard each of them pushes.
+const rounds = 12
 
 // An overlap this shallow, in centimetres, is left alone, so that resting pieces don't jitter.
 const slack = 0.05
@@ -64,27 +67,102 @@ fn part_all(edit bodies: [Body], edit has_moved: [Bool], floor: Floor) -> List<B
       bumps.push(bump)
     }
 
-    if not has_moved[i] { continue }
-    for obstacle in floor.obstacles {
-      if obstacle.area.distance_to(bodies[i].pose.position) > bodies[i].kind.reach { continue }
-      if rebound(edit bodies[i], obstacle.area.corners()) is some(bump) { bumps.push(bump) }
-    }
+    if has_moved[i] { bumps.extend(rebound(edit bodies[i], floor.solids)) }
   }
 
   bumps
 }
 
-fn rebound(edit body: Body, obstacle: [Vector]) -> Bump? {
-  // A wall never stops or turns a piece without a bump, since that's what leaves a scuff.
-  claim (result is none) == (overlap(old body.corners(), obstacle) is none)
-  claim if result is some(bump) { bump.against == :fixture } else { identical(body, old body) }
+type Touch { area: Rect, contact: Contact }
 
-  Contact { point, normal, depth } = try overlap(body.corners(), obstacle)
-  speed = max(0.0, -body.velocity_at(point).dot(normal))
-  along = normal / body.give(point, normal)
-  body.push(point, along * (speed * (1.0 + bounce)))
-  body.shift(point, along * depth)
-  Bump { against: :fixture, point, speed }
+fn Touch.of(body: Body, area: Rect) -> Touch? {
+  if area.distance_to(body.pose.position) > body.kind.reach { return none }
+  Touch { area, contact: try overlap(body.corners(), area.corners()) }
+}
+
+// Bounces a piece off all that it's touching at once, so that none of them comes first.
+fn rebound(edit body: Body, solids: [Rect]) -> List<Bump> {
+  // A wall never stops or turns a piece without a bump, since that's what leaves a scuff.
+  claim result.is_empty() == every solid in solids { Touch.of(old body, solid) is none }
+  claim every bump in result { bump.against == :fixture }
+  claim if result.is_empty() { identical(body, old body) }
+
+  touches = solids.filter_map(solid => Touch.of(body, solid))
+  if touches.is_empty() { return [] }
+  faces = faces_met(body, touches)
+
+  // A face may bridge a doorway, and then the bumps are on the jambs.
+  is_solid = faces.all(face => touches.any(it => it.area.has(face.point)))
+  bumps = (if is_solid { faces } else { touches.map(it => it.contact) }).map(it => Bump {
+    against: :fixture,
+    point: it.point,
+    speed: max(0.0, closing(body, it)),
+  })
+
+  push_off(edit body, faces)
+  bumps
+}
+
+// How fast a piece is going into something that's fixed.
+fn closing(body: Body, at: Contact) -> F64 { -body.velocity_at(at.point).dot(at.normal) }
+
+// Solids that a piece meets side by side, such as both jambs of a door, are one flat face to it.
+fn faces_met(body: Body, touches: [Touch]) -> List<Contact> {
+  claim result.is_empty() == touches.is_empty()
+
+  var faces = List<Touch>()
+  for touch in touches.sorted_by(it => -it.contact.depth) { join_in(edit faces, touch, body) }
+  faces.map(face => face.contact)
+}
+
+fn join_in(edit faces: List<Touch>, touch: Touch, body: Body) {
+  for edit face in faces {
+    face = face.joined(touch, body) else continue
+    return
+  }
+
+  faces.push(touch)
+}
+
+// Filling in between two solids mustn't leave the piece deeper than it is already, or than it can
+// have gone in this tick. Otherwise it's in a corner or a gap, and they're two faces.
+fn Touch.joined(self, other: Touch, body: Body) -> Touch? {
+  both = try Touch.of(body, @area.around(other.area))
+  deepest = max(@contact.depth, closing(body, both.contact) * tick) + slack
+  if both.contact.depth <= deepest { both } else { none }
+}
+
+fn push_off(edit body: Body, faces: [Contact]) {
+  alongs = faces.map(it => it.normal / body.give(it.point, it.normal))
+  speeds = shares(body, faces, alongs, faces.map(it => closing(body, it)))
+  depths = shares(body, faces, alongs, faces.map(it => it.depth))
+  for i, face in faces {
+    body.push(face.point, alongs[i] * (speeds[i] * (1.0 + bounce)))
+  }
+
+  // Each point goes along with the piece, so that one shift doesn't change the next one's leverage.
+  start = copy body.pose.position
+  for i, face in faces {
+    body.shift(face.point + (body.pose.position - start), alongs[i] * depths[i])
+  }
+}
+
+// How much of what each face needs is left to that face, once the others have done their part. A
+// face can push, but never pull.
+fn shares(body: Body, faces: [Contact], alongs: [Vector], needs: [F64]) -> List<F64> {
+  var found = List.filled(faces.size, 0.0)
+  for _ in 0..rounds {
+    for i, face in faces {
+      var helped = Body { kind: body.kind, pose: body.pose }
+      for j, other in faces {
+        if j != i { helped.push(other.point, alongs[j] * found[j]) }
+      }
+
+      found[i] = max(0.0, needs[i] + closing(helped, face))
+    }
+  }
+
+  found
 }
 
 fn collide(edit first: Body, edit second: Body) -> Bump? {
