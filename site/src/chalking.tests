@@ -235,11 +235,25 @@ test "an earlier finish that Undo brings back doesn't replace a later one that's
   expect hint_lines(tab).has("Point middle, direction 165°, strength 43%")
 }
 
-test "chalk that runs off the floor is named as a problem, and has no link until it's put right" {
+test "a sofa that's chalked by a wall is a finish that can be tried again and sent" {
   set_time_limit(120s)
   tab = try_first_draft()
   theos_goes_out(tab)
   shove(tab, "Mina’s sofa", -90, 27)
+  tab.click(chalk_it)
+  expect stars_shown(tab) == 3 and problems_named(tab).is_empty()
+  tab.click("Back to the editor")
+  expect inspect(tab, "Chalk for the sofa") == "Chalk for the sofa 500 49 0"
+  expect tab.is_enabled("Copy link")
+  tab.click("Try it")
+  expect stars_shown(tab) == 3 and stars_of_a_friend(tab) == 3
+}
+
+test "chalk far into the doorway is named as a problem, and has no link until it's put right" {
+  set_time_limit(120s)
+  tab = try_first_draft()
+  theos_goes_out(tab)
+  shove(tab, "Mina’s sofa", 18, 48)
   expect problems_named(tab).is_empty()
   tab.click(chalk_it)
   expect problems_named(tab) == ["Chalk for the sofa isn’t wholly on the floor."]
@@ -250,7 +264,7 @@ test "chalk that runs off the floor is named as a problem, and has no link until
 
   for label in ["Undo", "Try it"] { tab.click(label) }
   theos_goes_out(tab)
-  shove(tab, "Mina’s sofa", -90, 27)
+  shove(tab, "Mina’s sofa", 18, 48)
   for label in [chalk_it, "Undo"] { tab.click(label) }
   shove(tab, "Mina’s sofa", -90, 20)
   tab.click(chalk_it)

@@ -194,6 +194,23 @@ test "a second sofa for Mina, a second sofa outline and a thirteenth rectangle a
   expect inspected(tab) == "Wall 2 350 290 200 20" and tab.count(css(".tag")) == 16
 }
 
+test "chalk has a problem only once a sofa on its cross would be more than 5 cm out" {
+  tab = open_editor()
+  for (x, y, named) in [
+    (500, 37, ""),
+    (500, 36, "Chalk for the sofa isn’t wholly on the floor."),
+    (200, 493, ""),
+    (200, 494, "Chalk for the sofa and Cartons 1 overlap."),
+  ] {
+    put(tab, "Chalk for the sofa", x, y)
+    expect problems_named(tab).join(" ") == named
+  }
+
+  put(tab, "Chalk for the sofa", 200, 330)
+  put(tab, "Mina’s sofa", 500, 41)
+  expect problems_named(tab) == ["Mina’s sofa isn’t wholly on the floor."]
+}
+
 test "with both sofas removed, the chalk is named as having no piece" {
   tab = open_editor()
   for name in ["Mina’s sofa", "Theo’s sofa"] {
