@@ -1,5 +1,5 @@
 import ./furniture { Kind }
-import ./layout { Feature, Spot, block, chalked, first_layout, placed }
+import ./layout { Chalked, Feature, Spot, block, chalked, first_layout, placed }
 import ./rooms
 
 fn said(of: Layout) -> List<Text> { found_in(of).map(problem => problem.sentence(of)) }
@@ -91,4 +91,26 @@ test "a room that's finished before any shove has a problem, until something has
   expect said(done) == ["The room is already finished, before any shove."]
   done.pieces.push(placed(:mina, kind, 700, 300))
   expect said(done).is_empty()
+}
+
+// Chalks each piece that has stopped indoors and clear of the doorway, and expects no objection.
+fn chalk_where_they_stand(job: Job, plan: Layout) {
+  doorway = Thing.door.corners(plan)
+  for body in job.bodies {
+    is_out = body.pose.position.x > floor.width
+    if is_out or contact.between(body.corners(), doorway) is not none { continue }
+    drawn = Layout { ..plan, chalk: [Chalked { kind: body.kind, spot: Spot.of(body.pose) }] }
+    expect found_in(drawn).all(problem => problem == :already_finished)
+  }
+}
+
+test "wherever a piece stops indoors, it can be chalked there" (number: u8, tries: [rooms.Try; 5]) {
+  set_time_limit(120s)
+  plan = Layout.of(rooms.all[Int(number) % rooms.all.size])
+  var job = Job(plan.room())
+  for attempt in tries {
+    job.shove(attempt.refit(edit job), attempt.aim)
+    job.settle()
+    chalk_where_they_stand(job, plan)
+  }
 }
