@@ -86,16 +86,16 @@ test "an entry beyond the limits is refused with the reason, and isn't a step" {
 test "a problem is named in words, and marked on the plan and in the list" {
   tab = open_editor()
   put(tab, "Theo’s sofa", 520, 334)
-  put(tab, "Chalk for the sofa", 112, 330)
+  put(tab, "Chalk for the sofa", 85, 330)
   expect problems_named(tab).is_empty() and tab.count(css(".fault")) == 0
   put(tab, "Theo’s sofa", 520, 333)
   expect problems_named(tab) == ["Mina’s sofa and Theo’s sofa overlap."]
   expect tab.count(css(".fault")) == 2
     and tab.texts(css(".missed")) == ["Mina’s sofa", "Theo’s sofa"]
   tab.click("Undo")
-  put(tab, "Chalk for the sofa", 111, 330)
+  put(tab, "Chalk for the sofa", 84, 330)
   expect problems_named(tab) == ["Chalk for the sofa isn’t wholly on the floor."]
-  expect tab.attribute(css(".fault"), "points") == "-1,266 223,266 223,394 -1,394"
+  expect tab.attribute(css(".fault"), "points") == "-28,266 196,266 196,394 -28,394"
 }
 
 test "a piece can be put any distance off the floor, and be brought back after a reload" {

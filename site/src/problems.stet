@@ -1,7 +1,7 @@
 // What's allowed in a draft, but has to be put right before it can be played.
 import ./contact
 import ./floor
-import ./geometry { Rect, rect }
+import ./geometry { Rect, Vector, rect }
 import ./job { Job }
 import ./layout { Layout }
 import ./things { Thing }
@@ -10,7 +10,10 @@ import ./things { Thing }
 // exact in radians.
 const rounding = 1e-6
 
-const whole_floor: Rect = rect(0.0, 0.0, floor.width, floor.depth).inset(-rounding)
+// A piece on the chalk's cross may be this many centimetres off the floor, or into a fixture.
+const chalk_leeway = 5.0
+
+const whole_floor: Rect = rect(0.0, 0.0, floor.width, floor.depth)
 
 pub type Problem =
   | off_floor(Thing)
@@ -28,10 +31,7 @@ pub fn found_in(layout: Layout) -> List<Problem> {
   var found = List<Problem>()
   for i, thing in all {
     if thing is not :piece(_) | :chalk(_) { continue }
-    if not thing.corners(layout).all(corner => whole_floor.has(corner)) {
-      found.push(:off_floor(thing))
-    }
-
+    if not is_on_floor(thing, layout) { found.push(:off_floor(thing)) }
     for other in all[i + 1..] {
       if must_stay_apart(thing, other, layout) and overlaps(thing, other, layout) {
         found.push(:overlap(thing, other))
@@ -58,9 +58,23 @@ table must_stay_apart(thing: Thing, other: Thing, layout: Layout) -> Bool {
   _         | _         | _ => false
 }
 
+// Chalk goes by a piece that's standing exactly on its cross, and not by its outline.
+fn footprint(thing: Thing, layout: Layout) -> List<Vector> {
+  :chalk(i) = thing else return thing.corners(layout)
+  layout.chalk[i].spot.pose().place(layout.chalk[i].kind.corners())
+}
+
+fn leeway(thing: Thing) -> F64 {
+  if thing is :chalk(_) { chalk_leeway + rounding } else { rounding }
+}
+
+fn is_on_floor(thing: Thing, layout: Layout) -> Bool {
+  footprint(thing, layout).all(corner => whole_floor.distance_to(corner) <= leeway(thing))
+}
+
 fn overlaps(thing: Thing, other: Thing, layout: Layout) -> Bool {
-  contact.between(thing.corners(layout), other.corners(layout)) is some(found)
-    and found.depth > rounding
+  contact.between(footprint(thing, layout), other.corners(layout)) is some(found)
+    and found.depth > leeway(thing)
 }
 
 // What to mark on the plan.

@@ -32,14 +32,21 @@ test "pieces that cross overlap, though neither has a corner in the other" {
   expect with_theos_at(500, 250, degrees: 90) == ["Mina’s sofa and Theo’s sofa overlap."]
 }
 
-// The chalk is 224 by 128.
-test "chalk may touch each edge of the floor, but not cross it" {
+// A sofa is 180 by 84.
+test "a sofa on the chalk's cross may be 5 cm over each edge of the floor, but no more" {
   (x, y, out_x, out_y) =
-    each((112, 330, -1, 0), (788, 330, 1, 0), (300, 64, 0, -1), (300, 536, 0, 1))
+    each((85, 330, -1, 0), (815, 330, 1, 0), (300, 37, 0, -1), (300, 563, 0, 1))
   degrees = each(0, 180)
   expect with_chalk_at(x, y, degrees: degrees).is_empty()
   expect with_chalk_at(x + out_x, y + out_y, degrees: degrees)
     == ["Chalk for the sofa isn’t wholly on the floor."]
+}
+
+// Turned by 45°, a sofa's corner is 93.3 cm above its centre. In the floor's corner, 3 cm over one
+// edge and 4 over the other is 5 cm off.
+test "the 5 cm is measured straight from the floor to the sofa's furthest corner" {
+  expect with_chalk_at(300, 89, degrees: 45).is_empty() and with_chalk_at(87, 38).is_empty()
+  expect with_chalk_at(300, 88, degrees: 45).size == 1 and with_chalk_at(86, 38).size == 1
 }
 
 test "a piece in the doorway isn't on the floor, and nor is one that's far away" {
@@ -49,12 +56,12 @@ test "a piece in the doorway isn't on the floor, and nor is one that's far away"
   }
 }
 
-// The chalk ends at x = 312, and Mina's sofa begins at 410.
-test "a piece or chalk may lie on a rug, but may only touch any other rectangle" {
+// A sofa on the chalk ends at x = 290, and Mina's sofa begins at 410.
+test "both may lie on a rug, but a piece may only touch any other rectangle, and chalk go 5 cm in" {
   feature = Feature.all[each(0..Feature.all.size)]
-  var blocked = Layout { ..first_layout, blocks: [block(feature, 312, 270, 98, 20)] }
+  var blocked = Layout { ..first_layout, blocks: [block(feature, 285, 270, 125, 30)] }
   expect said(blocked).is_empty()
-  blocked.blocks.push(block(feature, 311, 270, 100, 20))
+  blocked.blocks.push(block(feature, 284, 270, 127, 30))
   expect said(blocked)
     == if feature == :rug {
       []

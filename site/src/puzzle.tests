@@ -78,8 +78,9 @@ pub fn spoiled() -> List<Draft> {
   all[11].finish[0].fitted = good.finish[1].fitted
   all[12].finish[1].fitted[0][0] = :rubber
 
-  // The moves still work, but the chalk has a corner under a wall.
-  all[13].layout.blocks.push(block(:wall, 250, 220, 20, 20))
+  // The moves still work, but a sofa on the chalk's cross would be 6 cm into a wall.
+  all[13].layout.chalk[0].spot.y = 315
+  all[13].layout.blocks.push(block(:wall, 350, 351, 20, 20))
   all
 }
 
@@ -96,6 +97,12 @@ test "a draft isn't a puzzle if it breaks a limit, has a problem or isn't finish
   for draft in spoiled() { expect Puzzle.of(draft) is none }
   expect Puzzle.of(Draft { title: "Unplayed", layout: first_layout }) is none
   expect Puzzle.of(Draft { title: "Empty", layout: Layout {} }) is none
+}
+
+test "a draft whose chalk is only 5 cm into a wall is a puzzle" {
+  var draft = copy spoiled()[13]
+  draft.layout.blocks[0].top += 1
+  expect Puzzle.of(draft)?.stars == 2
 }
 
 type Gap = Int where 0 <= it <= 30
