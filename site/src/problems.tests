@@ -1,3 +1,4 @@
+import ./aim { Aim }
 import ./furniture { Kind }
 import ./layout { Chalked, Feature, Spot, block, chalked, first_layout, placed }
 import ./rooms
@@ -120,4 +121,16 @@ test "wherever a piece stops indoors, it can be chalked there" (number: u8, trie
     job.settle()
     chalk_where_they_stand(job, plan)
   }
+}
+
+test "a sofa that's rammed into a gap a centimetre too narrow can be chalked where it sticks" {
+  plan = Layout {
+    pieces: [placed(:mina, :sofa, 420, 300)],
+    blocks: [block(:wall, 520, 0, 320, 258), block(:wall, 520, 341, 380, 259)],
+  }
+
+  var job = Job(plan.room())
+  job.shove(0, Aim { strength: 98 })
+  job.settle()
+  chalk_where_they_stand(job, plan)
 }
