@@ -30,6 +30,13 @@ pub fn advance(edit bodies: [Body], fitted: [List<Fitting>], floor: Floor) -> Li
   spec is_at_rest = every body in old bodies { body.is_still() }
   claim if is_at_rest { result.is_empty() and identical(bodies, old bodies) }
 
+  // However tight the gap or hard the knock, no piece is moved more than 2 cm into anything fixed.
+  claim every i, body in old bodies {
+    identical(bodies[i].pose, body.pose) or every solid in floor.solids {
+      not (Touch.of(bodies[i], solid) is some(it) and it.contact.depth > 2.0)
+    }
+  }
+
   // These are the pieces that have slid or been hit in this tick. Only they can bump anything.
   var has_moved = bodies.map(body => not body.is_still())
   for i, edit body in bodies {

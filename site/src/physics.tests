@@ -138,3 +138,27 @@ test "however they're thrown about, pieces lose energy, never overlap and soon s
 
   expect bodies.all(body => body.is_still())
 }
+
+type Pinch = Int where -1 <= it <= 4
+
+// The gap's sides are within a few centimetres of the sofa's own. Any shove can bring it there at
+// any point in a tick, so each gap is tried from several starts.
+test "a sofa that's rammed into a narrow gap is never more than 2 cm into its walls" (
+  above: Pinch,
+  below: Pinch,
+  slant: Pinch,
+) {
+  set_time_limit(120s)
+  passage = Floor(house.door, inside: [
+    wall(520.0, 0.0, 840.0, 258.0 + F64(above)),
+    wall(520.0, 342.0 - F64(below), 840.0, 600.0),
+  ])
+
+  for start in 420..425 {
+    var bodies: List<Body> = [Body { ..sofa(F64(start), 300.0), velocity: vec2(500.0, F64(slant)) }]
+    while not bodies[0].is_still() {
+      _ = advance(edit bodies, on_felt, passage)
+      expect deepest_overlap(bodies, passage) <= 2.0
+    }
+  }
+}
