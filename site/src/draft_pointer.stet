@@ -29,8 +29,8 @@ pub action down(event: PointerEvent) {
 
   from = place_of(event)
   reach = near_miss * centimetres_a_pixel(event)
-  hold = grips.hold_at(from, reach, studio.selected, studio.current, is_finger: event.touch)
-    else return
+  hold =
+    grips.hold_at(from, reach, studio.selected, studio.current, is_finger: event.touch) else return
   studio.select(hold.thing)
   if @pointer_id == event.id {
     @press = Press {

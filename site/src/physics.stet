@@ -4,7 +4,7 @@ import ./contact { Contact }
 import ./fittings { Fitting }
 import ./floor { Floor }
 import ./friction
-import ./geometry { Rect, Vector }
+import ./geometry { Pose, Rect, Vector }
 
 // The share of its speed that a piece keeps when it rebounds.
 const bounce = 0.25
@@ -18,10 +18,17 @@ const rounds = 12
 // An overlap this shallow, in centimetres, is left alone, so that resting pieces don't jitter.
 const slack = 0.05
 
+// A piece that the passes leave deeper than this in something fixed, in centimetres, has jammed.
+const jam_depth = 2.0
+
 pub type Against = fixture | furniture
 
 // `speed` is how fast the two things met.
 pub data Bump { against: Against, point: Vector, speed: F64 }
+
+spec fn is_sunk(body: Body, solids: [Rect]) -> Bool {
+  any solid in solids { Touch.of(body, solid) is some(it) and it.contact.depth > 2.0 }
+}
 
 pub fn advance(edit bodies: [Body], fitted: [List<Fitting>], floor: Floor) -> List<Bump> {
   claim every i, body in old bodies { bodies[i].kind == body.kind }
@@ -32,10 +39,10 @@ pub fn advance(edit bodies: [Body], fitted: [List<Fitting>], floor: Floor) -> Li
 
   // However tight the gap or hard the knock, no piece is moved more than 2 cm into anything fixed.
   claim every i, body in old bodies {
-    identical(bodies[i].pose, body.pose) or every solid in floor.solids {
-      not (Touch.of(bodies[i], solid) is some(it) and it.contact.depth > 2.0)
-    }
+    identical(bodies[i].pose, body.pose) or not is_sunk(bodies[i], floor.solids)
   }
+
+  starts = bodies.map(body => body.pose)
 
   // These are the pieces that have slid or been hit in this tick. Only they can bump anything.
   var has_moved = bodies.map(body => not body.is_still())
@@ -47,12 +54,43 @@ pub fn advance(edit bodies: [Body], fitted: [List<Fitting>], floor: Floor) -> Li
 
   var bumps = List<Bump>()
   for _ in 0..most_passes {
+    invariant if is_at_rest {
+      bumps.is_empty() and identical(bodies, old bodies) and not has_moved.has(true)
+    }
+
+    invariant every i, start in starts { has_moved[i] or identical(bodies[i].pose, start) }
+
     found = part_all(edit bodies, edit has_moved, floor)
     if found.is_empty() { break }
     bumps.extend(found)
   }
 
+  for i, edit body in bodies {
+    invariant if is_at_rest {
+      bumps.is_empty() and identical(bodies, old bodies) and not has_moved.has(true)
+    }
+
+    invariant every j, start in starts {
+      identical(bodies[j].pose, start)
+        or if j < i { not is_sunk(bodies[j], floor.solids) } else { has_moved[j] }
+    }
+
+    if has_moved[i] and stick(edit body, starts[i], floor.solids) is some(bump) { bumps.push(bump) }
+  }
+
   bumps
+}
+
+// A gap that's a little too narrow can't push a piece clear, so it stops where the tick began.
+fn stick(edit body: Body, start: Pose, solids: [Rect]) -> Bump? {
+  claim body.kind == old body.kind
+  claim identical(body.pose, start) or not is_sunk(body, solids)
+
+  touches = solids.filter_map(solid => Touch.of(body, solid))
+  jam = try touches.first_where(it => it.contact.depth > jam_depth)
+  bump = bump_at(body, jam.contact)
+  body = Body { kind: body.kind, pose: start }
+  bump
 }
 
 fn part_all(edit bodies: [Body], edit has_moved: [Bool], floor: Floor) -> List<Bump> {
@@ -60,6 +98,10 @@ fn part_all(edit bodies: [Body], edit has_moved: [Bool], floor: Floor) -> List<B
 
   spec is_at_rest = not (old has_moved).has(true)
   claim if is_at_rest { result.is_empty() and identical(bodies, old bodies) }
+  claim if is_at_rest { not has_moved.has(true) }
+  claim every i, body in old bodies {
+    has_moved[i] or (not (old has_moved)[i] and identical(bodies[i], body))
+  }
 
   var bumps = List<Bump>()
   for i in 0..bodies.size {
@@ -100,14 +142,14 @@ fn rebound(edit body: Body, solids: [Rect]) -> List<Bump> {
 
   // A face may bridge a doorway, and then the bumps are on the jambs.
   is_solid = faces.all(face => touches.any(it => it.area.has(face.point)))
-  bumps = (if is_solid { faces } else { touches.map(it => it.contact) }).map(it => Bump {
-    against: :fixture,
-    point: it.point,
-    speed: max(0.0, closing(body, it)),
-  })
-
+  bumps =
+    (if is_solid { faces } else { touches.map(it => it.contact) }).map(it => bump_at(body, it))
   push_off(edit body, faces)
   bumps
+}
+
+fn bump_at(body: Body, at: Contact) -> Bump {
+  Bump { against: :fixture, point: at.point, speed: max(0.0, closing(body, at)) }
 }
 
 // How fast a piece is going into something that's fixed.
