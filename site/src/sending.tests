@@ -279,3 +279,26 @@ test "a saved finish that doesn't finish the room gives no link" {
   tab.store(:local, "draft", saved.replace(`"strength":42`, `"strength":10`))
   expect tab.is_disabled("Copy link")
 }
+
+test "a finish in another tab is gained here, and only an edit there ends this tab's steps" {
+  tab = open_editor()
+  enter(tab, "Title", "Mine")
+  put(tab, "Theo’s sofa", 700, 420)
+  copy_room(tab, 1)
+  other = open_editor()
+  other.set_frame_rate(10)
+  other.click("Try it")
+  finish_the_usual_way(other)
+  expect tab.is_enabled("Copy link") and tab.is_enabled("Undo")
+  tab.click("Undo")
+  expect tab.value("Title") == "Mine" and inspect(tab, "Theo’s sofa") == "Theo’s sofa 700 420 0"
+
+  expect tab.is_enabled("Undo")
+  if each(true, false) {
+    put(other, "Mina’s sofa", 500, 200)
+  } else {
+    for label in ["Try it", "Chalk it here"] { other.click(label) }
+  }
+
+  expect tab.is_disabled("Undo")
+}
