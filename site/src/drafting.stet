@@ -142,6 +142,20 @@ pub fn Drafting.record(edit self, finish: List<Shove>) {
 pub fn Drafting.adopt(edit self, draft: Draft) {
   require draft.broken_limit() is none
 
+  claim @draft == draft
+  claim (@edition == old @edition) == (draft.layout == old @draft.layout)
+
+  // Play can only bring a finish that's at least as good, so any other change took an edit. Play
+  // costs this tab no step, and after an edit there's none left that could undo it.
+  spec is_same_room = draft.title == old @draft.title and draft.layout == old @draft.layout
+  spec is_as_good =
+    stars_of(Draft { ..old @draft, finish: draft.finish }) >= max(1, stars_of(old @draft))
+  claim if is_same_room and (is_as_good or draft.finish == old @draft.finish) {
+    identical(@steps, old @steps)
+  } else {
+    @steps.is_empty()
+  }
+
   if draft == @draft { return }
   if draft.layout != @draft.layout { @edition += 1 }
   @draft = draft

@@ -100,6 +100,27 @@ test "however edits, finishes and Undo are mixed, the draft has its own best fin
   }
 }
 
+// The other tab is opened afresh for each of its changes, and saves whatever it makes of the draft.
+test "whatever another tab does, this one has its draft, and keeps its steps unless that was an edit" (
+  changes: [(Bool, Edit); 12],
+) {
+  set_time_limit(120s)
+  var drafting = Drafting(first)
+  for (is_elsewhere, change) in changes {
+    if not is_elsewhere {
+      _ = make(edit drafting, change)
+      continue
+    }
+
+    var other = Drafting(drafting.draft)
+    _ = make(edit other, change)
+    is_edit = other.can_undo() and other.draft != drafting.draft
+    kept: List<Step> = if is_edit { [] } else { copy drafting.steps }
+    drafting.adopt(other.draft)
+    expect drafting.draft == other.draft and drafting.steps == kept
+  }
+}
+
 test "no number of edits pushes out the oldest step" {
   var drafting = Drafting(first)
   for i in 0..1500 { drafting.lay_out(stocked(1 + i % 2)) }
