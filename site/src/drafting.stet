@@ -138,7 +138,8 @@ pub fn Drafting.record(edit self, finish: List<Shove>) {
   if stars_of(finished) >= max(1, stars_of(@draft)) { @draft = finished }
 }
 
-// Takes the draft that another tab has saved. This tab's steps would undo that work, so they go.
+// Takes the draft that another tab has saved. If that tab edited it, this tab's steps would undo
+// that work, so they go.
 pub fn Drafting.adopt(edit self, draft: Draft) {
   require draft.broken_limit() is none
 
@@ -156,6 +157,7 @@ pub fn Drafting.adopt(edit self, draft: Draft) {
     @steps.is_empty()
   }
 
+  if draft.title == @draft.title and draft.layout == @draft.layout { @record(draft.finish) }
   if draft == @draft { return }
   if draft.layout != @draft.layout { @edition += 1 }
   @draft = draft

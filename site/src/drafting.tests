@@ -128,7 +128,7 @@ test "no number of edits pushes out the oldest step" {
   expect drafting.draft == first and not drafting.can_undo()
 }
 
-test "another tab's draft ends this tab's steps, but only a new layout ends its play" {
+test "another tab's edit ends this tab's steps, but only a new layout ends its play" {
   var drafting = Drafting(first)
   drafting.rename("Mine")
   drafting.adopt(Draft { ..first, title: "Theirs" })
