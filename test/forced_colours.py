@@ -105,6 +105,7 @@ class Tab:
         self.run(f"""(async () => {{
             {button(label)}.click()
             for (const _ of [1, 2]) await new Promise(requestAnimationFrame)
+            while (document.querySelector('.tag.sliding')) await new Promise(requestAnimationFrame)
             await Promise.allSettled(document.getAnimations().map(it => it.finished))
         }})()""")
 
@@ -156,23 +157,23 @@ def commonest(pixels):
     return collections.Counter(pixels).most_common(1)[0][0]
 
 
-def words_in(tab, element):
-    """Gives each run of text, with a box that's just inside it."""
-    return tab.run(f"""(() => {{
-        const walker = document.createTreeWalker({element}, NodeFilter.SHOW_TEXT), found = []
+def words_on(tab, buttons):
+    """Gives each run of text, with a box that's just inside it. A star that isn't won is faint."""
+    return tab.run(f"""{buttons}.flatMap(button => {{
+        const walker = document.createTreeWalker(button, NodeFilter.SHOW_TEXT), found = []
         while (walker.nextNode()) {{
-            const range = new Range()
-            range.selectNode(walker.currentNode)
+            const text = walker.currentNode, range = new Range()
+            range.selectNode(text)
             const {{ x, y, width, height }} = range.getBoundingClientRect()
             const box = {{ x: x + 1, y: y + 3, width: width - 2, height: height - 6 }}
-            if (width > 2) found.push([walker.currentNode.data, box])
+            if (width > 2 && !text.parentElement.matches('.to-win')) found.push([text.data, box])
         }}
         return found
-    }})()""")
+    }})""")
 
 
-def unreadable(tab, element):
-    for words, box in words_in(tab, element):
+def unreadable(tab, buttons):
+    for words, box in words_on(tab, buttons):
         pixels = tab.pixels(box)
         paper = commonest(pixels)
         best = max(contrast(paper, ink) for ink in set(pixels))
@@ -190,25 +191,38 @@ def check_labels(tab):
     for selected in names:
         tab.press(selected)
         for name in names:
-            yield from unreadable(tab, button(name))
+            yield from unreadable(tab, f"[{button(name)}]")
             if (contrast(fill_of(tab, name), page) >= 3) != (name == selected):
                 yield f"“{name}” looks wrong while “{selected}” is selected"
 
 
+# Each of these presses leads to a screen that's checked. They reach every kind of pressed button.
+TOUR = ["Room 1", "Shove!", "Hint", "Show the numbers", "Back to the furniture", "Make a room"]
+
+ENABLED_BUTTONS = """
+    [...(document.querySelector('dialog[open]') ?? document).querySelectorAll('button:enabled')]"""
+
+
+def check_theme(tab, theme):
+    for label in TOUR:
+        tab.press(label)
+        if label in ("Room 1", "Make a room"):
+            yield from check_labels(tab)
+        yield from unreadable(tab, ENABLED_BUTTONS)
+        if folder := os.environ.get("PICTURES"):
+            with open(f"{folder}/{theme} {label}.png", "wb") as file:
+                file.write(tab.picture())
+
+
 def main():
-    chromium = os.environ.get("CHROME_PATH") or shutil.which("chromium")
-    faults = []
+    chromium = os.environ.get("CHROME_PATH") or shutil.which("chromium") or sys.exit("no Chromium")
+    faults = set()
     with open_chromium(chromium) as tab, serve(os.environ["SITE"]) as address:
         for theme in ("light", "dark"):
             tab.open(f"{address}?{theme}", theme)
-            for door in ("Room 1", "Make a room"):
-                tab.press(door)
-                faults += [f"{theme}, {door}: {fault}" for fault in check_labels(tab)]
-                if folder := os.environ.get("PICTURES"):
-                    with open(f"{folder}/{theme} {door}.png", "wb") as file:
-                        file.write(tab.picture())
+            faults |= {f"{theme}: {fault}" for fault in check_theme(tab, theme)}
 
-    sys.exit("\n".join(faults) or 0)
+    sys.exit("\n".join(sorted(faults)) or 0)
 
 
 main()
