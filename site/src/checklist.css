@@ -27,6 +27,11 @@ ul {
 .kept, .gone { --tone: light-dark(#1d7040, #6fd596) }
 .missed { --tone: light-dark(#b02a18, #ff9585) }
 
+/* A contrast theme doesn't recolour a pressed button, so this one has to use the theme's own pair. */
+@media (forced-colors: active) {
+  .tag[aria-pressed="true"] { --tone: HighlightText; border-color: Highlight; background: Highlight; color: HighlightText }
+}
+
 .things { display: flex; flex-wrap: wrap }
 .things li { flex: none; margin: 0 }
 .things .tag :global(svg) { grid-row: auto; width: 1rem }
