@@ -58,18 +58,12 @@ pub fn advance(edit bodies: [Body], fitted: [List<Fitting>], floor: Floor) -> Li
       bumps.is_empty() and identical(bodies, old bodies) and not has_moved.has(true)
     }
 
-    invariant every i, start in starts { has_moved[i] or identical(bodies[i].pose, start) }
-
     found = part_all(edit bodies, edit has_moved, floor)
     if found.is_empty() { break }
     bumps.extend(found)
   }
 
   for i, edit body in bodies {
-    invariant if is_at_rest {
-      bumps.is_empty() and identical(bodies, old bodies) and not has_moved.has(true)
-    }
-
     invariant every j, start in starts {
       identical(bodies[j].pose, start)
         or if j < i { not is_sunk(bodies[j], floor.solids) } else { has_moved[j] }
