@@ -2,7 +2,7 @@ import test_tabs { BrowserTab, css, role, wait }
 import ./layout { first_layout }
 import ./player {
   checklist, follow_hint, hint_lines, open_game, position, set_sliders, shove_and_wait, snapshot,
-  title,
+  stars_shown, title,
 }
 import ./puzzle { Draft, borrowed_felt, knock_on, spoiled, usual_finish }
 
@@ -52,6 +52,18 @@ test "the Hint shows the refits of a piece that's never shoved" {
   follow_hint(tab)
   expect checklist(tab) == ["Kept, 0 cm off centre", "Out of the door"]
   expect tab.count(css(".earned")) == 3
+}
+
+test "a link that was sent with a bounce out of a corner still opens, and its Hint works" {
+  sent = "g2wthC0-tlBBIHJvb20gb2YgbXkgb3duoQNABsRp5bMAg12IAsfK-BjhABhkYWQAAAAAhfQO3zBVjdyWzreD"
+    + "M3fjgEOiAAAAoQRQO7O5eNUi9sAKRcCLdoOLrfiyuu0YyBjIAGQAAAAAoQJQO3jVwApFg4ut-LK67RhPGE8A"
+    + "go0lLHsZkAEYyGA"
+  tab = open_game(address: "/#{sent}")
+  expect title(tab) == "A room of my own"
+  expect hint_lines(tab)
+    == ["1. Shove Mina’s armchair", "Point middle, direction -135°, strength 100%"]
+  follow_hint(tab)
+  expect checklist(tab) == ["Kept, 0 cm off centre"] and stars_shown(tab) == 2
 }
 
 test "a friend's room saves nothing and has no Next room, even with the title of room 1" {

@@ -1,6 +1,6 @@
 // Dragging things on the editor's plan.
 import test_tabs { BrowserTab, css, open_blank_tab }
-import ./maker { choose, enter, inspect, inspected, inventory, open_editor, problems_named }
+import ./maker { choose, enter, inspect, inspected, inventory, open_editor, problems_named, stocks }
 
 with test_tabs
 
@@ -91,6 +91,31 @@ test "Undo in the middle of a drag ends that drag" {
   expect tab.count(css("#piece-2")) == 0 and tab.is_disabled("Undo")
 }
 
+test "a drag goes on through another tab's renaming, but any other edit there ends it" {
+  (first, second) = (open_editor(), open_editor())
+  press_at(first, 520.0, 420.0)
+  first.point_at(plan, 620.0, 420.0)
+  enter(second, "Title", "Ours")
+  first.point_at(plan, 700.0, 420.0)
+  first.pointer_up()
+  for tab in [first, second] {
+    expect tab.value("Title") == "Ours" and inspect(tab, "Theo’s sofa") == "Theo’s sofa 700 420 0"
+  }
+
+  expect first.is_enabled("Undo")
+  press_at(first, 700.0, 420.0)
+  first.point_at(plan, 600.0, 420.0)
+  expect inspected(first) == "Theo’s sofa 600 420 0"
+  enter(second, "Wheel", "1")
+  first.point_at(plan, 500.0, 420.0)
+  first.pointer_up()
+  for tab in [first, second] {
+    expect inspected(tab) == "Theo’s sofa 700 420 0" and stocks(tab) == ["1", "4", "0"]
+  }
+
+  expect first.is_disabled("Undo")
+}
+
 test "a drag on either plan ends when that plan is left" {
   tab = open_editor()
   for (away, back) in [("Room 1", "Make a room"), ("Make a room", "Room 1")] {
@@ -170,6 +195,16 @@ test "a drag on bare rug moves it, selected or not, and leaves the sofas beside 
     expect inventory(tab).filter(it => it != moved) == before
     for label in ["Undo", "Mina’s sofa"] { tab.click(label) }
   }
+}
+
+test "chalk is dragged off a rug that's selected, and then the bared rug can be dragged" {
+  tab = open_with_a_mouse()
+  choose(tab, "Add fixture", "Rug")
+  for (label, number) in [("Left", 40), ("Top", 200)] { enter(tab, label, "{number}") }
+  expect drag(tab, (200.0, 300.0), (200.0, 150.0)) == "Chalk for the sofa 200 180 0"
+  expect tab.attribute(css(".fringe"), "y") == "200"
+  expect drag(tab, (200.0, 300.0), (200.0, 350.0)) == "Rug 1 40 250 240 160"
+  expect inspect(tab, "Chalk for the sofa") == "Chalk for the sofa 200 180 0"
 }
 
 test "a small rug is moved by its middle, and resized by its handle" {

@@ -1,8 +1,10 @@
 import random
 import test_tabs { BrowserTab, css, open_blank_tab, open_tab, wait }
+import ./address { address_of }
 import ./aim { Aim }
 import ./geometry { Vector, direction }
-import ./player { box, checklist, is_near, position, readings, set_sliders, shove_and_wait }
+import ./player { box, checklist, is_near, position, readings, set_sliders, shove_and_wait, title }
+import ./puzzle { borrowed_felt, knock_on }
 import ./words
 
 with test_tabs
@@ -286,4 +288,14 @@ test "a drag that began after Start over doesn't spoil the try that Undo brings 
   tab.press("z")
   release_at(tab, 420.0, 450.0)
   expect readings(tab) == ["middle", "165°", "42%"]
+}
+
+test "a drag that began in one friend's room doesn't aim in the one that replaces it" {
+  tab = open_tab(address_of(knock_on()))
+  press_at(tab, 325.0, 300.0)
+  point_at(tab, 200.0, 500.0)
+  expect readings(tab) == ["middle", "90°", "60%"]
+  tab.visit(address_of(borrowed_felt()))
+  release_at(tab, 100.0, 100.0)
+  expect title(tab) == "Borrowed felt" and readings(tab) == ["middle", "0°", "30%"]
 }

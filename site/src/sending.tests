@@ -302,3 +302,19 @@ test "a finish in another tab is gained here, and only an edit there ends this t
 
   expect tab.is_disabled("Undo")
 }
+
+test "a try goes on through another tab's renaming, and gains that tab's finish as its Hint" {
+  tab = open_editor()
+  tab.click("Try it")
+  set_sliders(tab, 165, 42)
+  shove_and_wait(tab)
+  other = open_editor()
+  enter(other, "Title", "Ours")
+  expect title(tab) == "Ours" and checklist(tab) == ["Kept, 3 cm off centre", "Has to go"]
+  expect tab.is_disabled("Hint")
+
+  before = snapshot(tab)
+  other.click("Try it")
+  finish_the_usual_way(other)
+  expect snapshot(tab) == before and tab.is_enabled("Undo") and tab.is_enabled("Hint")
+}

@@ -6,20 +6,20 @@ import ./fittings { Fitting }
 import ./furniture { Kind }
 import ./job { Job }
 import ./layout { Block, Doorway, Layout, Placed, Spot, block }
-import ./maker { choose, enter, open_editor }
+import ./maker { choose, enter, open_editor, put }
 import ./player { is_near, position, set_sliders, shove_and_wait }
 import ./rooms
 
-fn open_with_one_sofa() -> BrowserTab {
+fn open_with_only(name: Str) -> BrowserTab {
   tab = open_editor()
   tab.set_frame_rate(10)
   choose(tab, "Replace the draft", "An empty floor")
-  choose(tab, "Add furniture", "Mina’s sofa")
+  choose(tab, "Add furniture", name)
   tab
 }
 
-// The sofa is drawn with a transform that ends "rotate(DEGREES)".
-fn expect_sofa_at(tab: BrowserTab, x: F64, y: F64, degrees: F64) {
+// The piece is drawn with a transform that ends "rotate(DEGREES)".
+fn expect_piece_at(tab: BrowserTab, x: F64, y: F64, degrees: F64) {
   transform = tab.attribute(css("#piece-0 .body"), "transform") else panic("it isn't drawn")
   turned = transform.cut_text("rotate(").1?.strip_suffix(")")?.to_float() else panic("no angle")
   expect turned.is_near(degrees, 0.1)
@@ -36,7 +36,7 @@ const flat_walls: List<List<(Int, Int)>> = [
 ]
 
 test "a sofa comes off a join between two walls without turning" with test_tabs {
-  tab = open_with_one_sofa()
+  tab = open_with_only("Mina’s sofa")
   for (left, width) in flat_walls[each(0..flat_walls.size)] {
     choose(tab, "Add fixture", "Wall")
     for (label, number) in [("Top", 100), ("Left", left), ("Width", width)] {
@@ -48,7 +48,7 @@ test "a sofa comes off a join between two walls without turning" with test_tabs 
   for (direction, x, y) in [(-90, 450.0, 200.0), (-70, 586.0, 220.0)] {
     set_sliders(tab, direction, 100)
     shove_and_wait(tab)
-    expect_sofa_at(tab, x, y, 0.0)
+    expect_piece_at(tab, x, y, 0.0)
     expect tab.count(css(".scuff")) == 1
     tab.click("Undo")
   }
@@ -56,15 +56,44 @@ test "a sofa comes off a join between two walls without turning" with test_tabs 
 
 test "a sofa that meets both door jambs comes back as it does off the wall" with test_tabs {
   (from, to, scuffs) = each((0, 100, 1), (250, 350, 2))
-  tab = open_with_one_sofa()
+  tab = open_with_only("Mina’s sofa")
   enter(tab, "Angle", "90")
   tab.click("Front door")
   for (label, number) in [("From", from), ("To", to)] { enter(tab, label, "{number}") }
   tab.click("Try it")
   set_sliders(tab, 0, 100)
   shove_and_wait(tab)
-  expect_sofa_at(tab, 837.0, 300.0, 90.0)
+  expect_piece_at(tab, 837.0, 300.0, 90.0)
   expect tab.count(css(".scuff")) == scuffs
+}
+
+test "an armchair that meets both walls of a corner at once comes straight back" with test_tabs {
+  tab = open_with_only("Mina’s armchair")
+  put(tab, "Mina’s armchair", 200, 200)
+  tab.click("Try it")
+  set_sliders(tab, -135, 100)
+  shove_and_wait(tab)
+  expect_piece_at(tab, 79.0, 79.0, 0.0)
+  expect tab.count(css(".scuff")) == 2
+}
+
+test "a wall and a counter whose fronts are flush are one flat face" with test_tabs {
+  tab = open_with_only("Mina’s sofa")
+  for (feature, left, top, width, height) in [
+    ("Wall", 0, 100, 450, 20),
+    ("Counter", 450, 30, 200, 90),
+  ] {
+    choose(tab, "Add fixture", feature)
+    for (label, number) in [("Left", left), ("Top", top), ("Width", width), ("Height", height)] {
+      enter(tab, label, "{number}")
+    }
+  }
+
+  tab.click("Try it")
+  set_sliders(tab, -90, 100)
+  shove_and_wait(tab)
+  expect_piece_at(tab, 450.0, 200.0, 0.0)
+  expect tab.count(css(".scuff")) == 1
 }
 
 fn lone(kind: Kind, spot: Spot, fittings: [Fitting; 4] = [Fitting.felt; 4]) -> Layout {
