@@ -208,3 +208,19 @@ test "a slide that touches one thing at a time ends where it always has" {
     expect not job.scuffs.is_empty() and is_at(job.bodies[piece], x, y, degrees, 0.01)
   }
 }
+
+// Each meets the two walls of a corner askew and in the same tick, so they push unequally.
+test "a slide that touches two things at once ends where it always has" {
+  for (kind, heading, x, y, degrees) in [
+    (Kind.sofa, 235, 92.49, 44.79, 0.97),
+    (Kind.sofa, 237, 92.78, 48.93, 1.95),
+    (Kind.armchair, 220, 54.36, 55.46, -5.76),
+    (Kind.armchair, 225, 69.21, 69.11, -7.05),
+    (Kind.desk, 231, 75.28, 43.46, -3.51),
+    (Kind.piano, 226, 75.63, 61.81, 3.42),
+  ] {
+    start = lone(kind, Spot { x: 200, y: 200, degrees: 20 })
+    job = slid(start, Aim { heading, offset: 25, strength: 100 })
+    expect is_at(job.bodies[0], x, y, degrees, 0.01)
+  }
+}
