@@ -1,8 +1,8 @@
 // What a shove would do, found by trying it on a copy of the job. It looks no further than the
 // first bump, so rebounds are left to the player's own eye.
 import ./aim { Aim }
+import ./bump { Bump }
 import ./job { Job }
-import ./physics { Bump }
 import ./trail { Trail }
 
 // `after` is the job as it would be at the bump, or once the piece had stopped.

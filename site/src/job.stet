@@ -1,11 +1,12 @@
 // One attempt at a room. Every move that a player makes goes through here.
 import ./aim { Aim }
 import ./body { Body }
+import ./bump { Bump }
 import ./fittings { Fitting, Kit, Part }
 import ./floor { outdoors_x }
 import ./geometry { Vector }
 import ./goal { Outline }
-import ./physics { Bump }
+import ./physics
 import ./room { Room }
 import ./trail { Trail }
 

@@ -1,4 +1,5 @@
 import vectors { vec2 }
+import ./contact
 import ./floor { Door, wall }
 import ./furniture { Kind }
 import ./geometry { pose }

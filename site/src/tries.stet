@@ -1,9 +1,9 @@
 // All that's been done in one room: how it stands now, and the steps that Undo can take back.
 import ./aim { Aim, heading_of }
+import ./bump { Bump }
 import ./fittings { Fitting }
 import ./goal { Outline }
 import ./job { Job }
-import ./physics { Bump }
 import ./room { Room }
 
 // All that Undo brings back. Each piece remembers its own aim, so a near miss is easy to adjust.

@@ -1,0 +1,28 @@
+// Two pieces of furniture that run into each other.
+import ./body { Body }
+import ./bump { Bump, bounce, overlap }
+import ./contact { Contact }
+
+pub fn collide(edit first: Body, edit second: Body) -> Bump? {
+  claim if result is some(bump) {
+    bump.against == :furniture
+  } else {
+    identical(first, old first) and identical(second, old second)
+  }
+
+  // Nothing hits a piece that has been carted off.
+  claim if old first.is_gone() or old second.is_gone() { result is none }
+
+  distance = (first.pose.position - second.pose.position).length()
+  if distance > first.kind.reach + second.kind.reach { return none }
+  if first.is_gone() or second.is_gone() { return none }
+
+  Contact { point, normal, depth } = try overlap(first.corners(), second.corners())
+  speed = max(0.0, (second.velocity_at(point) - first.velocity_at(point)).dot(normal))
+  along = normal / (first.give(point, normal) + second.give(point, normal))
+  first.push(point, along * (speed * (1.0 + bounce)))
+  second.push(point, along * (-speed * (1.0 + bounce)))
+  first.shift(point, along * depth)
+  second.shift(point, along * -depth)
+  Bump { against: :furniture, point, speed }
+}
