@@ -14,6 +14,6 @@ pub type Against = fixture | furniture
 pub data Bump { against: Against, point: Vector, speed: F64 }
 
 pub fn overlap(first: [Vector], second: [Vector]) -> Contact? {
-  found = try contact.between(first, second)
-  if found.depth > slack { found } else { none }
+  met = try contact.between(first, second)
+  if met.depth > slack { met } else { none }
 }

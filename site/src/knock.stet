@@ -19,10 +19,12 @@ pub fn collide(edit first: Body, edit second: Body) -> Bump? {
 
   Contact { point, normal, depth } = try overlap(first.corners(), second.corners())
   speed = max(0.0, (second.velocity_at(point) - first.velocity_at(point)).dot(normal))
-  along = normal / (first.give(point, normal) + second.give(point, normal))
-  first.push(point, along * (speed * (1.0 + bounce)))
-  second.push(point, along * (-speed * (1.0 + bounce)))
-  first.shift(point, along * depth)
-  second.shift(point, along * -depth)
+
+  // This much parts the two by 1 cm/s as a push, and by 1 cm as a shift.
+  unit = normal / (first.give(point, normal) + second.give(point, normal))
+  first.push(point, unit * (speed * (1.0 + bounce)))
+  second.push(point, unit * (-speed * (1.0 + bounce)))
+  first.shift(point, unit * depth)
+  second.shift(point, unit * -depth)
   Bump { against: :furniture, point, speed }
 }
