@@ -1,13 +1,14 @@
 // Turns presses and drags on the editor's plan into edits.
 import browser
 import vectors { vec2 }
+import ./drafting { Edition }
 import ./geometry { Vector }
 import ./grips { Hold }
 import ./pointer { centimetres_a_pixel, least_drag, near_miss, place_of }
 import ./studio
 
 // Selecting can move the plan, by changing the page's height, so a drag is measured in the window.
-data Press { edition: Int, hold: Hold, from: Vector, in_window: Vector, is_drag: Bool = false }
+data Press { edition: Edition, hold: Hold, from: Vector, in_window: Vector, is_drag: Bool = false }
 
 // The pointer that's down, and what it has taken hold of.
 var pointer_id: Int? = none
@@ -46,7 +47,7 @@ pub fn move(event: PointerEvent) {
   held = @press else return
 
   // A key, another finger or another tab may have changed the draft since the press began.
-  if @pointer_id != event.id or held.edition != studio.edition { return }
+  if @pointer_id != event.id or not studio.is_current(held.edition) { return }
   pixels = vec2(event.client_x, event.client_y) - held.in_window
   if not held.is_drag and pixels.length() < least_drag { return }
   to = held.from + pixels * centimetres_a_pixel(event)

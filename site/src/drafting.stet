@@ -7,11 +7,14 @@ import ./puzzle { Draft, Puzzle }
 // lose a finish that came later.
 type Step = renamed(Text) | changed(Draft)
 
-// `edition` goes up whenever the draft's play has to begin afresh.
+// The draft is still the same room for as long as its edition is the same. That goes up whenever
+// its play has to begin afresh, so a renaming, a finish and chalking leave it alone.
+pub type Edition = Int
+
 pub type Drafting {
   pub readonly draft: Draft,
   steps: List<Step> = [],
-  pub readonly edition: Int = 0,
+  pub readonly edition: Edition = 0,
 }
   // The draft keeps the limits, and so does any that Undo can bring back.
   claim @draft.broken_limit() is none
@@ -124,6 +127,11 @@ pub fn Drafting.undo(edit self) {
 
 fn stars_of(draft: Draft) -> Int { Puzzle.of(draft)?.stars else 0 }
 
+// Whether a finish does the draft's room, for no fewer stars than the one that it has.
+fn can_replace_finish(draft: Draft, finish: List<Shove>) -> Bool {
+  stars_of(Draft { ..draft, finish }) >= max(1, stars_of(draft))
+}
+
 // Keeps the finish with the most stars, and the latest among equals.
 pub fn Drafting.record(edit self, finish: List<Shove>) {
   // Playing never changes the draft, or its steps.
@@ -134,8 +142,14 @@ pub fn Drafting.record(edit self, finish: List<Shove>) {
   spec is_best = earned > 0 and earned >= stars_of(old @draft)
   claim identical(@draft.finish, if is_best { finish } else { old @draft.finish })
 
-  finished = Draft { ..@draft, finish }
-  if stars_of(finished) >= max(1, stars_of(@draft)) { @draft = finished }
+  if can_replace_finish(@draft, finish) { @draft.finish = finish }
+}
+
+// Playing changes nothing but the finish, and never for a worse one.
+fn could_come_of_playing(before: Draft, after: Draft) -> Bool {
+  after.title == before.title
+    and after.layout == before.layout
+    and (after.finish == before.finish or can_replace_finish(before, after.finish))
 }
 
 // Takes the draft that another tab has saved. If that tab edited it, this tab's steps would undo
@@ -157,9 +171,7 @@ pub fn Drafting.adopt(edit self, draft: Draft) {
     @steps.is_empty()
   }
 
-  if draft.title == @draft.title and draft.layout == @draft.layout { @record(draft.finish) }
-  if draft == @draft { return }
+  if not could_come_of_playing(@draft, draft) { @steps.clear() }
   if draft.layout != @draft.layout { @edition += 1 }
   @draft = draft
-  @steps.clear()
 }

@@ -1,6 +1,7 @@
 // The state of the game, and the things that a player can do to it.
 import ./aim { Aim }
 import ./body { tick }
+import ./drafting { Edition }
 import ./finish
 import ./fittings { Part }
 import ./forecast { Forecast }
@@ -18,14 +19,14 @@ var house = House(progress.first_unfinished() else 0)
 pub var friends: Puzzle? = none
 
 // Which of the draft's editions is in the house, once one is.
-var tried_edition = -1
+var tried_edition: Edition? = none
 
 // While the editor is open, the room that it was opened from waits in `house.here`.
 pub var is_editing = false
 
 pub live place = @house.place
 live play = @house.here.play
-pub live current_try = (@place, @house.rooms_put_in, @play.try_number)
+pub live current_try = @house.current_try()
 pub live job = @play.job
 pub live selected = @play.selected
 pub live body = @job.bodies[@selected]
@@ -106,7 +107,7 @@ pub fn open_editor() {
 
 pub fn try_draft() {
   if not studio.can_try { return }
-  if @tried_edition != studio.edition {
+  if not studio.is_current(@tried_edition) {
     @tried_edition = studio.edition
     @house.put_in(:draft, studio.current.room())
   }
@@ -118,7 +119,7 @@ pub fn try_draft() {
 task follow_draft {
   restart on studio.edition
 
-  if is_in(:draft) and @tried_edition != studio.edition { open_editor() }
+  if is_in(:draft) and not studio.is_current(@tried_edition) { open_editor() }
 }
 
 // The same link again leads back to its room as it was left.

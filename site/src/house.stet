@@ -7,19 +7,27 @@ import ./tries { Tries }
 // The nine rooms are numbered from 0. The other two are made rooms.
 pub type Place = numbered(Int) | friend | draft
 
+// Which try at which room is on the screen. A drag or a dialog ends when this changes.
+pub type TryId { place: Place, rooms_put_in: Int, try_number: Int }
+
 // Every move is made on `here`. Only this file can write `waiting`, so no move can reach another
-// room. A numbered room that has never been entered isn't in it.
+// room. A numbered room that has never been entered isn't in it. A made room can be replaced
+// behind the same door, where its tries count from 1 again, so `rooms_put_in` tells those apart.
 pub type House {
   pub readonly place: Place,
   pub here: Tries,
   pub readonly waiting: Map<Place, Tries> = Map(),
-  pub readonly rooms_put_in: Int = 0,
+  rooms_put_in: Int = 0,
 }
   // A room never waits with a piece moving.
   claim every _, tries in @waiting { tries.play.job.is_still() }
 
 pub fn House.new(number: Int) -> House {
   House { place: :numbered(number), here: Tries(rooms.all[number]) }
+}
+
+pub fn House.current_try(self) -> TryId {
+  TryId { place: @place, rooms_put_in: @rooms_put_in, try_number: @here.play.try_number }
 }
 
 fn first_visit(place: Place) -> Tries {

@@ -4,7 +4,7 @@ import ./aim { Aim }
 import ./arrow
 import ./game
 import ./geometry { Vector, encloses }
-import ./house { Place }
+import ./house { TryId }
 import ./scenery { frame }
 
 // These are in screen pixels, so that a small plan is no harder to use than a large one.
@@ -20,7 +20,7 @@ type Grabbed = tip | tail | leg(Int) | selected_piece | other_piece
 
 data Press {
   pointer: Int,
-  in_try: (Place, Int, Int),
+  in_try: TryId,
   piece: Int,
   grabbed: Grabbed,
   from: Vector,

@@ -2,7 +2,7 @@
 import json
 import storage
 import widgets/toasts
-import ./drafting { Drafting }
+import ./drafting { Drafting, Edition }
 import ./finish { Shove }
 import ./fittings { Fitting, Part }
 import ./furniture { Kind }
@@ -29,12 +29,14 @@ var drafting = Drafting(@saved.value)
 var chosen = Thing.piece(0)
 
 // What a drag has made of an edition so far. It isn't an edit until it's let go.
-var dragged: (Int, Layout)? = none
+type Preview { edition: Edition, layout: Layout }
+
+var dragged: Preview? = none
 
 pub live title = @drafting.draft.title
 pub live current = @drafting.draft.layout
 pub live edition = @drafting.edition
-pub live shown = if @dragged is some((of, so_far)) and of == @edition { so_far } else { @current }
+pub live shown = if @dragged is some(it) and is_current(it.edition) { it.layout } else { @current }
 pub live can_try = problems.found_in(@current).is_empty()
 pub live can_undo = @drafting.can_undo()
 pub live faults = problems.found_in(@shown)
@@ -44,6 +46,9 @@ pub live puzzle = Puzzle.of(@drafting.draft)
 
 // Undo may have taken away the thing that was chosen, but there's always a door.
 pub live selected = if things.all_in(@shown).has(@chosen) { @chosen } else { Thing.door }
+
+// Whether the draft is still the room that it was when a drag or a try began.
+pub fn is_current(began_on: Edition?) -> Bool { began_on == @edition }
 
 fn catch_up() { @drafting.adopt(@saved.value) }
 
@@ -83,7 +88,7 @@ pub fn set_measure(thing: Thing, measure: Measure, number: Int) {
   rearrange(it => measures.set(edit it, thing, measure, number))
 }
 
-pub fn preview(so_far: Layout) { @dragged = (@edition, so_far) }
+pub fn preview(so_far: Layout) { @dragged = Preview { edition: @edition, layout: so_far } }
 
 pub fn drop_preview() { @dragged = none }
 
@@ -152,21 +157,20 @@ pub fn undo() {
   save()
 }
 
-// Another tab may have edited the draft since its play began here, and nothing may undo that edit.
-fn is_latest(played_edition: Int) -> Bool {
-  @saved.read_again()
-  played_edition == @edition
-}
+// These two are for a try at the edition `tried`. Another tab may have edited the draft since, and
+// this one not have heard yet. Nothing may undo that edit, so each looks at what's saved first.
 
-pub fn record(played_edition: Int, finish: List<Shove>) {
-  if not is_latest(played_edition) { return }
+pub fn record(tried: Edition?, finish: List<Shove>) {
+  @saved.read_again()
+  if not is_current(tried) { return }
   @drafting.record(finish)
   save()
 }
 
 // Returns false if nothing changes.
-pub fn chalk(played_edition: Int, mark: Chalked) -> Bool {
-  if not is_latest(played_edition) or not @drafting.chalk(mark) { return false }
+pub fn chalk(tried: Edition?, mark: Chalked) -> Bool {
+  @saved.read_again()
+  if not is_current(tried) or not @drafting.chalk(mark) { return false }
   save()
   true
 }
