@@ -7,9 +7,7 @@ import ./checklist { Checklist, ThingList }
 import ./controls { AimControls, Prediction, ShoveButtons }
 import ./draft_plan { DraftPlan }
 import ./draft_pointer
-import ./editor {
-  BoxFields, Chalking, DraftButtons, DraftMenus, Inspector, Problems, Sharing, TitleField,
-}
+import ./editor { BoxFields, Chalking, DraftButtons, DraftMenus, Inspector, Problems, Sharing, TitleField }
 import ./game
 import ./guides { Help, Hint }
 import ./plan { Plan }
@@ -19,6 +17,7 @@ import ./result { Result }
 import ./room_picker { RoomPicker }
 import ./sound
 import ./studio
+import ./trial
 import ./words
 import ./workbench { Workbench }
 
@@ -77,7 +76,7 @@ fn press_key(event: KeyEvent) {
     :undo => game.undo()
     :next_piece => game.select((game.selected + 1) % game.job.bodies.size)
     :start_over => game.start_over()
-    :chalk => game.chalk()
+    :chalk => trial.chalk()
     :hint => if game.has_hint { @open_sheet = :hint }
     :help => @open_sheet = :help
     :undo_edit => studio.undo()

@@ -11,6 +11,7 @@ import ./measures
 import ./room { Owner }
 import ./rooms
 import ./studio
+import ./trial
 import ./workbench { Leg }
 
 pub view TitleField() {
@@ -161,7 +162,7 @@ view NumberField(label: Str, number: Int, on.enter: Int) {
 
 pub view DraftButtons() {
   <div class="buttons">
-    <button class="primary try" disabled={not studio.can_try} on.click={game.try_draft()}>
+    <button class="primary try" disabled={not studio.can_try} on.click={trial.enter()}>
       "Try it"
     </button>
     <button disabled={not studio.can_undo} on.click={studio.undo()}>
@@ -181,7 +182,7 @@ pub view Chalking() {
         <p>"You can play on, but there’s no link until that’s put right."</p>
       }
     </div>
-    <button disabled={not game.can_chalk} on.click={game.chalk()}>
+    <button disabled={not trial.can_chalk} on.click={trial.chalk()}>
       <Icon name={icons.square_dashed}/>
       "Chalk it here"
     </button>

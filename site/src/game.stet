@@ -1,25 +1,22 @@
-// The state of the game, and the things that a player can do to it.
+// The state of the game, and the moves that every room shares. The draft's own are in trial.stet.
 import ./aim { Aim }
 import ./body { tick }
-import ./drafting { Edition }
-import ./finish
+import ./finish { Shove }
 import ./fittings { Part }
 import ./forecast { Forecast }
+import ./goal { Outline }
 import ./house { House, Place }
-import ./layout { Chalked, Spot }
 import ./progress
 import ./puzzle { Puzzle }
+import ./room { Room }
 import ./sound
-import ./stars
 import ./studio
+import ./trial
 
 var house = House(progress.first_unfinished() else 0)
 
 // The room that the latest good link held.
 pub var friends: Puzzle? = none
-
-// Which of the draft's editions is in the house, once one is.
-var tried_edition: Edition? = none
 
 // While the editor is open, the room that it was opened from waits in `house.here`.
 pub var is_editing = false
@@ -34,7 +31,6 @@ pub live fittings = @job.kit.fitted[@selected]
 pub live aim = @play.aims[@play.selected]
 pub live is_sliding = not @job.is_still()
 pub live can_shove = @job.is_ready(@selected)
-pub live can_chalk = is_in(:draft) and not @is_sliding and not @body.is_gone()
 pub live forecast = Forecast.of(@job, @selected, @aim)
 pub live can_undo = not @house.here.steps.is_empty()
 pub live has_just_started_over = @house.here.has_just_started_over
@@ -48,10 +44,10 @@ pub live puzzle = match @place {
 
 pub live has_hint = @place is :numbered(_) or @puzzle is not none
 
-pub live title = if @place == :draft {
-  studio.title
-} else {
-  @puzzle?.draft.title else @job.room.title
+pub live title = match @place {
+  :numbered(_) => @job.room.title
+  :friend => @friends?.draft.title else panic("that door is only there once a link is opened")
+  :draft => studio.title
 }
 
 pub fn select(piece: Int) { @house.here.select(piece) }
@@ -78,20 +74,10 @@ pub fn shove() {
 
 pub fn undo() {
   @house.here.undo()
-
-  // New chalk may have finished an earlier try. That isn't the latest finish, so a tie won't do.
-  if @place == :draft and stars.earned(@job) > (studio.puzzle?.stars else 0) { finish_room() }
+  trial.after_undo()
 }
 
-pub fn chalk() {
-  if not @can_chalk { return }
-  if not studio.chalk(@tried_edition, Chalked { kind: @body.kind, spot: Spot.of(@body.pose) }) {
-    return
-  }
-
-  @house.rechalk(studio.current.room().outlines)
-  if @job.is_done() { finish_room() } else { sound.placed() }
-}
+pub fn start_over() { @house.here.start_over() }
 
 pub fn is_in(door: Place) -> Bool { not @is_editing and @place == door }
 
@@ -105,23 +91,6 @@ pub fn open_editor() {
   @is_editing = true
 }
 
-pub fn try_draft() {
-  if not studio.can_try { return }
-  if not studio.is_current(@tried_edition) {
-    @tried_edition = studio.edition
-    @house.put_in(:draft, studio.current.room())
-  }
-
-  enter(:draft)
-}
-
-// Another tab may edit the draft while it's being played here, and may leave it with a problem.
-task follow_draft {
-  restart on studio.edition
-
-  if is_in(:draft) and not studio.is_current(@tried_edition) { open_editor() }
-}
-
 // The same link again leads back to its room as it was left.
 pub fn visit_friend(sent: Puzzle) {
   if @friends?.draft != sent.draft {
@@ -132,7 +101,10 @@ pub fn visit_friend(sent: Puzzle) {
   enter(:friend)
 }
 
-pub fn start_over() { @house.here.start_over() }
+// These are for trial.stet, since the house is private to this file.
+pub fn shoves_so_far() -> List<Shove> { finish.shoves_in(@house.here) }
+pub fn put_in_draft(room: Room) { @house.put_in(:draft, room) }
+pub fn rechalk(outlines: List<Outline>) { @house.rechalk(outlines) }
 
 task slide {
   run while @is_sliding
@@ -156,7 +128,7 @@ task slide {
 fn finish_room() {
   match @place {
     :numbered(_) => progress.record(@place, @job)
-    :draft => studio.record(@tried_edition, finish.shoves_in(@house.here))
+    :draft => trial.record_finish()
     :friend => {}
   }
 
