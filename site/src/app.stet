@@ -7,7 +7,9 @@ import ./checklist { Checklist, ThingList }
 import ./controls { AimControls, Prediction, ShoveButtons }
 import ./draft_plan { DraftPlan }
 import ./draft_pointer
-import ./editor { BoxFields, Chalking, DraftButtons, DraftMenus, Inspector, Problems, Sharing, TitleField }
+import ./editor {
+  BoxFields, Chalking, DraftButtons, DraftMenus, Inspector, Problems, Sharing, TitleField,
+}
 import ./game
 import ./guides { Help, Hint }
 import ./plan { Plan }

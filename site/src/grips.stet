@@ -6,12 +6,13 @@ import ./geometry { Vector, beyond_edge }
 import ./layout {
   Block, Doorway, Layout, Spot, floor_depth, floor_width, narrowest_door, thinnest_block, whole,
 }
+import ./press { rim_of }
 import ./scenery { frame }
 import ./things { Thing }
 
-// These are in centimetres. A handle's rim takes in the line that's drawn round it.
+// These are in centimetres.
 pub const handle_radius = 17.0
-const handle_rim: F64 = handle_radius + 1.25
+const handle_rim = rim_of(handle_radius)
 const thin_wall = 40
 
 // An end is the left or the top of something, or else its right or its bottom.

@@ -1,59 +1,38 @@
-// Turns presses and drags on the plan into moves.
-import vectors { vec2 }
+// Turns presses and drags on the game's plan into moves.
 import ./aim { Aim }
 import ./arrow
 import ./game
 import ./geometry { Vector, encloses }
 import ./house { TryId }
-import ./scenery { frame }
+import ./press { Press, centimetres_a_pixel, place_of, reach_of, rim_of }
 
-// These are in screen pixels, so that a small plan is no harder to use than a large one.
-pub const near_miss = 20.0
-pub const least_drag = 5.0
-
-// These are in centimetres. A handle's rim takes in the line that's drawn round it.
+// These are in centimetres.
 const leg_radius = 17.0
-const handle_rim: F64 = arrow.handle_radius + 1.25
+const handle_rim = rim_of(arrow.handle_radius)
 
 // `other_piece` is one that this press has only just selected.
 type Grabbed = tip | tail | leg(Int) | selected_piece | other_piece
 
-data Press {
-  pointer: Int,
-  in_try: TryId,
-  piece: Int,
-  grabbed: Grabbed,
-  from: Vector,
-  aim_before: Aim,
-  is_drag: Bool = false,
-}
+data Aiming { in_try: TryId, piece: Int, grabbed: Grabbed, from: Vector, aim_before: Aim }
 
 // A key or another finger may have moved the game on since the press began.
-fn Press.is_current(self) -> Bool { @in_try == game.current_try and @piece == game.selected }
+fn Aiming.is_current(self) -> Bool { @in_try == game.current_try and @piece == game.selected }
 
-var press: Press? = none
+var press = Press<Aiming>()
 
-pub fn centimetres_a_pixel(event: PointerEvent) -> F64 { frame.width() / event.width }
-
-pub fn place_of(event: PointerEvent) -> Vector {
-  vec2(frame.left, frame.top) + vec2(event.x, event.y) * centimetres_a_pixel(event)
-}
-
+// A press that can't aim anything doesn't begin, and so leaves the plan free for another finger.
 pub fn down(event: PointerEvent) {
-  is_second_finger = @press is some(held) and held.pointer != event.id
-  if event.button != 0 or is_second_finger { return }
-
+  if not @press.can_begin(event) { return }
   from = place_of(event)
-  grabbed = grab(from, near_miss * centimetres_a_pixel(event))
+  grabbed = grab(from, reach_of(event))
   if not game.can_shove { return }
-  @press = Press {
-    pointer: event.id,
+  @press.begin(event, Aiming {
     in_try: game.current_try,
     piece: game.selected,
     grabbed,
     from,
     aim_before: game.aim,
-  }
+  })
 }
 
 // Works out what's been pressed, and selects it if it's another piece.
@@ -86,18 +65,18 @@ fn piece_at(point: Vector) -> Int? {
   game.job.bodies.find_where(body => not body.is_gone() and encloses(body.corners(), point))
 }
 
-fn press_of(event: PointerEvent) -> Press? {
-  held = try @press
-  if held.pointer == event.id and held.is_current() { held } else { none }
+fn aiming() -> Aiming? {
+  held = try @press.held
+  if held.is_current() { held } else { none }
 }
 
 pub fn move(event: PointerEvent) {
-  held = press_of(event) else return
+  if not @press.is_by(event) { return }
+  held = aiming() else return
   to = place_of(event)
   moved = to - held.from
-  if not held.is_drag and moved.length() < least_drag * centimetres_a_pixel(event) { return }
+  if not @press.drags(moved, pixel: centimetres_a_pixel(event)) { return }
 
-  @press = Press { ..held, is_drag: true }
   (before, body) = (held.aim_before, game.body)
   game.set_aim(match held.grabbed {
     :tip => arrow.with_tip_at(before, body, arrow.tip(before, body) + moved)
@@ -107,11 +86,12 @@ pub fn move(event: PointerEvent) {
 }
 
 pub fn up(event: PointerEvent) {
-  if press_of(event) is some(held) and not held.is_drag { click(held) }
-  if @press?.pointer == event.id { @press = none }
+  if not @press.is_by(event) { return }
+  if aiming() is some(held) and not @press.is_drag { click(held) }
+  @press.end()
 }
 
-fn click(held: Press) {
+fn click(held: Aiming) {
   match held.grabbed {
     :leg(leg) => game.fit_next(leg)
     :selected_piece => game.set_aim(arrow.with_line_through(game.aim, game.body, held.from))
@@ -121,11 +101,11 @@ fn click(held: Press) {
 
 // The browser has taken a pointer away, which may not be the one that's dragging.
 pub fn interrupt(event: PointerEvent) {
-  if @press?.pointer == event.id { cancel() }
+  if @press.is_by(event) { cancel() }
 }
 
 // Abandons a drag, and puts the aim back.
 pub fn cancel() {
-  held = @press.take() else return
-  if held.is_current() { game.set_aim(held.aim_before) }
+  if aiming() is some(held) { game.set_aim(held.aim_before) }
+  @press.end()
 }
