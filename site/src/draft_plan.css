@@ -1,5 +1,3 @@
-svg { display: block; width: 100%; user-select: none; touch-action: none }
-
 .fault { fill: #e8321c55; stroke: #e8321c; stroke-width: 7; stroke-linejoin: round }
 .selection { fill: none; stroke: #ffd23f; stroke-width: 4; stroke-dasharray: 12 7; stroke-linejoin: round }
 

@@ -1,11 +1,11 @@
 // The editor's floor plan, which marks what's selected and what has a problem.
 import ./body { Body }
 import ./draft_pointer
+import ./fitted_piece { FittedPiece, LegLetters, NameTag }
+import ./floor_plan { FloorPlan }
 import ./grips { Handle }
 import ./layout { Placed }
 import ./marks { Chalk }
-import ./plan { FittedPiece, LegLetters, NameTag }
-import ./scenery { Scenery, frame }
 import ./studio
 import ./svg
 import ./things
@@ -14,17 +14,13 @@ pub view DraftPlan() {
   live layout = studio.shown
   live culprits = studio.faults.flat_map(problem => problem.culprits())
 
-  <svg
-    id="plan"
-    viewBox="{frame.left} {frame.top} {frame.width()} {frame.height()}"
-    role="img"
-    aria-label="Floor plan"
-    on.pointerdown={draft_pointer.down(event)}
-    on.pointermove={draft_pointer.move(event)}
-    on.pointerup={draft_pointer.up(event)}
-    on.pointercancel={draft_pointer.interrupt(event)}
+  <FloorPlan
+    floor={@layout.floor()}
+    on.down={draft_pointer.down(value)}
+    on.move={draft_pointer.move(value)}
+    on.up={draft_pointer.up(value)}
+    on.interrupt={draft_pointer.interrupt(value)}
   >
-    <Scenery floor={@layout.floor()}/>
     for i, chalk in @layout.chalk key i { <Chalk outline={chalk.outline()} is_filled={false}/> }
     for i, piece in @layout.pieces key i {
       <g id="piece-{i}">
@@ -40,7 +36,7 @@ pub view DraftPlan() {
     <polygon class="selection" points={svg.points(studio.selected.corners(@layout))}/>
     if studio.selected is :piece(i) { <LegLetters body={body_of(@layout.pieces[i])}/> }
     for i, handle in grips.handles(studio.selected, @layout) key i { <Knob handle={handle}/> }
-  </svg>
+  </FloorPlan>
 }
 
 view Knob(handle: Handle) {

@@ -4,9 +4,10 @@ import ./aim { Aim }
 import ./artwork { FittingIcon }
 import ./body { Body }
 import ./finish { Turn }
+import ./fitted_piece { FittedPiece, LegLetters }
 import ./fittings { Part }
 import ./geometry { Pose, Vector }
-import ./plan { FittedPiece, Handles, LegLetters, Shaft }
+import ./plan { Handles, Shaft }
 import ./puzzle { Puzzle }
 import ./room { Move, Piece, Room }
 import ./words

@@ -1,33 +1,25 @@
-// The floor plan, with everything that's on it.
+// The game's floor plan, with everything that's on it.
 import ./aim { Aim }
 import ./arrow
-import ./artwork { FittingMark, Furniture }
 import ./body { Body }
-import ./fittings { Fitting }
+import ./fitted_piece { FittedPiece, LegLetters, NameTag }
+import ./floor_plan { FloorPlan }
 import ./game
-import ./geometry { Vector }
-import ./goal { Outline }
 import ./job { Job }
 import ./marks { Chalk, Ghost, Scuff, StrayCorners, Tracks }
 import ./pointer
-import ./scenery { Scenery, frame }
 import ./svg
-import ./words
 
 pub view Plan() {
   live room = game.job.room
 
-  <svg
-    id="plan"
-    viewBox="{frame.left} {frame.top} {frame.width()} {frame.height()}"
-    role="img"
-    aria-label="Floor plan"
-    on.pointerdown={pointer.down(event)}
-    on.pointermove={pointer.move(event)}
-    on.pointerup={pointer.up(event)}
-    on.pointercancel={pointer.interrupt(event)}
+  <FloorPlan
+    floor={@room.floor}
+    on.down={pointer.down(value)}
+    on.move={pointer.move(value)}
+    on.up={pointer.up(value)}
+    on.interrupt={pointer.interrupt(value)}
   >
-    <Scenery floor={@room.floor}/>
     for i, trail in game.job.trails key i {
       <Tracks trail={trail} kind={@room.pieces[i].kind} fittings={game.job.kit.fitted[i]}/>
     }
@@ -46,7 +38,7 @@ pub view Plan() {
       <LegLetters body={game.body}/>
       <Handles aim={game.aim} body={game.body}/>
     }
-  </svg>
+  </FloorPlan>
 }
 
 view PlacedPiece(job: Job, piece: Int) {
@@ -60,30 +52,6 @@ view PlacedPiece(job: Job, piece: Int) {
     />
     if status == :missed { <StrayCorners corners={job.stray_corners(piece)}/> }
   </g>
-}
-
-pub view NameTag(at: Vector, text: Str) {
-  <text class="owner" transform={svg.translation(at)} y="6">{text}</text>
-}
-
-pub view FittedPiece(body: Body, fittings: [Fitting]) {
-  <g class="shadow">
-    <g class="body" transform={svg.placement(body.pose)}>
-      <Furniture kind={body.kind}/>
-      for leg, at in body.kind.legs() key leg {
-        <g class="leg" transform={svg.translation(at)}><FittingMark fitting={fittings[leg]}/></g>
-      }
-    </g>
-  </g>
-}
-
-// Each letter stands off the piece, diagonally out from its leg.
-pub view LegLetters(body: Body) {
-  spots = body.kind.legs().map(leg => leg + leg.map(F64.sign) * 30.0)
-
-  for leg, spot in body.pose.place(spots) key leg {
-    <text class="letter" transform={svg.translation(spot)} y="7">{words.letter(leg)}</text>
-  }
 }
 
 // This goes under the furniture, so that it hides no leg or name.

@@ -1,0 +1,1 @@
+svg { display: block; width: 100%; user-select: none; touch-action: none }
