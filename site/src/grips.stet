@@ -59,43 +59,53 @@ pub fn hold_at(
   layout: Layout,
   is_finger: Bool = false,
 ) -> Hold? {
-  near = gaps_from(point, selected, layout).filter(it => it.1 <= reach)
-  (hit, _) = near.first_where(it => it.1 <= 0.0)
-    else return near.min_by(it => (is_rug(it.0.thing, layout), it.1))?.0
+  near = targets(point, selected, layout).filter(it => it.gap <= reach)
+  hit = near.first_where(it => it.gap <= 0.0)?.hold
+    else return near.min_by(it => (is_rug(it.hold.thing, layout), it.gap))?.hold
 
   // A thin wall is too fine for a finger, and the rug under it can still be dragged once selected.
   if not is_finger or hit.thing == selected { return hit }
-  walls = near.filter(it => it.0.grip == :whole and is_thin_wall_on(it.0.thing, hit.thing, layout))
-  walls.min_by(it => it.1)?.0 else hit
+  walls =
+    near.filter(it => it.hold.grip == :whole and is_thin_wall_on(it.hold.thing, hit.thing, layout))
+  walls.min_by(it => it.gap)?.hold else hit
 }
 
-// How far a point is outside each handle and thing, from the top down.
-fn gaps_from(point: Vector, selected: Thing, layout: Layout) -> List<(Hold, F64)> {
-  var gaps = handles(selected, layout).map(
-    handle => (
-      Hold { thing: selected, grip: handle.grip },
-      (handle.at - point).length() - handle_rim,
-    )
-  )
+// Something that a press could take. `gap` is how far outside it the press is, or negative inside.
+type Target { hold: Hold, gap: F64 }
+
+// The selected thing's handles, and then every thing that's on the plan, from the top down.
+fn targets(point: Vector, selected: Thing, layout: Layout) -> List<Target> {
+  var all = handles(selected, layout).map(handle => Target {
+    hold: Hold { thing: selected, grip: handle.grip },
+    gap: (handle.at - point).length() - handle_rim,
+  })
 
   for thing in from_the_top(layout) {
     corners = thing.corners(layout)
     if not corners.any(corner => frame.has(corner)) { continue }
     gap = List.filled_by(corners.size, edge => beyond_edge(corners, edge, point)).max()
       else continue
-    gaps.push((Hold { thing, grip: :whole }, gap))
+    all.push(Target { hold: Hold { thing, grip: :whole }, gap })
   }
 
-  gaps
+  all
 }
 
+// The plan's layers, with the one that's drawn on top first.
+type Layer = pieces | chalk | fixtures | rugs | door
+
+fn layer_of(thing: Thing, layout: Layout) -> Layer {
+  match thing {
+    :piece(_) => :pieces
+    :chalk(_) => :chalk
+    :block(_) => if is_rug(thing, layout) { :rugs } else { :fixtures }
+    :door => :door
+  }
+}
+
+// Within a layer, what was added later is on top.
 fn from_the_top(layout: Layout) -> List<Thing> {
-  things.all_in(layout).sorted_by(thing => match thing {
-    :piece(i) => (0, -i)
-    :chalk(i) => (1, -i)
-    :block(i) => (if is_rug(thing, layout) { 3 } else { 2 }, -i)
-    :door => (4, 0)
-  })
+  things.all_in(layout).reversed().sorted_by(thing => Int(layer_of(thing, layout)))
 }
 
 fn is_rug(thing: Thing, layout: Layout) -> Bool {
