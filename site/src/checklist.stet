@@ -29,19 +29,17 @@ pub view Checklist() {
 
 // The editor has one for everything in the draft.
 pub view ThingList() {
-  live culprits = studio.faults.flat_map(problem => problem.culprits())
-
   <ul class="things" aria-label="Things in the room">
     for thing in things.all_in(studio.shown) key thing {
-      is_at_fault = @culprits.has(thing)
+      is_culprit = studio.culprits.has(thing)
       <li>
         <button
           class="plain tag"
-          class.missed={is_at_fault}
+          class.missed={is_culprit}
           aria-pressed={thing == studio.selected}
           on.click={studio.select(thing)}
         >
-          <Icon name={if is_at_fault { icons.triangle_alert } else { icons.move }}/>
+          <Icon name={if is_culprit { icons.triangle_alert } else { icons.move }}/>
           <strong>{thing.name(studio.shown)}</strong>
         </button>
       </li>

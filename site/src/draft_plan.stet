@@ -12,7 +12,6 @@ import ./things
 
 pub view DraftPlan() {
   live layout = studio.shown
-  live culprits = studio.faults.flat_map(problem => problem.culprits())
 
   <FloorPlan
     floor={@layout.floor()}
@@ -29,7 +28,7 @@ pub view DraftPlan() {
       </g>
     }
     for i, thing in things.all_in(@layout) key i {
-      if @culprits.has(thing) {
+      if studio.culprits.has(thing) {
         <polygon class="fault" points={svg.points(thing.corners(@layout))}/>
       }
     }

@@ -102,7 +102,7 @@ pub fn Drafting.chalk(edit self, mark: Chalked) -> ignorable Bool {
 
   if @draft.layout.chalk.has(mark) { return false }
   var unfinished = Draft { title: @draft.title, layout: @draft.layout }
-  unfinished.layout.draw(mark)
+  unfinished.layout.put_chalk(mark)
   @steps.push(:changed(replace(edit @draft, unfinished)))
   true
 }

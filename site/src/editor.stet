@@ -76,7 +76,7 @@ view ReplaceMenu() {
 }
 
 view ProblemLines() {
-  for i, problem in studio.faults key i {
+  for i, problem in studio.problems key i {
     <p class="problem"><Icon name={icons.triangle_alert}/>{problem.sentence(studio.shown)}</p>
   }
 }
@@ -84,7 +84,7 @@ view ProblemLines() {
 pub view Problems() {
   <div class="problems" role="status">
     <ProblemLines/>
-    if studio.faults.is_empty() {
+    if studio.problems.is_empty() {
       <p>
         "No problems. Drag things about, or type centimetres from the top left and degrees clockwise."
       </p>
@@ -178,7 +178,7 @@ pub view Chalking() {
   <div class="chalking">
     <div role="status">
       <ProblemLines/>
-      if not studio.faults.is_empty() {
+      if not studio.problems.is_empty() {
         <p>"You can play on, but there’s no link until that’s put right."</p>
       }
     </div>

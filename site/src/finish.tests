@@ -136,7 +136,7 @@ test "however shoves, chalk, Undo and Start over are mixed, a finished try has a
       }
       :chalk(piece) => {
         body = copy tries.play.job.bodies[piece]
-        drawn.draw(layout.Chalked { kind: body.kind, spot: layout.Spot.of(body.pose) })
+        drawn.put_chalk(layout.Chalked { kind: body.kind, spot: layout.Spot.of(body.pose) })
         tries.rechalk(drawn.room().outlines)
         expect tries.play.job.status(piece) == :kept
       }

@@ -4,7 +4,8 @@ import ./aim { heading_of }
 import ./contact
 import ./geometry { Vector, beyond_edge }
 import ./layout {
-  Block, Doorway, Layout, Spot, floor_depth, floor_width, narrowest_door, thinnest_block, whole,
+  Block, Doorway, Layout, Spot, floor_depth, floor_width, narrowest_door, nearest_centimetre,
+  thinnest_block,
 }
 import ./press { rim_of }
 import ./scenery { frame }
@@ -123,7 +124,7 @@ fn is_thin_wall_on(thing: Thing, under: Thing, layout: Layout) -> Bool {
 // A drag stops at a limit, and never takes a centre off the plan.
 pub fn Hold.dragged(self, before: Layout, from: Vector, to: Vector) -> Layout {
   var after = before
-  (across, down) = (whole(to.x - from.x), whole(to.y - from.y))
+  (across, down) = (nearest_centimetre(to.x - from.x), nearest_centimetre(to.y - from.y))
   match @thing {
     :door => drag_door(edit after.door, @grip, down)
     :block(i) => drag_block(edit after.blocks[i], @grip, across, down)
@@ -166,7 +167,7 @@ fn drag_spot(edit spot: Spot, grip: Grip, from: Vector, to: Vector) {
     spot.degrees = heading_of(start.angle + a.cross(b).atan2(a.dot(b)))
   } else {
     moved = start.position + to - from
-    spot.x = whole(moved.x.clamp(frame.left, frame.right))
-    spot.y = whole(moved.y.clamp(frame.top, frame.bottom))
+    spot.x = nearest_centimetre(moved.x.clamp(frame.left, frame.right))
+    spot.y = nearest_centimetre(moved.y.clamp(frame.top, frame.bottom))
   }
 }

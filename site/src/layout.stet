@@ -7,21 +7,25 @@ import ./geometry { Pose, Rect, pose, rect }
 import ./goal { Outline }
 import ./room { Owner, Piece, Room }
 
-pub const floor_width = whole(floor.width)
-pub const floor_depth = whole(floor.depth)
+pub const floor_width = nearest_centimetre(floor.width)
+pub const floor_depth = nearest_centimetre(floor.depth)
 pub const narrowest_door = 100
 pub const most_blocks = 12
 pub const thinnest_block = 20
 pub const most_spares = 9
 pub const longest_title = 40
 
-pub fn whole(centimetres: F64) -> Int { centimetres.round().to_int_clamped() }
+pub fn nearest_centimetre(centimetres: F64) -> Int { centimetres.round().to_int_clamped() }
 
 // Where the centre of a piece or its chalk is, and how far it has turned.
 pub data Spot { x: Int, y: Int, degrees: Heading = 0 }
 
 pub fn Spot.of(at: Pose) -> Spot {
-  Spot { x: whole(at.position.x), y: whole(at.position.y), degrees: heading_of(at.angle) }
+  Spot {
+    x: nearest_centimetre(at.position.x),
+    y: nearest_centimetre(at.position.y),
+    degrees: heading_of(at.angle),
+  }
 }
 
 pub fn Spot.pose(self) -> Pose { pose(F64(@x), F64(@y), degrees: F64(@degrees)) }
@@ -43,10 +47,10 @@ pub data Block { feature: Feature, left: Int, top: Int, width: Int, height: Int 
 fn Block.of(fixture: Fixture?, area: Rect) -> Block {
   Block {
     feature: Feature.all.first_where(it => it.fixture == fixture) else panic("it has no feature"),
-    left: whole(area.left),
-    top: whole(area.top),
-    width: whole(area.width()),
-    height: whole(area.height()),
+    left: nearest_centimetre(area.left),
+    top: nearest_centimetre(area.top),
+    width: nearest_centimetre(area.width()),
+    height: nearest_centimetre(area.height()),
   }
 }
 
@@ -76,7 +80,10 @@ pub data Layout {
 
 pub fn Layout.of(room: Room) -> Layout {
   Layout {
-    door: Doorway { top: whole(room.floor.door.top), bottom: whole(room.floor.door.bottom) },
+    door: Doorway {
+      top: nearest_centimetre(room.floor.door.top),
+      bottom: nearest_centimetre(room.floor.door.bottom),
+    },
     blocks: room.floor.inside().map(it => Block.of(it.fixture, it.area))
       + room.floor.rugs.map(area => Block.of(none, area)),
     pieces: room.pieces.map(it => Placed {
@@ -111,7 +118,7 @@ pub fn Layout.room(self) -> Room {
 }
 
 // Moves the outline for a kind, or adds one if it has none.
-pub fn Layout.draw(edit self, mark: Chalked) {
+pub fn Layout.put_chalk(edit self, mark: Chalked) {
   claim identical(self, Layout { ..old self, chalk: @chalk })
   claim if (old @chalk).find_where(it => it.kind == mark.kind) is some(i) {
     identical(@chalk[..], (old @chalk).with_item_at(i, mark))

@@ -90,8 +90,8 @@ test "a spot is the nearest centimetre, and the nearest degree from 0 to 359" {
   }
 }
 
-test "drawing adds an outline for a new kind, and moves any other where it is in the list" {
+test "putting chalk adds an outline for a new kind, and moves any other where it is in the list" {
   var drawn = first_layout
-  for mark in [chalked(:desk, 1, 2), chalked(:sofa, 3, 4)] { drawn.draw(mark) }
+  for mark in [chalked(:desk, 1, 2), chalked(:sofa, 3, 4)] { drawn.put_chalk(mark) }
   expect drawn == Layout { ..first_layout, chalk: [chalked(:sofa, 3, 4), chalked(:desk, 1, 2)] }
 }

@@ -1,4 +1,4 @@
-// A puzzle: a floor plan, the furniture that's on it, and where that has to go.
+// A room to play: a floor plan, the furniture that's on it, and where that has to go.
 import ./aim { Aim }
 import ./fittings { Fitting, Spares }
 import ./floor { Floor }

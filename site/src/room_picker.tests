@@ -14,12 +14,14 @@ test "changing rooms in the middle of a slide starts the new room afresh" {
   expect position(tab, "#piece-0 .body") == (260.0, 115.0) and tab.is_disabled("Undo")
 }
 
-test "going from a crowded room to a bare one forgets the selection" {
+test "a crowded room and a bare one each keep their own selection" {
   tab = open_game()
   tab.click("Room 9")
   tab.click("Theo’s desk")
   tab.click("Room 2")
   expect tab.count(css(".piece")) == 1 and tab.texts(css(".bench h2")) == ["Theo’s desk"]
+  tab.click("Room 9")
+  expect tab.count(css(".piece")) == 5 and tab.texts(css(".bench h2")) == ["Theo’s desk"]
 }
 
 test "pressing the current room's door loses no work" {

@@ -1,4 +1,4 @@
-// The puzzles, in the order that they're played.
+// The nine rooms, in the order that they're played.
 import ./aim { Aim }
 import ./fittings { Fitting, Spares }
 import ./floor { Door, Floor, cartons, counter, stairs, wall }

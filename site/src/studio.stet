@@ -8,7 +8,7 @@ import ./fittings { Fitting, Part }
 import ./furniture { Kind }
 import ./layout { Block, Chalked, Feature, Layout, Limit, Placed, Spot }
 import ./measures { Measure }
-import ./problems
+import ./problems { found_in }
 import ./puzzle { Draft, Puzzle }
 import ./room { Owner }
 import ./rooms
@@ -37,9 +37,10 @@ pub live title = @drafting.draft.title
 pub live current = @drafting.draft.layout
 pub live edition = @drafting.edition
 pub live shown = if @dragged is some(it) and is_current(it.edition) { it.layout } else { @current }
-pub live can_try = problems.found_in(@current).is_empty()
+pub live can_try = found_in(@current).is_empty()
 pub live can_undo = @drafting.can_undo()
-pub live faults = problems.found_in(@shown)
+pub live problems = found_in(@shown)
+pub live culprits = @problems.flat_map(problem => problem.culprits())
 
 // This is none until the draft has been finished as it now stands.
 pub live puzzle = Puzzle.of(@drafting.draft)
