@@ -3,13 +3,12 @@ import widgets/shortcuts
 import widgets/toasts
 import widgets/tooltips
 import ./address
+import ./chalking { Chalking }
 import ./checklist { Checklist, ThingList }
 import ./controls { AimControls, Prediction, ShoveButtons }
 import ./draft_plan { DraftPlan }
 import ./draft_pointer
-import ./editor {
-  BoxFields, Chalking, DraftButtons, DraftMenus, Inspector, Problems, Sharing, TitleField,
-}
+import ./editor { BoxFields, DraftButtons, DraftMenus, Inspector, Problems, Sharing, TitleField }
 import ./game
 import ./guides { Help, Hint }
 import ./plan { Plan }

@@ -15,9 +15,7 @@ fieldset { display: grid; gap: 0.25rem }
 
 /* There's always room for two, so that the controls below seldom move. */
 .problems { grid-column: 1 / -1; min-height: 2lh; font-weight: 500 }
-.problems p { margin: 0 }
-.problem { display: flex; gap: 0.375rem; color: light-dark(#b02a18, #ff9585) }
-.problem :global(svg) { flex: none; height: 1lh }
+.problems :global(p) { margin: 0 }
 
 .numbers { display: grid; grid-auto-flow: column; grid-auto-columns: minmax(0, 1fr); gap: 0.3125rem }
 .numbers label { gap: 0.125rem; margin: 0 }
@@ -26,9 +24,6 @@ fieldset { display: grid; gap: 0.25rem }
 .buttons { display: grid; grid-template-columns: 1fr auto; gap: 0.5rem }
 .buttons button { min-height: 2.875rem }
 .try { font: 700 1.25rem var(--font-heading) }
-
-.chalking button { width: 100%; min-height: 2.875rem }
-.chalking p { margin: 0 0 0.5rem }
 
 .sharing { display: grid; grid-template-columns: minmax(0, 1fr) auto; gap: 0.25rem 0.5rem }
 .sharing small { grid-column: 1 / -1; color: var(--muted-foreground) }

@@ -8,6 +8,7 @@ import ./furniture { Kind }
 import ./game
 import ./layout { Feature, Layout, Placed }
 import ./measures
+import ./problem_lines { ProblemLines }
 import ./room { Owner }
 import ./rooms
 import ./studio
@@ -73,12 +74,6 @@ view ReplaceMenu() {
       </menus.MenuItem>
     }
   </menus.Menu>
-}
-
-view ProblemLines() {
-  for i, problem in studio.problems key i {
-    <p class="problem"><Icon name={icons.triangle_alert}/>{problem.sentence(studio.shown)}</p>
-  }
 }
 
 pub view Problems() {
@@ -168,23 +163,6 @@ pub view DraftButtons() {
     <button disabled={not studio.can_undo} on.click={studio.undo()}>
       <Icon name={icons.undo_2}/>
       "Undo"
-    </button>
-  </div>
-}
-
-// This is the one edit that's made while the draft is being tried. Like any other, it may give
-// the draft a problem. That goes above the button, since the window may end just below it.
-pub view Chalking() {
-  <div class="chalking">
-    <div role="status">
-      <ProblemLines/>
-      if not studio.problems.is_empty() {
-        <p>"You can play on, but there’s no link until that’s put right."</p>
-      }
-    </div>
-    <button disabled={not trial.can_chalk} on.click={trial.chalk()}>
-      <Icon name={icons.square_dashed}/>
-      "Chalk it here"
     </button>
   </div>
 }
