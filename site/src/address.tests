@@ -1,8 +1,8 @@
 import test_tabs { BrowserTab, css, role, wait }
 import ./layout { first_layout }
 import ./player {
-  checklist, follow_hint, hint_lines, open_game, position, set_sliders, shove_and_wait, snapshot,
-  stars_shown, title,
+  aim_and_shove, checklist, follow_hint, hint_lines, open_game, position, set_sliders,
+  shove_and_wait, snapshot, stars_shown, title,
 }
 import ./puzzle { Draft, borrowed_felt, knock_on, spoiled, usual_finish }
 
@@ -30,14 +30,13 @@ test "a link opens its room by a door of its own, and the Hint refits only after
 
   follow_hint(tab)
   expect checklist(tab) == ["Kept, 1 cm off centre", "Out of the door"]
-  expect tab.count(css(".earned")) == 3
+  expect stars_shown(tab) == 3
 
   for label in ["Start over", "Theo’s sofa", "Felt on every leg", "Mina’s sofa"] {
     tab.click(label)
   }
 
-  set_sliders(tab, 0, 100)
-  shove_and_wait(tab)
+  aim_and_shove(tab, 0, 100)
   expect checklist(tab)[0] == "2 corners outside"
 }
 
@@ -51,7 +50,7 @@ test "the Hint shows the refits of a piece that's never shoved" {
 
   follow_hint(tab)
   expect checklist(tab) == ["Kept, 0 cm off centre", "Out of the door"]
-  expect tab.count(css(".earned")) == 3
+  expect stars_shown(tab) == 3
 }
 
 test "a link that was sent with a bounce out of a corner still opens, and its Hint works" {
@@ -79,8 +78,7 @@ test "a friend's room saves nothing and has no Next room, even with the title of
 test "a link that's pasted into a tab leaves its rooms waiting, and another replaces it" {
   tab = open_game()
   expect not tab.is_visible("Friend's room")
-  set_sliders(tab, 165, 42)
-  shove_and_wait(tab)
+  aim_and_shove(tab, 165, 42)
   tab.visit(address_of(knock_on()))
   expect title(tab) == "Knock on"
   shove_and_wait(tab)

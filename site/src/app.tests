@@ -1,6 +1,6 @@
 import test_tabs { css, wait }
 import ./player {
-  advice, checklist, is_near, open_game, position, prediction, readings, set_sliders,
+  advice, aim_and_shove, checklist, is_near, open_game, position, prediction, readings, set_sliders,
   shove_and_wait,
 }
 
@@ -31,8 +31,7 @@ test "a sofa that stops inside the chalk is kept, and the other then has to go" 
 
 test "a near miss says how many corners are out, and Undo keeps the aim" {
   tab = open_game()
-  set_sliders(tab, 165, 38)
-  shove_and_wait(tab)
+  aim_and_shove(tab, 165, 38)
   expect checklist(tab)[0] == "2 corners outside" and tab.is_disabled("Shove!")
   expect tab.count(css(".stray")) == 2 and tab.count(css(".filled")) == 0
   expect advice(tab) == "Mina’s sofa isn’t in place. Undo, or knock it there with another piece."
@@ -71,8 +70,7 @@ test "a shove ends in the same place on a slow screen as on a fast one" {
   for rate in [7, 144] {
     tab = open_game()
     tab.set_frame_rate(rate)
-    set_sliders(tab, 30, 90, point: 40)
-    shove_and_wait(tab)
+    aim_and_shove(tab, 30, 90, point: 40)
     ends.push(position(tab, minas))
   }
 
@@ -129,8 +127,7 @@ test "throwing out both of a pair is foretold, and then explained" {
   tab = open_game()
   tab.click("Room 5")
   tab.click("Wheel on leg D")
-  set_sliders(tab, 17, 80, point: -12)
-  shove_and_wait(tab)
+  aim_and_shove(tab, 17, 80, point: -12)
   expect checklist(tab) == ["Out of the door", "Has to stay"]
   expect tab.texts(css(".owner")) == ["FREE", "Theo’s"]
   set_sliders(tab, -16, 90, point: -58)

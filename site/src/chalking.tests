@@ -6,8 +6,8 @@ import ./maker {
   send, stocks,
 }
 import ./player {
-  checklist, follow_hint, hint_lines, open_game, position, prediction, readings, set_sliders,
-  shove_and_wait, snapshot, stars_shown,
+  checklist, follow_hint, hint_lines, open_game, position, prediction, readings, shove_and_wait,
+  shove_piece, snapshot, stars_shown,
 }
 import ./puzzle { knock_on }
 
@@ -23,15 +23,9 @@ fn try_first_draft() -> BrowserTab {
   tab
 }
 
-fn shove(tab: BrowserTab, name: Str, direction: Int, strength: Int, point: Int = 0) {
-  tab.click(name)
-  set_sliders(tab, direction, strength, point: point)
-  shove_and_wait(tab)
-}
-
 fn theos_goes_out(tab: BrowserTab) {
   for label in ["Theo’s sofa", "Felt on every leg"] { tab.click(label) }
-  shove(tab, "Theo’s sofa", 0, 85)
+  shove_piece(tab, "Theo’s sofa", 0, 85)
 }
 
 // Where the plan has the cross, in a room with one outline.
@@ -46,7 +40,7 @@ fn stars_of_a_friend(tab: BrowserTab) -> Int {
 test "a miss that's chalked is kept, and the try carries on to a finish that can be sent" {
   set_time_limit(120s)
   tab = try_first_draft()
-  shove(tab, "Mina’s sofa", -170, 40)
+  shove_piece(tab, "Mina’s sofa", -170, 40)
   expect checklist(tab)[0] == "Missed"
   tab.click(chalk_it)
   expect checklist(tab) == [centred, "Has to go"] and tab.count(css(".filled")) == 1
@@ -68,7 +62,7 @@ test "a miss that's chalked is kept, and the try carries on to a finish that can
 test "chalking the last piece finishes the room there and then, and that's saved" {
   tab = try_first_draft()
   theos_goes_out(tab)
-  shove(tab, "Mina’s sofa", -170, 40, point: 50)
+  shove_piece(tab, "Mina’s sofa", -170, 40, point: 50)
   expect checklist(tab)[0] == "3 corners outside"
   tab.press("c")
   expect stars_shown(tab) == 3
@@ -105,7 +99,7 @@ test "a near miss is centred on a finished room, and the editor's Undo brings th
 
 test "the game's Undo and Start over leave the chalk in its new place" {
   tab = try_first_draft()
-  shove(tab, "Mina’s sofa", -170, 40)
+  shove_piece(tab, "Mina’s sofa", -170, 40)
   for label in [chalk_it, "Undo"] { tab.click(label) }
   expect position(tab, "#piece-0 .body") == (500.0, 250.0) and tab.is_disabled("Undo")
   expect readings(tab) == ["middle", "-170°", "40%"] and cross(tab) == (206.0, 198.0)
@@ -123,7 +117,7 @@ test "chalking leaves the scuff, and every piece, fitting and aim" {
   set_time_limit(120s)
   tab = try_first_draft()
   for label in ["Theo’s sofa", "Felt on leg B", "Strength up"] { tab.click(label) }
-  shove(tab, "Mina’s sofa", -90, 100)
+  shove_piece(tab, "Mina’s sofa", -90, 100)
   before = snapshot(tab)
   tab.click(chalk_it)
 
@@ -140,14 +134,14 @@ test "a kind with no outline gains one" {
   add_piece(tab, "Mina’s armchair", 700, 120)
   tab.click("Try it")
   expect checklist(tab)[2] == "Has to go"
-  shove(tab, "Mina’s armchair", -180, 35)
+  shove_piece(tab, "Mina’s armchair", -180, 35)
   for label in [chalk_it, "Make a room"] { tab.click(label) }
   expect inspect(tab, "Chalk for the armchair") == "Chalk for the armchair 352 120 0"
   expect inspect(tab, "Chalk for the sofa") == "Chalk for the sofa 200 330 0"
 
   // The try has waited.
   tab.click("Try it")
-  shove(tab, "Mina’s sofa", 165, 42)
+  shove_piece(tab, "Mina’s sofa", 165, 42)
   theos_goes_out(tab)
   expect stars_shown(tab) == 3
 }
@@ -156,7 +150,7 @@ test "chalking the other twin moves the one outline, and drops the earlier finis
   tab = try_first_draft()
   finish_the_usual_way(tab)
   for label in ["Undo", "Rubber on every leg"] { tab.click(label) }
-  shove(tab, "Theo’s sofa", 0, 60)
+  shove_piece(tab, "Theo’s sofa", 0, 60)
   expect tab.is_enabled("Hint")
   tab.click(chalk_it)
   expect tab.count(css(".chalk")) == 1 and cross(tab) == (603.0, 420.0)
@@ -189,7 +183,7 @@ test "a numbered room and Friend's room can't be chalked, and chalking the draft
   door = each("Room 1", "Friend's room")
   tab = open_game(address: address_of(knock_on()))
   for label in ["Make a room", "Try it", door] { tab.click(label) }
-  shove(tab, "Mina’s sofa", -90, 20)
+  shove_piece(tab, "Mina’s sofa", -90, 20)
   before = (snapshot(tab), cross(tab))
   expect checklist(tab)[0] == "Missed" and not tab.is_visible(chalk_it)
   tab.press("c")
@@ -205,7 +199,7 @@ test "a finish that a last nudge wasn't needed for is sent without it" {
   set_time_limit(120s)
   tab = try_first_draft()
   theos_goes_out(tab)
-  shove(tab, "Mina’s sofa", -180, 1)
+  shove_piece(tab, "Mina’s sofa", -180, 1)
   tab.click(chalk_it)
   expect stars_shown(tab) == 3
   expect hint_lines(tab).filter(line => line.contains("Shove")) == ["1. Shove Theo’s sofa"]
@@ -216,9 +210,9 @@ test "an earlier try that the new chalk finishes is a finish, once Undo brings i
   set_time_limit(120s)
   tab = try_first_draft()
   theos_goes_out(tab)
-  shove(tab, "Mina’s sofa", -170, 40)
+  shove_piece(tab, "Mina’s sofa", -170, 40)
   tab.click("Start over")
-  shove(tab, "Mina’s sofa", -170, 40)
+  shove_piece(tab, "Mina’s sofa", -170, 40)
   for label in [chalk_it, "Undo"] { tab.click(label) }
   expect tab.is_disabled("Hint")
   tab.click("Undo")
@@ -239,7 +233,7 @@ test "a sofa that's chalked by a wall is a finish that can be tried again and se
   set_time_limit(120s)
   tab = try_first_draft()
   theos_goes_out(tab)
-  shove(tab, "Mina’s sofa", -90, 27)
+  shove_piece(tab, "Mina’s sofa", -90, 27)
   tab.click(chalk_it)
   expect stars_shown(tab) == 3 and problems_named(tab).is_empty()
   tab.click("Back to the editor")
@@ -253,7 +247,7 @@ test "chalk far into the doorway is named as a problem, and has no link until it
   set_time_limit(120s)
   tab = try_first_draft()
   theos_goes_out(tab)
-  shove(tab, "Mina’s sofa", 18, 48)
+  shove_piece(tab, "Mina’s sofa", 18, 48)
   expect problems_named(tab).is_empty()
   tab.click(chalk_it)
   expect problems_named(tab) == ["Chalk for the sofa isn’t wholly on the floor."]
@@ -264,9 +258,9 @@ test "chalk far into the doorway is named as a problem, and has no link until it
 
   for label in ["Undo", "Try it"] { tab.click(label) }
   theos_goes_out(tab)
-  shove(tab, "Mina’s sofa", 18, 48)
+  shove_piece(tab, "Mina’s sofa", 18, 48)
   for label in [chalk_it, "Undo"] { tab.click(label) }
-  shove(tab, "Mina’s sofa", -90, 20)
+  shove_piece(tab, "Mina’s sofa", -90, 20)
   tab.click(chalk_it)
   expect problems_named(tab).is_empty() and tab.is_enabled("Hint")
 }
@@ -300,7 +294,7 @@ test "a draft can be chalked and finished when the browser won't save" {
   enter(tab, "Title", "Saved")
   tab.click("Try it")
   tab.set_storage_full(true)
-  shove(tab, "Mina’s sofa", -170, 40, point: 50)
+  shove_piece(tab, "Mina’s sofa", -170, 40, point: 50)
   tab.click(chalk_it)
   theos_goes_out(tab)
   tab.click("Back to the editor")
@@ -319,7 +313,7 @@ test "on a phone the button can be tapped with the plan in view, finished or not
   tab.set_frame_rate(10)
   for label in ["Make a room", "Try it"] { tab.click(label) }
   theos_goes_out(tab)
-  shove(tab, "Mina’s sofa", -170, 40)
+  shove_piece(tab, "Mina’s sofa", -170, 40)
   for _ in 0..2 {
     tab.focus(chalk_it)
     (plan, button) = (tab.bounding_box(css("#plan")), tab.bounding_box(chalk_it))

@@ -1,10 +1,9 @@
 import test_tabs { css, wait }
 import ./address { address_of }
 import ./maker {
-  add_chalk, add_piece, choose, copy_room, enter, inspected, inventory, notice, open_editor,
-  problems_named, put, stocks,
+  choose, copy_room, enter, inspected, inventory, notice, open_editor, problems_named, put, stocks,
 }
-import ./player { checklist, open_game, position, set_sliders, shove_and_wait }
+import ./player { aim_and_shove, checklist, open_game, position }
 import ./puzzle { borrowed_felt }
 
 with test_tabs
@@ -110,8 +109,7 @@ test "a piece can be put any distance off the floor, and be brought back after a
 
 test "the editor takes back a slide, and its keys don't reach the room that's waiting" {
   tab = open_game()
-  set_sliders(tab, 165, 42)
-  shove_and_wait(tab)
+  aim_and_shove(tab, 165, 42)
   tab.click("Shove!")
   tab.click("Make a room")
   for key in ["s", "z", "shift+r", "n", "h"] { tab.press(key) }

@@ -1,7 +1,8 @@
 import test_tabs { becomes_true, css, wait }
 import ./aim { Aim }
 import ./player {
-  advice, checklist, is_near, open_game, play_move, position, set_sliders, shove_and_wait, snapshot,
+  advice, aim_and_shove, checklist, is_near, open_game, play_move, position, set_sliders,
+  shove_and_wait, shove_piece, snapshot,
 }
 import ./room { Move }
 import ./rooms
@@ -52,8 +53,7 @@ test "Start over begins the same room afresh" {
   start = snapshot(tab)
   tab.click("Theo’s desk")
   tab.click("Wheel on leg A")
-  set_sliders(tab, -180, 100, point: 20)
-  shove_and_wait(tab)
+  aim_and_shove(tab, -180, 100, point: 20)
   expect tab.count(css(".scuff")) > 0
   tab.click("Start over")
   expect snapshot(tab) == start and tab.is_visible("After you") and tab.is_enabled("Undo")
@@ -76,9 +76,7 @@ test "a desk that's knocked out of the door is carted off, and can't be refitted
   tab = open_game()
   tab.set_frame_rate(10)
   tab.click("Room 9")
-  tab.click("Mina’s desk")
-  set_sliders(tab, -19, 100, point: 20)
-  shove_and_wait(tab)
+  shove_piece(tab, "Mina’s desk", -19, 100, point: 20)
   tab.click("Theo’s desk")
   expect checklist(tab)[4] == "Out of the door"
   expect tab.is_disabled("Shove!") and tab.is_disabled("Wheel on leg A")
@@ -111,13 +109,9 @@ test "a piece that had to stay is still selected once it has gone, though others
   tab = open_game()
   tab.set_frame_rate(10)
   tab.click("Room 9")
-  tab.click("Theo’s desk")
-  set_sliders(tab, -27, 62, point: -21)
-  shove_and_wait(tab)
+  shove_piece(tab, "Theo’s desk", -27, 62, point: -21)
   expect checklist(tab)[4] == "Out of the door" and tab.texts(css(".bench h2")) == ["Mina’s piano"]
-  tab.click("Mina’s desk")
-  set_sliders(tab, -24, 96, point: 10)
-  shove_and_wait(tab)
+  shove_piece(tab, "Mina’s desk", -24, 96, point: 10)
   expect checklist(tab)[3] == "Out of the door" and tab.texts(css(".bench h2")) == ["Mina’s desk"]
 }
 

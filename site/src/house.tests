@@ -1,7 +1,7 @@
 import test_tabs { css, wait }
 import ./player {
-  box, checklist, line_up_desk, open_game, play_solution, position, readings, set_sliders,
-  shove_and_wait, snapshot,
+  aim_and_shove, box, checklist, line_up_desk, open_game, play_solution, position, readings,
+  set_sliders, shove_and_wait, snapshot, stars_shown,
 }
 
 with test_tabs
@@ -49,8 +49,7 @@ test "leaving during a slide takes the shove back, so it earns no star" {
 test "a shove that's cut short after its bump leaves no scuff, and the one before it stands" {
   (cut_short, come_back) = each(("Room 2", "Room 1"), ("Start over", "Undo"))
   tab = open_game()
-  set_sliders(tab, 165, 42)
-  shove_and_wait(tab)
+  aim_and_shove(tab, 165, 42)
   tab.click("Felt on every leg")
   set_sliders(tab, 90, 100)
   before = snapshot(tab)
@@ -76,12 +75,12 @@ test "a finished room still shows its result, and Start over plays it again with
   play_solution(tab, rooms.all[0])
   saved = tab.stored(:local, "stars")
   for label in ["Next room", "Room 1"] { tab.click(label) }
-  expect tab.is_visible("Not a finger lifted") and tab.count(css(".earned")) == 3
+  expect tab.is_visible("Not a finger lifted") and stars_shown(tab) == 3
   tab.click("Start over")
-  expect checklist(tab) == ["May stay or go", "May stay or go"] and tab.count(css(".earned")) == 0
+  expect checklist(tab) == ["May stay or go", "May stay or go"] and stars_shown(tab) == 0
   expect tab.attribute(css("#stars-0"), "aria-label") == "3 stars"
   tab.click("Undo")
-  expect tab.is_visible("Not a finger lifted") and tab.count(css(".earned")) == 3
+  expect tab.is_visible("Not a finger lifted") and stars_shown(tab) == 3
   expect tab.stored(:local, "stars") == saved
 }
 
@@ -93,7 +92,7 @@ test "Next room leads to that room as it was left, even if it's finished too" {
   tab.click("Next room")
   shove_and_wait(tab)
   for label in ["Room 1", "Next room"] { tab.click(label) }
-  expect checklist(tab) == ["Kept, 2 cm off centre"] and tab.count(css(".earned")) == 3
+  expect checklist(tab) == ["Kept, 2 cm off centre"] and stars_shown(tab) == 3
   tab.click("Next room")
   expect tab.attribute("Room 3", "aria-current") == "step"
 }
@@ -102,8 +101,7 @@ test "a reload begins every room afresh" {
   tab = open_game()
   line_up_desk(tab)
   tab.click("Room 1")
-  set_sliders(tab, 165, 42)
-  shove_and_wait(tab)
+  aim_and_shove(tab, 165, 42)
   tab.reload()
   expect checklist(tab) == ["May stay or go", "May stay or go"] and tab.is_disabled("Undo")
   tab.click("Room 2")

@@ -6,7 +6,8 @@ import ./floor
 import ./geometry { Vector }
 import ./job { Job }
 import ./player {
-  checklist, open_game, play_move, play_solution, prediction, set_sliders, shove_and_wait,
+  aim_and_shove, checklist, open_game, play_move, play_solution, prediction, set_sliders,
+  shove_and_wait, shove_piece,
 }
 import ./room { Move, Room }
 import ./rooms
@@ -218,11 +219,8 @@ test "the other ways aren't flukes, and still work with any one slider a step ou
 test "in room 5, Mina's desk can be kept with no refit, for two stars" with test_tabs {
   tab = open_game()
   tab.click("Room 5")
-  tab.click("Theo’s desk")
-  set_sliders(tab, -17, 94, point: 9)
-  shove_and_wait(tab)
-  set_sliders(tab, 30, 40, point: -46)
-  shove_and_wait(tab)
+  shove_piece(tab, "Theo’s desk", -17, 94, point: 9)
+  aim_and_shove(tab, 30, 40, point: -46)
   expect checklist(tab) == ["Kept, 23 cm off centre", "Out of the door"]
   expect tab.attribute(css("#stars-4"), "aria-label") == "2 stars"
 }

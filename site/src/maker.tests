@@ -1,6 +1,6 @@
 // Steps that the editor's page tests share.
 import test_tabs { BrowserTab, css, role }
-import ./player { open_game, set_sliders, shove_and_wait }
+import ./player { aim_and_shove, open_game }
 import ./rooms
 
 pub fn open_editor() -> BrowserTab {
@@ -70,11 +70,9 @@ pub fn stocks(tab: BrowserTab) -> List<Text> {
 
 // With the usual strength this earns three stars, and with 43 it earns two.
 pub fn finish_the_usual_way(tab: BrowserTab, strength: Int = 42) {
-  set_sliders(tab, 165, strength)
-  shove_and_wait(tab)
+  aim_and_shove(tab, 165, strength)
   tab.click("Felt on every leg")
-  set_sliders(tab, 0, 85)
-  shove_and_wait(tab)
+  aim_and_shove(tab, 0, 85)
 }
 
 // Copies the link, and opens it in another browser.

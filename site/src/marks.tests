@@ -1,7 +1,8 @@
 import test_tabs { css, wait }
 import ./aim { Aim }
 import ./player {
-  advice, is_near, open_game, play_move, position, prediction, set_sliders, shove_and_wait,
+  advice, aim_and_shove, is_near, open_game, play_move, position, prediction, set_sliders,
+  shove_and_wait,
 }
 import ./room { Move }
 import ./rooms
@@ -47,8 +48,7 @@ test "a bump is foretold, and leaves a scuff that Undo removes" {
 
 test "a scuff stays through the next shove, and through undoing that one" {
   tab = open_game()
-  set_sliders(tab, -90, 50)
-  shove_and_wait(tab)
+  aim_and_shove(tab, -90, 50)
   tab.click("Theo’s sofa")
   shove_and_wait(tab)
   expect tab.count(css(".scuff")) == 1

@@ -23,6 +23,16 @@ pub fn shove_and_wait(tab: BrowserTab) {
   while advice(tab) == "Stand back…" { wait(500ms) }
 }
 
+pub fn aim_and_shove(tab: BrowserTab, direction: Int, strength: Int, point: Int = 0) {
+  set_sliders(tab, direction, strength, point: point)
+  shove_and_wait(tab)
+}
+
+pub fn shove_piece(tab: BrowserTab, name: Str, direction: Int, strength: Int, point: Int = 0) {
+  tab.click(name)
+  aim_and_shove(tab, direction, strength, point: point)
+}
+
 pub fn advice(tab: BrowserTab) -> Text { tab.texts(css(".advice")).join("") }
 pub fn checklist(tab: BrowserTab) -> List<Text> { tab.texts(css(".tag small")) }
 pub fn readings(tab: BrowserTab) -> List<Text> { tab.texts(css(".reading")) }
@@ -79,9 +89,8 @@ fn turn_wheels(tab: BrowserTab, move: Move) {
   }
 }
 
-fn aim_and_shove(tab: BrowserTab, move: Move) {
-  set_sliders(tab, words.signed(move.aim.heading), move.aim.strength, point: move.aim.offset)
-  shove_and_wait(tab)
+fn shove_as_planned(tab: BrowserTab, move: Move) {
+  aim_and_shove(tab, words.signed(move.aim.heading), move.aim.strength, point: move.aim.offset)
 }
 
 // Refits one piece and shoves it, leaving the others on what they have.
@@ -89,7 +98,7 @@ pub fn play_move(tab: BrowserTab, room: Room, move: Move) {
   tab.click(room.pieces[move.piece].name())
   choose_parts(tab, move)
   turn_wheels(tab, move)
-  aim_and_shove(tab, move)
+  shove_as_planned(tab, move)
 }
 
 // Does a room with the page's own controls, the way that its solution says.
@@ -108,7 +117,7 @@ pub fn play_solution(tab: BrowserTab, room: Room) {
 
   for move in room.solution {
     tab.click(room.pieces[move.piece].name())
-    aim_and_shove(tab, move)
+    shove_as_planned(tab, move)
   }
 }
 
@@ -150,6 +159,5 @@ fn follow_aim(tab: BrowserTab, line: Str) {
   plain = line.replace("middle", "0").replace("%", "").replace("°", "").replace(",", "")
   [point, direction, strength] =
     plain.words().list().filter_map(word => word.to_int()) else panic("that isn't an aim")
-  set_sliders(tab, direction, strength, point: if line.contains("left") { -point } else { point })
-  shove_and_wait(tab)
+  aim_and_shove(tab, direction, strength, point: if line.contains("left") { -point } else { point })
 }

@@ -3,7 +3,7 @@ import test_tabs { BrowserTab, css, open_blank_tab, open_tab, wait }
 import ./address { address_of }
 import ./aim { Aim }
 import ./geometry { Vector, direction }
-import ./player { box, checklist, is_near, position, readings, set_sliders, shove_and_wait, title }
+import ./player { aim_and_shove, box, checklist, is_near, position, readings, set_sliders, title }
 import ./puzzle { borrowed_felt, knock_on }
 import ./words
 
@@ -256,8 +256,7 @@ test "clicking where a piece was carted off doesn't select it" {
   tab.set_frame_rate(10)
   tab.click("Theo’s sofa")
   tab.click("Felt on every leg")
-  set_sliders(tab, 0, 85)
-  shove_and_wait(tab)
+  aim_and_shove(tab, 0, 85)
   (x, y) = position(tab, "#piece-1 .body")
   press_at(tab, x, y)
   tab.pointer_up()

@@ -1,7 +1,7 @@
 import json
 import test_tabs { BrowserTab, css }
 import ./aim { Aim }
-import ./player { advice, checklist, open_game, play_solution, set_sliders, shove_and_wait }
+import ./player { advice, aim_and_shove, checklist, open_game, play_solution }
 
 with test_tabs
 
@@ -9,11 +9,9 @@ fn saved_stars(tab: BrowserTab) -> Text? { tab.attribute(css("#stars-0"), "aria-
 
 // This leaves the keeper 12 cm off centre.
 fn play_roughly(tab: BrowserTab) {
-  set_sliders(tab, 165, 40)
-  shove_and_wait(tab)
+  aim_and_shove(tab, 165, 40)
   tab.click("Felt on every leg")
-  set_sliders(tab, 0, 100)
-  shove_and_wait(tab)
+  aim_and_shove(tab, 0, 100)
 }
 
 test "the best score is kept, and the page reopens at the first room that isn't done" {
@@ -63,11 +61,9 @@ test "the last shove can be undone from the result" {
 
 test "a scuffed room with its keeper on the cross earns the first star and the third" {
   tab = open_game()
-  set_sliders(tab, 165, 42)
-  shove_and_wait(tab)
+  aim_and_shove(tab, 165, 42)
   tab.click("Felt on every leg")
-  set_sliders(tab, 10, 100)
-  shove_and_wait(tab)
+  aim_and_shove(tab, 10, 100)
   expect tab.count(css(".scuff")) > 0 and saved_stars(tab) == "2 stars"
   expect tab.texts(css(".earned"))
     == ["Earned: Everything in place", "Earned: Keepers within 5 cm of centre"]

@@ -7,8 +7,8 @@ import ./maker {
   open_editor, problems_named, put, send,
 }
 import ./player {
-  checklist, follow_hint, hint_lines, open_game, play_solution, position, set_sliders,
-  shove_and_wait, snapshot, stars_shown, title,
+  aim_and_shove, checklist, follow_hint, hint_lines, play_solution, position, set_sliders, snapshot,
+  stars_shown, title,
 }
 import ./puzzle { Draft, fullest_layout, knock_on }
 import ./rooms
@@ -35,10 +35,7 @@ test "a friend can keep the other sofa, and room 1 has no stars in either browse
 
   friend = send(tab)
   for label in ["Theo’s sofa", "Felt on every leg"] { friend.click(label) }
-  for (direction, strength) in [(-164, 45), (18, 95)] {
-    set_sliders(friend, direction, strength)
-    shove_and_wait(friend)
-  }
+  for (direction, strength) in [(-164, 45), (18, 95)] { aim_and_shove(friend, direction, strength) }
 
   expect checklist(friend) == ["Out of the door", "Kept, 4 cm off centre"]
   expect stars_shown(friend) == 3
@@ -79,8 +76,7 @@ test "renaming keeps the link, and any other edit takes it away until that's und
 test "the draft's play waits through doors and renamings, but not through an edit that's undone" {
   tab = open_editor()
   tab.click("Try it")
-  set_sliders(tab, 165, 42)
-  shove_and_wait(tab)
+  aim_and_shove(tab, 165, 42)
   left = snapshot(tab)
   for label in ["Room 1", "Make a room"] { tab.click(label) }
   for name in ["Mine", "Ours"] { enter(tab, "Title", name) }
@@ -115,8 +111,7 @@ test "a copy of each room has no problem, and needs a finish of its maker's own"
 test "a friend's Hint has the best finish, without the shove that was undone" {
   tab = open_editor()
   tab.click("Try it")
-  set_sliders(tab, -90, 60)
-  shove_and_wait(tab)
+  aim_and_shove(tab, -90, 60)
   tab.click("Undo")
   finish_the_usual_way(tab)
   tab.click("Start over")
@@ -133,8 +128,7 @@ test "a friend's Hint has the best finish, without the shove that was undone" {
 test "a last shove that's cut short by the editor isn't a finish" {
   tab = open_editor()
   tab.click("Try it")
-  set_sliders(tab, 165, 42)
-  shove_and_wait(tab)
+  aim_and_shove(tab, 165, 42)
   tab.click("Felt on every leg")
   set_sliders(tab, 0, 85)
   for label in ["Shove!", "Make a room"] { tab.click(label) }
@@ -151,12 +145,10 @@ test "a refit that was made after a knock reaches the friend's Hint after that k
   enter(tab, "Felt", "4")
   enter(tab, "Title", "Knock on")
   tab.click("Try it")
-  set_sliders(tab, 0, 100)
-  shove_and_wait(tab)
+  aim_and_shove(tab, 0, 100)
   expect checklist(tab)[0] == "Kept, 1 cm off centre"
   tab.click("Felt on every leg")
-  set_sliders(tab, 0, 80)
-  shove_and_wait(tab)
+  aim_and_shove(tab, 0, 80)
   expect stars_shown(tab) == 3
 
   friend = send(tab)
@@ -182,8 +174,7 @@ test "a room can be finished with a piece unshoved, whose refits reach the frien
     }
   }
 
-  set_sliders(tab, 0, 50)
-  shove_and_wait(tab)
+  aim_and_shove(tab, 0, 50)
   expect stars_shown(tab) == 3
 
   friend = send(tab)
@@ -238,8 +229,7 @@ test "the fullest room has a short enough link, after any amount of refitting an
 
     tab.click(if i < 4 { "Wheel on leg A" } else { "Wheel on every leg" })
     if i < 4 { tab.click("Turn wheel A") }
-    set_sliders(tab, 0, if i < 4 { 1 } else { 100 })
-    shove_and_wait(tab)
+    aim_and_shove(tab, 0, if i < 4 { 1 } else { 100 })
   }
 
   friend = send(tab)
@@ -306,8 +296,7 @@ test "a finish in another tab is gained here, and only an edit there ends this t
 test "a try goes on through another tab's renaming, and gains that tab's finish as its Hint" {
   tab = open_editor()
   tab.click("Try it")
-  set_sliders(tab, 165, 42)
-  shove_and_wait(tab)
+  aim_and_shove(tab, 165, 42)
   other = open_editor()
   enter(other, "Title", "Ours")
   expect title(tab) == "Ours" and checklist(tab) == ["Kept, 3 cm off centre", "Has to go"]

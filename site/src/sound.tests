@@ -1,5 +1,5 @@
 import test_tabs { open_tab }
-import ./player { checklist, set_sliders, shove_and_wait }
+import ./player { aim_and_shove, checklist }
 
 with test_tabs
 
@@ -14,7 +14,6 @@ test "the sound stays off once it's been muted" {
 test "with the sound on, a shove and a knock play out in a real browser" {
   tab = open_tab("/")
   tab.set_frame_rate(10)
-  set_sliders(tab, -90, 50)
-  shove_and_wait(tab)
+  aim_and_shove(tab, -90, 50)
   expect checklist(tab)[0] == "Missed" and tab.browser_messages().is_empty()
 }

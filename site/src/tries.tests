@@ -1,8 +1,8 @@
 import test_tabs { BrowserTab, css, wait }
 import ./finish
 import ./player {
-  advice, box, checklist, line_up_desk, open_game, position, prediction, readings, set_sliders,
-  shove_and_wait, snapshot,
+  advice, aim_and_shove, box, checklist, line_up_desk, open_game, position, prediction, readings,
+  set_sliders, shove_and_wait, snapshot, stars_shown,
 }
 import ./rooms
 
@@ -14,8 +14,7 @@ const reassurance = "The room is as it began. Undo brings your last try back."
 // Keeps Mina's sofa, lines up Theo's for the door, and then presses Start over.
 fn start_over_halfway() -> BrowserTab {
   tab = open_game()
-  set_sliders(tab, 165, 42)
-  shove_and_wait(tab)
+  aim_and_shove(tab, 165, 42)
   expect checklist(tab)[0] == "Kept, 3 cm off centre"
   tab.click("Felt on every leg")
   set_sliders(tab, 0, 85)
@@ -32,7 +31,7 @@ test "Undo brings back the try that Start over put away, and it can still be fin
   expect tab.texts(css(".bench h2")) == ["Theo’s sofa"] and readings(tab) == ["middle", "0°", "85%"]
   expect box(tab) == ["none left", "none left", "4 left"]
   shove_and_wait(tab)
-  expect tab.count(css(".earned")) == 3
+  expect stars_shown(tab) == 3
 }
 
 test "a second Undo goes on back into the earlier try" {

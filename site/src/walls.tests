@@ -7,7 +7,7 @@ import ./furniture { Kind }
 import ./job { Job }
 import ./layout { Block, Doorway, Layout, Placed, Spot, block }
 import ./maker { choose, enter, open_editor, put }
-import ./player { is_near, position, set_sliders, shove_and_wait }
+import ./player { aim_and_shove, is_near, position }
 import ./rooms
 
 fn open_with_only(name: Str) -> BrowserTab {
@@ -46,8 +46,7 @@ test "a sofa comes off a join between two walls without turning" with test_tabs 
 
   tab.click("Try it")
   for (direction, x, y) in [(-90, 450.0, 200.0), (-70, 586.0, 220.0)] {
-    set_sliders(tab, direction, 100)
-    shove_and_wait(tab)
+    aim_and_shove(tab, direction, 100)
     expect_piece_at(tab, x, y, 0.0)
     expect tab.count(css(".scuff")) == 1
     tab.click("Undo")
@@ -61,8 +60,7 @@ test "a sofa that meets both door jambs comes back as it does off the wall" with
   tab.click("Front door")
   for (label, number) in [("From", from), ("To", to)] { enter(tab, label, "{number}") }
   tab.click("Try it")
-  set_sliders(tab, 0, 100)
-  shove_and_wait(tab)
+  aim_and_shove(tab, 0, 100)
   expect_piece_at(tab, 837.0, 300.0, 90.0)
   expect tab.count(css(".scuff")) == scuffs
 }
@@ -71,8 +69,7 @@ test "an armchair that meets both walls of a corner at once comes straight back"
   tab = open_with_only("Mina’s armchair")
   put(tab, "Mina’s armchair", 200, 200)
   tab.click("Try it")
-  set_sliders(tab, -135, 100)
-  shove_and_wait(tab)
+  aim_and_shove(tab, -135, 100)
   expect_piece_at(tab, 79.0, 79.0, 0.0)
   expect tab.count(css(".scuff")) == 2
 }
@@ -90,8 +87,7 @@ test "a wall and a counter whose fronts are flush are one flat face" with test_t
   }
 
   tab.click("Try it")
-  set_sliders(tab, -90, 100)
-  shove_and_wait(tab)
+  aim_and_shove(tab, -90, 100)
   expect_piece_at(tab, 450.0, 200.0, 0.0)
   expect tab.count(css(".scuff")) == 1
 }

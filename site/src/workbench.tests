@@ -1,5 +1,5 @@
 import test_tabs { css }
-import ./player { advice, box, checklist, open_game, set_sliders, shove_and_wait }
+import ./player { aim_and_shove, box, checklist, open_game, shove_and_wait, shove_piece }
 
 with test_tabs
 
@@ -24,9 +24,7 @@ test "a fitting comes out of the box, and the old one goes in" {
 
 test "rubber holds a sofa back, and on felt it goes out of the door" {
   tab = open_game()
-  tab.click("Theo’s sofa")
-  set_sliders(tab, 0, 100)
-  shove_and_wait(tab)
+  shove_piece(tab, "Theo’s sofa", 0, 100)
   expect checklist(tab)[1] == "Missed" and tab.is_disabled("Felt on leg A")
   tab.click("Undo")
   tab.click("Felt on every leg")
@@ -38,8 +36,7 @@ test "a sofa that's only partly out hasn't gone" {
   tab = open_game()
   tab.click("Theo’s sofa")
   tab.click("Felt on every leg")
-  set_sliders(tab, 0, 65)
-  shove_and_wait(tab)
+  aim_and_shove(tab, 0, 65)
   expect checklist(tab) == ["May stay or go", "Stuck in the doorway"]
 }
 
