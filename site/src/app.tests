@@ -1,4 +1,5 @@
 import test_tabs { css, wait }
+import ./hands { expect_focus_in_view }
 import ./player {
   advice, aim_and_shove, checklist, is_near, open_game, position, prediction, readings, set_sliders,
   shove_and_wait,
@@ -112,15 +113,7 @@ test "in any shape of window, each control that the keyboard reaches can be seen
   (width, height) = each((320, 180), (320, 568), (576, 576), (577, 400), (700, 700), (961, 962))
   tab = open_game()
   tab.resize(width, height)
-  tab.focus("Start over")
-  for (key, last) in [("tab", "Shove!"), ("shift+tab", "Start over")] {
-    while not tab.is_focused(last) {
-      tab.press(key)
-      control = tab.bounding_box(css(":focus"))
-      expect not control.overlaps(tab.bounding_box(css("#plan")))
-      expect 0.0 <= control.y + control.height / 2.0 <= F64(height)
-    }
-  }
+  expect_focus_in_view(tab, "Start over", "Shove!", height)
 }
 
 test "throwing out both of a pair is foretold, and then explained" {

@@ -305,10 +305,7 @@ test "a draft can be chalked and finished when the browser won't save" {
 test "on a phone the button can be tapped with the plan in view, finished or not" {
   set_time_limit(120s)
   (width, height) = each((320, 568), (844, 390))
-  tab = test_tabs.open_blank_tab()
-  tab.add_touch_screen()
-  tab.store(:local, "muted", "true")
-  tab.visit("/")
+  tab = open_game(has_touch: true)
   tab.resize(width, height)
   tab.set_frame_rate(10)
   for label in ["Make a room", "Try it"] { tab.click(label) }

@@ -1,20 +1,14 @@
 // Dragging things on the editor's plan.
-import test_tabs { BrowserTab, css, open_blank_tab }
+import test_tabs { BrowserTab, css }
+import ./hands { plan, point_at, press_at, release_at }
 import ./maker { choose, enter, inspect, inspected, inventory, open_editor, problems_named, stocks }
+import ./player { open_game }
 
 with test_tabs
 
-const plan = css("#plan")
-
-fn press_at(tab: BrowserTab, x: F64, y: F64) {
-  tab.point_at(plan, x, y)
-  tab.pointer_down()
-}
-
 fn drag(tab: BrowserTab, from: (F64, F64), to: (F64, F64)) -> Text {
   press_at(tab, from.0, from.1)
-  tab.point_at(plan, to.0, to.1)
-  tab.pointer_up()
+  release_at(tab, to.0, to.1)
   inspected(tab)
 }
 
@@ -32,10 +26,8 @@ fn open_with_a_mouse() -> BrowserTab {
 }
 
 fn open_on_a_phone() -> BrowserTab {
-  tab = open_blank_tab()
-  tab.add_touch_screen()
+  tab = open_game(has_touch: true)
   tab.resize(390, 844)
-  tab.visit("/")
   tab.tap("Make a room")
   tab
 }
@@ -43,11 +35,10 @@ fn open_on_a_phone() -> BrowserTab {
 test "a whole drag is one step, and shows its problems on the way" {
   tab = open_editor()
   press_at(tab, 530.0, 430.0)
-  tab.point_at(plan, 530.0, 330.0)
+  point_at(tab, 530.0, 330.0)
   expect inspected(tab) == "Theo’s sofa 520 320 0" and problems_named(tab).size == 1
   expect tab.stored(:local, "draft") is none
-  tab.point_at(plan, 700.0, 500.0)
-  tab.pointer_up()
+  release_at(tab, 700.0, 500.0)
   expect inspected(tab) == "Theo’s sofa 690 490 0" and problems_named(tab).is_empty()
   tab.click("Undo")
   expect inspected(tab) == "Theo’s sofa 520 420 0" and tab.is_disabled("Undo")
@@ -58,10 +49,9 @@ test "a click only selects, and a drag that comes back or is escaped isn't a ste
   expect drag(tab, (200.0, 330.0), (202.0, 331.0)) == "Chalk for the sofa 200 330 0"
   for is_escaped in [false, true] {
     press_at(tab, 200.0, 330.0)
-    tab.point_at(plan, 300.0, 330.0)
+    point_at(tab, 300.0, 330.0)
     if is_escaped { tab.press("escape") }
-    tab.point_at(plan, if is_escaped { 350.0 } else { 200.0 }, 330.0)
-    tab.pointer_up()
+    release_at(tab, if is_escaped { 350.0 } else { 200.0 }, 330.0)
     expect inspected(tab) == "Chalk for the sofa 200 330 0" and tab.is_disabled("Undo")
   }
 }
@@ -84,31 +74,28 @@ test "Undo in the middle of a drag ends that drag" {
   tab = open_editor()
   choose(tab, "Add furniture", "Mina’s desk")
   press_at(tab, 450.0, 310.0)
-  tab.point_at(plan, 300.0, 100.0)
+  point_at(tab, 300.0, 100.0)
   tab.press("z")
-  tab.point_at(plan, 200.0, 100.0)
-  tab.pointer_up()
+  release_at(tab, 200.0, 100.0)
   expect tab.count(css("#piece-2")) == 0 and tab.is_disabled("Undo")
 }
 
 test "a drag goes on through another tab's renaming, but any other edit there ends it" {
   (first, second) = (open_editor(), open_editor())
   press_at(first, 520.0, 420.0)
-  first.point_at(plan, 620.0, 420.0)
+  point_at(first, 620.0, 420.0)
   enter(second, "Title", "Ours")
-  first.point_at(plan, 700.0, 420.0)
-  first.pointer_up()
+  release_at(first, 700.0, 420.0)
   for tab in [first, second] {
     expect tab.value("Title") == "Ours" and inspect(tab, "Theo’s sofa") == "Theo’s sofa 700 420 0"
   }
 
   expect first.is_enabled("Undo")
   press_at(first, 700.0, 420.0)
-  first.point_at(plan, 600.0, 420.0)
+  point_at(first, 600.0, 420.0)
   expect inspected(first) == "Theo’s sofa 600 420 0"
   enter(second, "Wheel", "1")
-  first.point_at(plan, 500.0, 420.0)
-  first.pointer_up()
+  release_at(first, 500.0, 420.0)
   for tab in [first, second] {
     expect inspected(tab) == "Theo’s sofa 700 420 0" and stocks(tab) == ["1", "4", "0"]
   }
@@ -122,12 +109,12 @@ test "a drag on either plan ends when that plan is left" {
     tab.click(back)
     before = tab.screen()
     press_at(tab, 500.0, 250.0)
-    tab.point_at(plan, 300.0, 100.0)
+    point_at(tab, 300.0, 100.0)
     tab.press_in(away, "enter")
     tab.hover(css("h1"))
     tab.pointer_up()
     tab.click(back)
-    tab.point_at(plan, 600.0, 100.0)
+    point_at(tab, 600.0, 100.0)
     expect tab.screen() == before
   }
 }
@@ -173,8 +160,7 @@ test "when the plan moves under a press, that isn't taken for a drag" {
   tab.visit("/#nonsense")
   moved = tab.bounding_box(plan)
   expect moved.y > top + 20.0
-  tab.point_at(plan, 912.0, 400.0 - (moved.y - top) * 1160.0 / moved.width)
-  tab.pointer_up()
+  release_at(tab, 912.0, 400.0 - (moved.y - top) * 1160.0 / moved.width)
   expect inspected(tab) == "Front door 280 520"
 }
 

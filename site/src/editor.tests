@@ -1,5 +1,6 @@
 import test_tabs { css, wait }
 import ./address { address_of }
+import ./hands { expect_focus_in_view }
 import ./maker {
   choose, copy_room, enter, inspected, inventory, notice, open_editor, problems_named, put, stocks,
 }
@@ -275,16 +276,8 @@ test "in any shape of window, each of the editor's controls that the keyboard re
   tab = open_game(address: address_of(borrowed_felt()))
   tab.resize(width, height)
   tab.click("Make a room")
-  tab.focus("Title")
   expect not tab.overflows_horizontally(css("html"))
-  for (key, last) in [("tab", "Link"), ("shift+tab", "Title")] {
-    while not tab.is_focused(last) {
-      tab.press(key)
-      control = tab.bounding_box(css(":focus"))
-      expect not control.overlaps(tab.bounding_box(css("#plan")))
-      expect 0.0 <= control.y + control.height / 2.0 <= F64(height)
-    }
-  }
+  expect_focus_in_view(tab, "Title", "Link", height)
 }
 
 test "no run of clicks and keys breaks the editor" {

@@ -5,8 +5,9 @@ import ./room { Move, Room }
 import ./words
 
 // Sound needs Chromium, so a muted game can be tested in the much quicker simulated browser.
-pub fn open_game(address: Str = "/", browser: Str = "tab") -> BrowserTab {
+pub fn open_game(address: Str = "/", browser: Str = "tab", has_touch: Bool = false) -> BrowserTab {
   tab = open_blank_tab(browser: browser)
+  if has_touch { tab.add_touch_screen() }
   tab.store(:local, "muted", "true")
   tab.visit(address)
   tab

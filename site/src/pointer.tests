@@ -1,25 +1,16 @@
 import random
-import test_tabs { BrowserTab, css, open_blank_tab, open_tab, wait }
+import test_tabs { BrowserTab, css, open_tab, wait }
 import ./address { address_of }
 import ./aim { Aim }
 import ./geometry { Vector, direction }
-import ./player { aim_and_shove, box, checklist, is_near, position, readings, set_sliders, title }
+import ./hands { plan, point_at, press_at, release_at }
+import ./player {
+  aim_and_shove, box, checklist, is_near, open_game, position, readings, set_sliders, title,
+}
 import ./puzzle { borrowed_felt, knock_on }
 import ./words
 
 with test_tabs
-
-fn point_at(tab: BrowserTab, x: F64, y: F64) { tab.point_at(css("#plan"), x, y) }
-
-fn press_at(tab: BrowserTab, x: F64, y: F64) {
-  point_at(tab, x, y)
-  tab.pointer_down()
-}
-
-fn release_at(tab: BrowserTab, x: F64, y: F64) {
-  point_at(tab, x, y)
-  tab.pointer_up()
-}
 
 // Mina's sofa is at (500, 250), so its arrow runs from (386, 250) to (625, 250).
 test "the tip, the hand and the bare floor can each be dragged" {
@@ -162,10 +153,7 @@ test "Escape abandons a drag" {
 }
 
 test "a second finger is ignored, and a canceled touch puts the aim back" {
-  tab = open_blank_tab()
-  tab.add_touch_screen()
-  tab.visit("/")
-  plan = css("#plan")
+  tab = open_game(has_touch: true)
   tab.finger_down(plan, 625.0, 250.0)
   tab.finger_down(plan, 520.0, 420.0, finger: 2)
   tab.finger_move(plan, 800.0, 420.0, finger: 2)
@@ -181,7 +169,7 @@ test "a stray touch that's canceled doesn't abandon the mouse's drag" {
   tab = open_tab("/")
   press_at(tab, 625.0, 250.0)
   point_at(tab, 500.0, 450.0)
-  tab.finger_down(css("#plan"), 800.0, 550.0)
+  tab.finger_down(plan, 800.0, 550.0)
   tab.cancel_touch()
   expect readings(tab) == ["middle", "90°", "60%"]
 }
@@ -190,7 +178,6 @@ test "a stray touch that's canceled doesn't abandon the mouse's drag" {
 test "wherever a finger lands during a drag, and however it leaves, it makes no difference" {
   set_time_limit(120s)
   tab = open_tab("/")
-  plan = css("#plan")
   tab.click("Theo’s sofa")
   tab.click("Felt on leg A")
   tab.click("Mina’s sofa")
@@ -211,10 +198,7 @@ test "wherever a finger lands during a drag, and however it leaves, it makes no 
 }
 
 test "a finger that's held on a leg while another changes rooms does nothing there" {
-  tab = open_blank_tab()
-  tab.add_touch_screen()
-  tab.visit("/")
-  plan = css("#plan")
+  tab = open_game(has_touch: true)
 
   // This is leg D, which the piano in room 6 doesn't have.
   tab.finger_down(plan, 428.0, 276.0)
