@@ -1,14 +1,12 @@
 import test_tabs { BrowserTab, css, role, wait }
-import ./layout { first_layout }
 import ./player {
   aim_and_shove, checklist, follow_hint, hint_lines, open_game, position, set_sliders,
   shove_and_wait, snapshot, stars_shown, title,
 }
-import ./puzzle { Draft, borrowed_felt, knock_on, spoiled, usual_finish }
+import ./puzzle { Draft }
+import ./samples { address_of, borrowed_felt, first_layout, knock_on, spoiled, usual_finish }
 
 with test_tabs
-
-pub fn address_of(draft: Draft) -> Text { "/#{link.code_for(draft)}" }
 
 fn is_refused(tab: BrowserTab) -> Bool {
   tab.is_visible("This link doesn't hold a room that can be done")

@@ -1,6 +1,5 @@
 // Chalk it here, while the draft is being tried.
 import test_tabs { BrowserTab, css, wait }
-import ./address { address_of }
 import ./maker {
   add_piece, choose, enter, finish_the_usual_way, inspect, inventory, open_editor, problems_named,
   send, stocks,
@@ -9,7 +8,7 @@ import ./player {
   checklist, follow_hint, hint_lines, open_game, position, prediction, readings, shove_and_wait,
   shove_piece, snapshot, stars_shown,
 }
-import ./puzzle { knock_on }
+import ./samples { address_of, knock_on }
 
 with test_tabs
 

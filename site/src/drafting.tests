@@ -1,6 +1,5 @@
 import ./fittings { Spares }
-import ./layout { chalked, first_layout }
-import ./puzzle { usual_finish }
+import ./samples { chalked, first_layout, usual_finish }
 
 const first = Draft { title: "First", layout: first_layout }
 

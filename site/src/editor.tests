@@ -1,11 +1,10 @@
 import test_tabs { css, wait }
-import ./address { address_of }
 import ./hands { expect_focus_in_view }
 import ./maker {
   choose, copy_room, enter, inspected, inventory, notice, open_editor, problems_named, put, stocks,
 }
 import ./player { aim_and_shove, checklist, open_game, position }
-import ./puzzle { borrowed_felt }
+import ./samples { address_of, borrowed_felt }
 
 with test_tabs
 

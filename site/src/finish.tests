@@ -1,25 +1,8 @@
 import ./fittings { Spares }
-import ./layout { Layout, chalked, first_layout, placed }
-import ./rooms { Try }
-
-pub fn fit_all(edit tries: Tries, piece: Int, fitting: Fitting) {
-  tries.select(piece)
-  for leg in 0..tries.play.job.kit.fitted[piece].size { tries.fit(leg, fitting) }
-}
-
-pub fn shove(edit tries: Tries, piece: Int, heading: Int, strength: Int) {
-  tries.select(piece)
-  tries.set_aim(Aim { heading, strength })
-  if not tries.shove() { panic("it can't be shoved") }
-  while not tries.play.job.is_still() { tries.advance() }
-}
-
-// Finishes room 1 or a copy of it. The usual strength earns three stars, and 43 earns two.
-pub fn usual_way(edit tries: Tries, strength: Int = 42) {
-  shove(edit tries, 0, 165, strength)
-  fit_all(edit tries, 1, :felt)
-  shove(edit tries, 1, 0, 85)
-}
+import ./layout { Layout }
+import ./mover { Try, fit_all, shove, usual_way }
+import ./rooms
+import ./samples { chalked, first_layout, placed }
 
 fn hint_for(tries: Tries) -> List<Turn> {
   turns_for(tries.play.job.room, shoves_in(tries)) else panic("it has no hint")

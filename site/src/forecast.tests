@@ -1,6 +1,8 @@
 import ./fittings { Fitting }
-import ./job { showroom }
-import ./rooms { Try }
+import ./job
+import ./mover { Try }
+import ./rooms
+import ./samples { showroom }
 
 test "a forecast with no bump is exactly what happens" (aim: Aim, leg: u8, fitting: Fitting) {
   var job = Job(showroom)

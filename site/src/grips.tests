@@ -1,5 +1,6 @@
-import ./layout { block, chalked, placed }
+import ./layout
 import ./rooms
+import ./samples { block, chalked, first_layout, placed }
 
 fn held(layout: Layout, x: F64, y: F64, reach: F64 = 25.0) -> Thing? {
   hold_at(vec2(x, y), reach, :door, layout, is_finger: true)?.thing
@@ -73,7 +74,7 @@ data Heap { blocks: [(layout.Feature, u8, u8, Length, Length); 3], rugs: [(u8, u
 fn Heap.layout(self) -> Layout {
   rugs = @rugs.map(((x, y, side)) => block(:rug, 250 + Int(x), 140 + Int(y), side, side))
   others = @blocks.map(((feature, x, y, w, h)) => block(feature, 250 + Int(x), 140 + Int(y), w, h))
-  Layout { ..layout.first_layout, blocks: rugs[..1] + others + rugs[1..] }
+  Layout { ..first_layout, blocks: rugs[..1] + others + rugs[1..] }
 }
 
 // Paints the plan as the editor does, from the floor up, and gives what shows at one point.

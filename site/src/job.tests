@@ -1,23 +1,8 @@
-import ./fittings { Spares }
-import ./floor { Door, Fixture, Floor, Obstacle, wall }
+import ./floor { Fixture, Floor, Obstacle, wall }
 import ./geometry { pose, rect }
 import ./goal { Outline }
 import ./room { Piece }
-
-const felt: List<Fitting> = List.filled(4, Fitting.felt)
-
-// Both sofas are 150 cm from the outline, and have a straight run at the door.
-pub const showroom = Room {
-  title: "Showroom",
-  story: "",
-  floor: Floor(Door { top: 60.0, bottom: 540.0 }),
-  pieces: [
-    Piece { owner: :mina, kind: :sofa, start: pose(500.0, 150.0), fittings: felt },
-    Piece { owner: :theo, kind: :sofa, start: pose(500.0, 450.0), fittings: felt },
-  ],
-  outlines: [Outline { kind: :sofa, pose: pose(500.0, 300.0) }],
-  spares: Spares { wheels: 1 },
-}
+import ./samples { felt, showroom }
 
 // On felt, each point of strength is worth 7.5 cm.
 const down_to_outline = Aim { heading: 90, strength: 20 }

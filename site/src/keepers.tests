@@ -5,6 +5,7 @@ import ./fittings { Fitting }
 import ./floor
 import ./geometry { Vector }
 import ./job { Job }
+import ./mover { solved }
 import ./player {
   aim_and_shove, checklist, open_game, play_move, play_solution, prediction, set_sliders,
   shove_and_wait, shove_piece,
@@ -107,8 +108,8 @@ fn Way.room(self) -> Room { Room { ..rooms.all[@room_number - 1], solution: @mov
 test "every piece that starts as “May stay or go” is the keeper in some way of finishing its room" {
   var dead_ends = List<Text>()
   for i, room in rooms.all {
-    others = other_ways.filter(way => way.room_number == i + 1).map(way => rooms.solved(way.room()))
-    finishes = (others + [rooms.solved(room)]).filter(job => job.is_done())
+    others = other_ways.filter(way => way.room_number == i + 1).map(way => solved(way.room()))
+    finishes = (others + [solved(room)]).filter(job => job.is_done())
     for piece in 0..room.pieces.size {
       if words.progress_of(Job(room), piece) != "May stay or go" { continue }
       if finishes.any(job => job.status(piece) == :kept) { continue }
@@ -128,7 +129,7 @@ test "the other ways can be played with the page's own controls" with test_tabs 
   play_solution(tab, way.room())
   expect tab.texts(css(".earned")).has("Earned: Everything in place")
 
-  job = rooms.solved(way.room())
+  job = solved(way.room())
   for piece, label in checklist(tab) {
     expect if job.status(piece) == :kept {
       label.starts_with("Kept")
@@ -162,9 +163,9 @@ fn played_in_turn(room: Room, moves: [Move]) -> Job {
 
 test "room 9 can be finished with either sofa and either desk, in all four combinations" {
   room = rooms.all[8]
-  others = other_ways.filter(way => way.room_number == 9).map(way => rooms.solved(way.room()))
+  others = other_ways.filter(way => way.room_number == 9).map(way => solved(way.room()))
   var keepers = List<Text>()
-  for job in others + [rooms.solved(room), played_in_turn(room, both_of_minas)] {
+  for job in others + [solved(room), played_in_turn(room, both_of_minas)] {
     expect job.is_done()
     kept = [1, 2, 3, 4].filter(piece => job.status(piece) == :kept)
     keepers.push(kept.map(piece => room.pieces[piece].name()).join(" and "))
@@ -211,7 +212,7 @@ test "the other ways aren't flukes, and still work with any one slider a step ou
     for aim in nudges(planned.aim) {
       var room = way.room()
       room.solution[i].aim = aim
-      expect rooms.solved(room).is_done()
+      expect solved(room).is_done()
     }
   }
 }
@@ -226,8 +227,8 @@ test "in room 5, Mina's desk can be kept with no refit, for two stars" with test
 }
 
 test "room 5's hint keeps Theo's desk, and room 7's keeps Mina's sofa" {
-  expect rooms.solved(rooms.all[4]).status(1) == :kept
-  expect rooms.solved(rooms.all[6]).status(0) == :kept
+  expect solved(rooms.all[4]).status(1) == :kept
+  expect solved(rooms.all[6]).status(0) == :kept
 }
 
 const first_room = rooms.all[0]

@@ -1,16 +1,5 @@
 import ./rooms
-
-pub const first_layout: Layout = Layout.of(rooms.all[0])
-
-pub fn placed(owner: Owner, kind: Kind, x: Int, y: Int, on: Fitting = Fitting.felt) -> Placed {
-  Placed { owner, kind, spot: Spot { x, y }, fittings: List.filled(kind.legs().size, on) }
-}
-
-pub fn chalked(kind: Kind, x: Int, y: Int) -> Chalked { Chalked { kind, spot: Spot { x, y } } }
-
-pub fn block(feature: Feature, left: Int, top: Int, width: Int, height: Int) -> Block {
-  Block { feature, left, top, width, height }
-}
+import ./samples { block, chalked, first_layout, placed }
 
 test "room 1 is laid out in whole numbers" {
   expect first_layout == Layout {

@@ -2,9 +2,9 @@ import ./aim { Aim }
 import ./finish { Shove }
 import ./fittings { Fitting, Spares }
 import ./furniture { Kind }
-import ./layout { Chalked, Doorway, Layout, Placed, Spot, block }
-import ./puzzle { borrowed_felt, knock_on }
+import ./layout { Chalked, Doorway, Layout, Placed, Spot }
 import ./room { Owner }
+import ./samples { block, borrowed_felt, knock_on }
 
 test "a link opens as the draft that it was made from, with any title" (words: Text) {
   draft = Draft { ..borrowed_felt(), title: "<b>Zoë’s</b> 50% & #1 🛋{words.first_bytes(16)}" }

@@ -1,8 +1,8 @@
 import vectors { vec2 }
-import ./contact
 import ./floor { Door, wall }
 import ./furniture { Kind }
 import ./geometry { pose }
+import ./mover { deepest_overlap }
 
 const house = Floor(Door { top: 220.0, bottom: 380.0 }, inside: [wall(440.0, 0.0, 460.0, 150.0)])
 const on_felt: List<List<Fitting>> = List.filled(3, List.filled(4, Fitting.felt))
@@ -98,19 +98,6 @@ test "pieces at rest make no difference to a slide that's nowhere near them, and
   var together = resting + alone
   expect settle(edit together) == settle(edit alone)
   expect together == resting + alone
-}
-
-pub fn deepest_overlap(bodies: [Body], floor: Floor) -> F64 {
-  var deepest = 0.0
-  present = bodies.filter(body => not body.is_gone())
-  for i, body in present {
-    others = floor.obstacles.map(it => it.area.corners()) + present[..i].map(it => it.corners())
-    for other in others {
-      deepest = max(deepest, contact.between(body.corners(), other)?.depth else 0.0)
-    }
-  }
-
-  deepest
 }
 
 test "however they're thrown about, pieces lose energy, never overlap and soon stop" (

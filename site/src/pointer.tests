@@ -1,13 +1,12 @@
 import random
 import test_tabs { BrowserTab, css, open_tab, wait }
-import ./address { address_of }
 import ./aim { Aim }
 import ./geometry { Vector, direction }
 import ./hands { plan, point_at, press_at, release_at }
 import ./player {
   aim_and_shove, box, checklist, is_near, open_game, position, readings, set_sliders, title,
 }
-import ./puzzle { borrowed_felt, knock_on }
+import ./samples { address_of, borrowed_felt, knock_on }
 import ./words
 
 with test_tabs

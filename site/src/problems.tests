@@ -1,7 +1,9 @@
 import ./aim { Aim }
 import ./furniture { Kind }
-import ./layout { Chalked, Feature, Spot, block, chalked, first_layout, placed }
+import ./layout { Chalked, Feature, Spot }
+import ./mover { Try }
 import ./rooms
+import ./samples { block, chalked, first_layout, placed }
 
 fn said(of: Layout) -> List<Text> { found_in(of).map(problem => problem.sentence(of)) }
 
@@ -112,7 +114,7 @@ fn chalk_where_they_stand(job: Job, plan: Layout) {
   }
 }
 
-test "wherever a piece stops indoors, it can be chalked there" (number: u8, tries: [rooms.Try; 5]) {
+test "wherever a piece stops indoors, it can be chalked there" (number: u8, tries: [Try; 5]) {
   set_time_limit(120s)
   plan = Layout.of(rooms.all[Int(number) % rooms.all.size])
   var job = Job(plan.room())

@@ -1,6 +1,7 @@
 import json
 import test_tabs { BrowserTab, css }
 import ./aim { Aim }
+import ./mover { solved }
 import ./player { advice, aim_and_shove, checklist, open_game, play_solution }
 
 with test_tabs
@@ -40,7 +41,7 @@ test "stars that were saved before a room was rearranged still count" {
 test "in room 3, a sofa that stops 5.45 cm off reads 5 cm, and earns the third star" {
   var room = rooms.all[2]
   room.solution[0].aim = Aim { offset: 30, heading: 8, strength: 80 }
-  expect room.outlines[0].distance_to(rooms.solved(room).bodies[0]).is_near(5.45, 0.005)
+  expect room.outlines[0].distance_to(solved(room).bodies[0]).is_near(5.45, 0.005)
 
   tab = open_game()
   tab.click("Room 3")

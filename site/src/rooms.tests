@@ -1,26 +1,7 @@
 import ./contact
 import ./floor { cleared, outdoors_x }
 import ./job { Job }
-import ./physics { deepest_overlap }
-
-// Follows a room's solution. One piece may need a part from another, so the fitting goes round
-// twice.
-pub fn solved(room: Room) -> Job {
-  var job = Job(room)
-  for _ in 0..2 {
-    for move in room.solution {
-      for leg, fitting in move.fittings { job.fit(move.piece, leg, fitting) }
-    }
-  }
-
-  for move in room.solution {
-    expect job.kit.fitted[move.piece] == move.fittings
-    expect job.shove(move.piece, move.aim)
-    job.settle()
-  }
-
-  job
-}
+import ./mover { Try, deepest_overlap, solved }
 
 test "every room can be done, with the parts in its box" {
   room = all[each(0..all.size)]
@@ -69,20 +50,6 @@ test "among the odds and ends, there's no spare felt and some leg has to wear ru
   fitted = odds_and_ends.pieces.flat_map(piece => piece.fittings)
   expect odds_and_ends.spares.felts == 0
   expect fitted.count(fitting => fitting == :rubber) > odds_and_ends.spares.wheels
-}
-
-pub data Try { piece: u8, fittings: [Fitting; 4], aim: Aim }
-
-// Picks a piece, and refits it as far as the rules allow.
-pub fn Try.refit(self, edit job: Job) -> Int {
-  piece = Int(@piece) % job.bodies.size
-  for leg in 0..job.kit.fitted[piece].size { job.fit(piece, leg, @fittings[leg]) }
-  piece
-}
-
-fn Try.make(self, edit job: Job) -> ignorable Bool {
-  piece = @refit(edit job)
-  job.shove(piece, @aim)
 }
 
 test "whatever is tried, the front door is the only way out, and a slide is soon over" (

@@ -1,7 +1,6 @@
 // Trying the draft, and sending it.
 import json
 import test_tabs { BrowserTab, css, role, wait }
-import ./address { address_of }
 import ./maker {
   add_chalk, add_piece, choose, copy_room, enter, finish_the_usual_way, inspect, inventory,
   open_editor, problems_named, put, send,
@@ -10,8 +9,9 @@ import ./player {
   aim_and_shove, checklist, follow_hint, hint_lines, play_solution, position, set_sliders, snapshot,
   stars_shown, title,
 }
-import ./puzzle { Draft, fullest_layout, knock_on }
+import ./puzzle { Draft }
 import ./rooms
+import ./samples { address_of, fullest_layout, knock_on }
 
 with test_tabs
 

@@ -1,7 +1,9 @@
 import vectors { vec2 }
 import ./aim { Aim }
-import ./job { showroom }
+import ./job
+import ./mover { solved }
 import ./rooms
+import ./samples { showroom }
 import ./words
 
 // The showroom's outline is 150 cm below the first sofa, and each point of strength is 7.5 cm.
@@ -41,17 +43,17 @@ test "every keeper has to read 5 cm or less, to the nearest centimetre" {
   var room = rooms.all[8]
   (moved, (distance, shown, is_earned)) =
     (each(0..3), each((0.0, 0, true), (4.51, 5, true), (5.49, 5, true), (5.51, 6, false)))
-  bodies = rooms.solved(room).bodies
+  bodies = solved(room).bodies
   keeper = bodies.find_where(body => room.outlines[moved].accepts(body)) else panic("none is kept")
   room.outlines[moved].pose.position = bodies[keeper].pose.position + vec2(0.6, -0.8) * distance
 
-  job = rooms.solved(room)
+  job = solved(room)
   expect job.is_done() and words.progress_of(job, keeper) == "Kept, {shown} cm off centre"
   expect Star.centred.is_earned(job) == is_earned
 }
 
 test "every room's solution is worth three stars" {
-  expect earned(rooms.solved(rooms.all[each(0..rooms.all.size)])) == 3
+  expect earned(solved(rooms.all[each(0..rooms.all.size)])) == 3
 }
 
 test "no two rooms share a title, since that's what their stars are saved under" {

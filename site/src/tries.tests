@@ -1,5 +1,5 @@
 import test_tabs { BrowserTab, css, wait }
-import ./finish
+import ./mover { fit_all, shove }
 import ./player {
   advice, aim_and_shove, box, checklist, line_up_desk, open_game, position, prediction, readings,
   set_sliders, shove_and_wait, snapshot, stars_shown,
@@ -158,10 +158,10 @@ test "new chalk changes nothing else, in the try or in any step" {
   (moved, before) = (Room { ..rooms.all[0], outlines: rooms.all[6].outlines }, rooms.all[0])
   var both = [Tries(before), Tries(moved)]
   for edit tries in both {
-    finish.shove(edit tries, 0, 270, 100)
+    shove(edit tries, 0, 270, 100)
     tries.start_over()
-    finish.fit_all(edit tries, 1, :felt)
-    finish.shove(edit tries, 1, 180, 100)
+    fit_all(edit tries, 1, :felt)
+    shove(edit tries, 1, 180, 100)
   }
 
   expect both[0] != both[1]

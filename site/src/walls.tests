@@ -5,10 +5,11 @@ import ./body { Body }
 import ./fittings { Fitting }
 import ./furniture { Kind }
 import ./job { Job }
-import ./layout { Block, Doorway, Layout, Placed, Spot, block }
+import ./layout { Block, Doorway, Layout, Placed, Spot }
 import ./maker { choose, enter, open_editor, put }
 import ./player { aim_and_shove, is_near, position }
 import ./rooms
+import ./samples { block }
 
 fn open_with_only(name: Str) -> BrowserTab {
   tab = open_editor()
