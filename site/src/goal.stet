@@ -34,6 +34,7 @@ pub fn is_kept(body: Body, outlines: [Outline]) -> Bool {
 }
 
 pub fn is_arranged(bodies: [Body], outlines: [Outline]) -> Bool {
+  // The rule: each outline has exactly one piece, and every other piece has stopped outdoors.
   spec are_filled = every outline in outlines { bodies.count(body => outline.accepts(body)) == 1 }
   spec are_placed = every body in bodies {
     (any outline in outlines { outline.accepts(body) })
@@ -42,7 +43,8 @@ pub fn is_arranged(bodies: [Body], outlines: [Outline]) -> Bool {
 
   claim result == (are_filled and are_placed)
 
-  // Nobody wins while something is sliding, or by throwing out both of a pair.
+  // These two follow from the rule. They name the harm, so as to catch a slip in the rule itself:
+  // nobody wins while something is sliding, or by throwing out both of a pair.
   claim if result {
     every body in bodies { body.is_still() }
   }

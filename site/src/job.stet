@@ -122,6 +122,9 @@ pub fn Job.centimetres_off(self, piece: Int) -> Int? {
 
 // Whether a piece can be refitted and shoved now.
 pub fn Job.is_ready(self, piece: Int) -> Bool {
+  // This is the rule that `fit` and `shove` both go by. So a piece gets a single shove and then
+  // keeps its fittings, one that has been carted off is out of reach, and a finished room stays
+  // finished.
   spec is_at_rest = every body in @bodies { body.is_still() }
   spec is_out = every corner in @bodies[piece].corners() { corner.x > outdoors_x - 0.1 }
   claim result == (is_at_rest and not @is_shoved[piece] and not is_out and not @is_done())
@@ -143,20 +146,17 @@ pub fn Job.first_ready(self) -> Int? {
 pub fn Job.fit(edit self, piece: Int, leg: Int, fitting: Fitting) -> ignorable Bool {
   require 0 <= piece < @bodies.size, 0 <= leg < @kit.fitted[piece].size
 
+  // The rule: it's done exactly when the piece is ready and the part is there to be had.
   claim result == (old @is_ready(piece) and old @kit.can_fit(piece, leg, fitting.part()))
   claim if result { @kit.fitted[piece][leg] == fitting } else { identical(self, old self) }
 
+  // No other leg changes, and nor does any piece, shove or scuff.
   claim every i, legs in old @kit.fitted {
     every j, before in legs { (i == piece and j == leg) or @kit.fitted[i][j] == before }
   }
 
-  // A piece that has been shoved keeps its fittings.
-  claim if old @is_shoved[piece] { identical(self, old self) }
   claim identical(@is_shoved, old @is_shoved) and identical(@bodies, old @bodies)
   claim identical(@room, old @room) and identical(@scuffs, old @scuffs)
-
-  // So does one that has been carted off.
-  claim if old @bodies[piece].is_gone() { identical(self, old self) }
 
   @is_ready(piece) and @kit.fit(piece, leg, fitting)
 }
@@ -170,8 +170,12 @@ spec fn launched(body: Body, aim: Aim) -> Body {
 pub fn Job.shove(edit self, piece: Int, aim: Aim) -> ignorable Bool {
   require 0 <= piece < @bodies.size
 
+  // The rule: it's given exactly when the piece is ready, and that uses up the piece's one shove.
   claim result == old @is_ready(piece)
   claim if not result { identical(self, old self) }
+  claim if result { @is_shoved == (old @is_shoved).with_item_at(piece, true) }
+
+  // It takes nothing from the box, and leaves no scuff yet.
   claim identical(@kit, old @kit)
   claim identical(@room, old @room) and identical(@scuffs, old @scuffs)
 
@@ -180,15 +184,6 @@ pub fn Job.shove(edit self, piece: Int, aim: Aim) -> ignorable Bool {
   claim every i, body in old @bodies {
     identical(@bodies[i].pose, body.pose) and (i == piece or identical(@bodies[i], body))
   }
-
-  // Each piece gets a single shove, and only while everything is at rest.
-  claim if result { @is_shoved == (old @is_shoved).with_item_at(piece, true) }
-  claim if result {
-    not old @is_shoved[piece] and every body in old @bodies { body.is_still() }
-  }
-
-  // A piece that has been carted off can't be shoved back in, and a finished room stays finished.
-  claim if old @bodies[piece].is_gone() or old @is_done() { identical(self, old self) }
 
   if not @is_ready(piece) { return false }
   @is_shoved[piece] = true

@@ -14,7 +14,7 @@ pub table Star.label(self) -> Text {
 }
 
 pub fn Star.is_earned(self, job: Job) -> Bool {
-  claim if result { job.is_done() }
+  // Each star has one exact rule, and all three need a finished room.
   claim if self == :placed { result == job.is_done() }
   claim if self == :unscuffed { result == (job.is_done() and job.scuffs.size == 0) }
 
