@@ -2,7 +2,7 @@ import test_tabs { css, wait }
 import ./hands { expect_focus_in_view }
 import ./player {
   advice, aim_and_shove, checklist, is_near, open_game, position, prediction, readings, set_sliders,
-  shove_and_wait,
+  shove_and_wait, stars_shown,
 }
 
 with test_tabs
@@ -28,6 +28,22 @@ test "a sofa that stops inside the chalk is kept, and the other then has to go" 
   expect is_near(position(tab, minas), 197.0, 331.0, within: 1.0)
   expect checklist(tab) == ["Kept, 3 cm off centre", "Has to go"]
   expect tab.texts(css(".bench h2")) == ["Theo’s sofa"]
+}
+
+test "README.md's way through room 1 goes as it says" {
+  tab = open_game()
+  expect tab.texts(css(".bench h2")) == ["Mina’s sofa"] and tab.count(css("#piece-0 .felt")) == 4
+  tab.type("Direction", "165")
+  tab.type("Strength", "42")
+  expect prediction(tab) == "Fits the chalk, 3 cm off centre"
+  shove_and_wait(tab)
+
+  expect tab.texts(css(".bench h2")) == ["Theo’s sofa"] and tab.count(css("#piece-1 .rubber")) == 4
+  tab.click(css(".tray strong", text: "Felt"))
+  tab.type("Strength", "85")
+  expect readings(tab) == ["middle", "0°", "85%"] and prediction(tab) == "Goes out of the door"
+  shove_and_wait(tab)
+  expect tab.is_visible("Not a finger lifted") and stars_shown(tab) == 3
 }
 
 test "a near miss says how many corners are out, and Undo keeps the aim" {
