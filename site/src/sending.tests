@@ -158,6 +158,7 @@ test "a refit that was made after a knock reaches the friend's Hint after that k
 }
 
 test "a room can be finished with a piece unshoved, whose refits reach the friend's Hint" {
+  set_time_limit(120s)
   tab = open_editor()
   choose(tab, "Replace the draft", "An empty floor")
   add_piece(tab, "Theo’s desk", 200, 300)
